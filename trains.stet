@@ -1,0 +1,75 @@
+// Keeps cars in order, in trains that are themselves in order. Objects only ever join a train at
+// its back.
+
+import ./car { Car, CarSize, ObjectId, Offset, object_size }
+
+// The newest train is closed to new objects once it has this share of all the cars. A dead cycle is
+// copied once for each train that it spans, so a large world needs longer trains and not more.
+const cars_per_newest_train_car = 8
+
+// Trains are numbered in the order that they were made, from 1 and with no gaps.
+pub type TrainNumber = Int
+pub type CarId = u32
+pub data Place { car: CarId, offset: Offset }
+
+// A car, and its position in the order of all cars: first by train, and then by `serial`.
+pub data CoupledCar { body: Car, train: TrainNumber = 0, serial: Int = 0 }
+
+data Train { cars: Deque<CarId> = Deque(), object_count: Size = 0 }
+
+pub type Trains {
+  pub readonly car_size: CarSize,
+  pub readonly oldest: TrainNumber = 1,
+
+  // There are always at least two, so that new objects never prolong the oldest train.
+  trains: Deque<Train> = Deque.of([Train {}, Train {}]),
+  cars: List<CoupledCar> = [],
+  last_serial: Int = 0,
+  pub readonly object_count: Size = 0,
+}
+
+pub fn Trains.new(car_size: CarSize) -> Trains { Trains { car_size } }
+
+pub fn Trains.newest(self) -> TrainNumber { @oldest + @trains.size - 1 }
+
+pub fn Trains.car_count(self) -> Size { @cars.size }
+
+pub fn Trains.body(self, car: CarId) -> edit Car { @cars[car].body }
+
+pub fn Trains.train_of(self, car: CarId) -> TrainNumber { @cars[car].train }
+
+fn Trains.train(self, number: TrainNumber) -> edit Train { @trains[number - @oldest] }
+
+// Adds a blank object to the newest train.
+pub fn Trains.add(edit self, id: ObjectId, link_count: Size, content_size: Size) -> Place {
+  size = object_size(link_count, content_size)
+  car = @board(@open_train(size), size)
+  Place { car, offset: @cars[car].body.add(id, link_count, content_size) }
+}
+
+// Returns the newest train, after starting another if that one is long enough already.
+fn Trains.open_train(edit self, size: Int) -> TrainNumber {
+  is_long = @train(@newest()).cars.size * cars_per_newest_train_car > @car_count()
+  if is_long and @last_car_with_room(@newest(), size) is none { @trains.push_back(Train {}) }
+  @newest()
+}
+
+// Counts one more object in a train, and returns the car that it has to go in.
+fn Trains.board(edit self, train: TrainNumber, size: Int) -> CarId {
+  @train(train).object_count += 1
+  @object_count += 1
+  @last_car_with_room(train, size) else { @couple_car(train) }
+}
+
+fn Trains.last_car_with_room(self, train: TrainNumber, size: Int) -> CarId? {
+  car = try @train(train).cars.last()
+  if @cars[car].body.room() >= size { car } else { none }
+}
+
+fn Trains.couple_car(edit self, train: TrainNumber) -> CarId {
+  car = u32(@cars.size)
+  @last_serial += 1
+  @cars.push(CoupledCar { body: Car.new(@car_size), train, serial: @last_serial })
+  @train(train).cars.push_back(car)
+  car
+}
