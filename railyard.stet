@@ -2,9 +2,11 @@
 
 pub module
 
+part barrier
+
 import ./car { ObjectId, no_object, object_size }
 import ./handles { HandleTable }
-import ./trains { Place, Trains }
+import ./trains { CarId, Place, TrainNumber, Trains, no_train }
 
 pub type Handle = handles.Handle
 
@@ -19,6 +21,7 @@ pub type Refusal =
   | no_such_link(index: Int, link_count: Int)
   | too_large(size: Int, car_size: Int)
   | out_of_handles
+  | not_a_root
 
 pub Refusal is Shown {
   fn text(self) -> Text {
@@ -27,12 +30,19 @@ pub Refusal is Shown {
       :no_such_link(index, link_count) => "there's no link {index} in an object with {link_count}"
       :too_large(size, car_size) => "an object of {size} bytes exceeds the car_size of {car_size}"
       :out_of_handles => "the yard has no handles left"
+      :not_a_root => "the object isn't a root"
     }
   }
 }
 
 // What the handle table holds for each object.
-data Object { place: Place }
+data Object {
+  place: Place,
+  root_count: Size = 0,
+
+  // The newest train that has referred to the object from a later car, since the object last moved.
+  wanted_by: TrainNumber = no_train,
+}
 
 // A heap of objects. Each has a fixed number of links to other objects, and of bytes of contents.
 pub type Yard { objects: HandleTable<Object>, trains: Trains }
@@ -78,6 +88,22 @@ pub fn Yard.set_link(edit self, source: Handle, index: Int, target: Handle?) fai
   place = @place_with_link(source, index)
   id = if target is some(handle) { @resolve(handle) } else { no_object }
   @trains.body(place.car).set_link(place.offset, index, id)
+  if id != no_object { @remember_link(place.car, id) }
+}
+
+// Keeps an object alive, along with all that its links lead to. Roots are counted, so an object
+// that was added twice has to be removed twice.
+pub fn Yard.add_root(edit self, handle: Handle) fails Refusal {
+  id = @resolve(handle)
+  @objects.entry(id).root_count += 1
+  @remember_root(id)
+}
+
+pub fn Yard.remove_root(edit self, handle: Handle) fails Refusal {
+  id = @resolve(handle)
+  edit object = @objects.entry(id)
+  if object.root_count == 0 { fail :not_a_root }
+  object.root_count -= 1
 }
 
 // The number of objects that haven't been reclaimed, whether or not they're reachable.

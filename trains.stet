@@ -9,13 +9,27 @@ const cars_per_newest_train_car = 8
 
 // Trains are numbered in the order that they were made, from 1 and with no gaps.
 pub type TrainNumber = Int
+
+pub const no_train: TrainNumber = 0
+
 pub type CarId = u32
 pub data Place { car: CarId, offset: Offset }
 
 // A car, and its position in the order of all cars: first by train, and then by `serial`.
-pub data CoupledCar { body: Car, train: TrainNumber = 0, serial: Int = 0 }
+data CoupledCar {
+  body: Car,
+  train: TrainNumber = no_train,
+  serial: Int = 0,
+  remembered: RememberedSet = RememberedSet {},
+}
 
-data Train { cars: Deque<CarId> = Deque(), object_count: Size = 0 }
+// The objects of one car that have been referred to from behind it. Neither list has one twice.
+pub data RememberedSet {
+  leaving: List<ObjectId> = [],  // These are wanted by a later train or a root.
+  staying: List<ObjectId> = [],  // These are wanted by a later car of the same train.
+}
+
+data Train { cars: Deque<CarId> = Deque(), object_count: Size = 0, leaving_count: Size = 0 }
 
 pub type Trains {
   pub readonly car_size: CarSize,
@@ -37,6 +51,23 @@ pub fn Trains.car_count(self) -> Size { @cars.size }
 pub fn Trains.body(self, car: CarId) -> edit Car { @cars[car].body }
 
 pub fn Trains.train_of(self, car: CarId) -> TrainNumber { @cars[car].train }
+
+pub fn Trains.is_behind(self, car: CarId, other: CarId) -> Bool {
+  (@cars[car].train, @cars[car].serial) > (@cars[other].train, @cars[other].serial)
+}
+
+pub fn Trains.remembered(self, car: CarId) -> read RememberedSet { @cars[car].remembered }
+
+// Adds an object to its car's remembered set.
+pub fn Trains.remember(edit self, car: CarId, id: ObjectId, wanted_by: TrainNumber) {
+  train = @train_of(car)
+  if wanted_by == train {
+    @cars[car].remembered.staying.push(id)
+  } else {
+    @cars[car].remembered.leaving.push(id)
+    @train(train).leaving_count += 1
+  }
+}
 
 fn Trains.train(self, number: TrainNumber) -> edit Train { @trains[number - @oldest] }
 
