@@ -2,7 +2,7 @@
 
 pub module
 
-part barrier
+part barrier, collector
 
 import ./car { ObjectId, no_object, object_size }
 import ./handles { HandleTable }
@@ -54,7 +54,7 @@ pub fn Yard.new(car_size: CarSize = default_car_size) -> Yard {
 }
 
 // Makes an object whose links are empty and whose contents are zero. In its car it takes 12 bytes,
-// 4 more for each link, and its contents.
+// 4 more for each link, and its contents. To keep it, link to it or root it before the next step.
 pub fn Yard.create(edit self, links: Size = 0, bytes: Size = 0) -> Handle fails Refusal {
   size = object_size(links, bytes)
   if size > @trains.car_size { fail :too_large(size, @trains.car_size) }
@@ -62,7 +62,8 @@ pub fn Yard.create(edit self, links: Size = 0, bytes: Size = 0) -> Handle fails 
   @objects.add(Object { place: @trains.add(id, links, bytes) })
 }
 
-// Whether the object is still there.
+// Whether the object is still there. An unreachable one is until a step reclaims it, and until then
+// it can be linked or rooted again, with all that it leads to.
 pub fn Yard.has(self, handle: Handle) -> Bool { @find(handle) is not none }
 
 // The object's own bytes and not a copy, so they can be changed in place.
@@ -112,7 +113,12 @@ pub fn Yard.object_count(self) -> Size { @trains.object_count }
 // The number of cars in use.
 pub fn Yard.car_count(self) -> Size { @trains.car_count() }
 
-fn Yard.find(self, handle: Handle) -> ObjectId? { @objects.find(handle) }
+// A dropped train's objects keep their handles until their cars are recycled. They have to vanish
+// together, or the game could revive one whose neighbours had already gone.
+fn Yard.find(self, handle: Handle) -> ObjectId? {
+  id = try @objects.find(handle)
+  if @trains.train_of(@place(id).car) >= @trains.oldest { id } else { none }
+}
 
 fn Yard.resolve(self, handle: Handle) -> ObjectId fails Refusal {
   @find(handle) else fail :reclaimed

@@ -38,6 +38,8 @@ pub type Trains {
   // There are always at least two, so that new objects never prolong the oldest train.
   trains: Deque<Train> = Deque.of([Train {}, Train {}]),
   cars: List<CoupledCar> = [],
+  scrap: Deque<CarId> = Deque(),  // The cars of a dropped train that haven't been recycled yet.
+  spare: List<CarId> = [],
   last_serial: Int = 0,
   pub readonly object_count: Size = 0,
 }
@@ -46,7 +48,7 @@ pub fn Trains.new(car_size: CarSize) -> Trains { Trains { car_size } }
 
 pub fn Trains.newest(self) -> TrainNumber { @oldest + @trains.size - 1 }
 
-pub fn Trains.car_count(self) -> Size { @cars.size }
+pub fn Trains.car_count(self) -> Size { @cars.size - @spare.size }
 
 pub fn Trains.body(self, car: CarId) -> edit Car { @cars[car].body }
 
@@ -69,6 +71,18 @@ pub fn Trains.remember(edit self, car: CarId, id: ObjectId, wanted_by: TrainNumb
   }
 }
 
+pub fn Trains.take_leaving(edit self, car: CarId) -> ObjectId? {
+  id = try @cars[car].remembered.leaving.pop()
+  @train(@train_of(car)).leaving_count -= 1
+  id
+}
+
+pub fn Trains.take_staying(edit self, car: CarId) -> ObjectId? {
+  @cars[car].remembered.staying.pop()
+}
+
+pub fn Trains.is_oldest_wanted(self) -> Bool { @train(@oldest).leaving_count > 0 }
+
 fn Trains.train(self, number: TrainNumber) -> edit Train { @trains[number - @oldest] }
 
 // Adds a blank object to the newest train.
@@ -76,6 +90,17 @@ pub fn Trains.add(edit self, id: ObjectId, link_count: Size, content_size: Size)
   size = object_size(link_count, content_size)
   car = @board(@open_train(size), size)
   Place { car, offset: @cars[car].body.add(id, link_count, content_size) }
+}
+
+// Moves an object of the oldest train to the back of `train`.
+pub fn Trains.move(edit self, from: Place, train: TrainNumber) -> Place {
+  @leave_oldest(1)
+  car = @board(train, @body(from.car).size_of(from.offset))
+  offset = @cars.edit_two(from.car, car, (source, destination) => {
+    source.body.move_to(from.offset, edit destination.body)
+  })
+
+  Place { car, offset }
 }
 
 // Returns the newest train, after starting another if that one is long enough already.
@@ -92,15 +117,66 @@ fn Trains.board(edit self, train: TrainNumber, size: Int) -> CarId {
   @last_car_with_room(train, size) else { @couple_car(train) }
 }
 
+fn Trains.leave_oldest(edit self, count: Size) {
+  @train(@oldest).object_count -= count
+  @object_count -= count
+}
+
 fn Trains.last_car_with_room(self, train: TrainNumber, size: Int) -> CarId? {
   car = try @train(train).cars.last()
   if @cars[car].body.room() >= size { car } else { none }
 }
 
 fn Trains.couple_car(edit self, train: TrainNumber) -> CarId {
-  car = u32(@cars.size)
+  car = @spare.pop() else { @build_car() }
   @last_serial += 1
-  @cars.push(CoupledCar { body: Car.new(@car_size), train, serial: @last_serial })
+  @cars[car].train = train
+  @cars[car].serial = @last_serial
   @train(train).cars.push_back(car)
   car
+}
+
+fn Trains.build_car(edit self) -> CarId {
+  @cars.push(CoupledCar { body: Car.new(@car_size) })
+  u32(@cars.size - 1)
+}
+
+// Takes the first car off the oldest train, so that nothing more boards it. It keeps its position
+// in the order of cars until it's passed to `recycle_uncoupled`.
+pub fn Trains.uncouple_oldest_car(edit self) -> CarId {
+  @train(@oldest).cars.pop_front() else panic("a train that's wanted has a car")
+}
+
+// Makes the car a spare, and calls `discard` with each object that was left in it.
+pub fn Trains.recycle_uncoupled(edit self, car: CarId, discard: fn(ObjectId)) {
+  var count = 0
+  @recycle(car, id => {
+    discard(id)
+    count += 1
+  })
+
+  @leave_oldest(count)
+}
+
+// Turns the oldest train into scrap, without looking at any of its cars.
+pub fn Trains.drop_oldest(edit self) {
+  require not @has_scrap()
+
+  train = @trains.pop_front() else panic("there are always two trains")
+  @oldest += 1
+  @object_count -= train.object_count
+  @scrap = take train.cars
+  if @trains.size < 2 { @trains.push_back(Train {}) }
+}
+
+pub fn Trains.has_scrap(self) -> Bool { not @scrap.is_empty() }
+
+// Makes one car of the dropped train a spare, and calls `discard` with each of its objects.
+pub fn Trains.recycle_scrap(edit self, discard: fn(ObjectId)) {
+  @recycle(@scrap.pop_front() else panic("the caller checks that there is scrap"), discard)
+}
+
+fn Trains.recycle(edit self, car: CarId, discard: fn(ObjectId)) {
+  @cars[car].body.clear(discard)
+  @spare.push(car)
 }

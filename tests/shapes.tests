@@ -1,0 +1,35 @@
+// Structures that several tests build.
+import railyard { Handle, Yard }
+
+pub const next = 0
+pub const previous = 1
+pub const spare = 2
+
+// With its header, a room takes 28 bytes.
+pub const room_size = 28
+
+pub fn add_room(edit yard: Yard, number: Int) -> Handle {
+  room = yard.create(links: 3, bytes: 4)
+  yard.contents(room).store_le32(0, u32(number))
+  room
+}
+
+// Builds a doubly linked ring of numbered rooms, with no root.
+pub fn add_ring(edit yard: Yard, size: Size) -> List<Handle> {
+  var rooms = List<Handle>()
+  for number in 0..size { rooms.push(add_room(edit yard, number)) }
+  for number, room in rooms {
+    yard.set_link(room, next, rooms[(number + 1) % size])
+    yard.set_link(rooms[(number + 1) % size], previous, room)
+  }
+
+  rooms
+}
+
+pub fn expect_intact(yard: Yard, ring: [Handle]) {
+  for number, room in ring {
+    expect yard.contents(room).load_le32(0) == number
+    expect yard.link(room, next) == ring[(number + 1) % ring.size]
+    expect yard.link(ring[(number + 1) % ring.size], previous) == room
+  }
+}
