@@ -178,5 +178,8 @@ pub fn Trains.recycle_scrap(edit self, discard: fn(ObjectId)) {
 
 fn Trains.recycle(edit self, car: CarId, discard: fn(ObjectId)) {
   @cars[car].body.clear(discard)
+
+  // A dropped train has no objects that are leaving, but its cars may still want each other's.
+  @cars[car].remembered.staying.clear()
   @spare.push(car)
 }
