@@ -5,6 +5,10 @@
 
 part of railyard
 
+// Survivors and dead cycles are moved several times for each car that's freed, so collection has to
+// run well ahead of creation. More steps would trade time for memory.
+const steps_per_new_car = 12
+
 pub type Action =
   | emptied_car    // The oldest car's survivors moved out, and the rest were reclaimed.
   | dropped_train  // Nothing outside the oldest train wanted it, so all of it was reclaimed.
@@ -15,6 +19,7 @@ pub data Step { action: Action, moved_bytes: Size, reclaimed_objects: Size }
 
 // Does one small piece of collection. Any object that no root leads to may be reclaimed by it.
 pub fn Yard.step(edit self) -> ignorable Step {
+  @debt = max(@debt - @trains.car_size, 0)
   count_before = @object_count()
   (action, moved_bytes) = if @trains.has_scrap() {
     @trains.recycle_scrap(id => @objects.remove(id))
@@ -28,6 +33,10 @@ pub fn Yard.step(edit self) -> ignorable Step {
 
   Step { action, moved_bytes, reclaimed_objects: count_before - @object_count() }
 }
+
+// How many steps would keep pace with the objects that have been created. It's at least 1, since a
+// game can abandon things without creating any. Steps that a tick has no time for stay due.
+pub fn Yard.steps_due(self) -> Int { max(@debt / @trains.car_size, 1) }
 
 // Steps until all that's unreachable has been reclaimed. This stops the world, so it's for tests,
 // loading screens and the like.

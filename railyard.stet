@@ -45,7 +45,13 @@ data Object {
 }
 
 // A heap of objects. Each has a fixed number of links to other objects, and of bytes of contents.
-pub type Yard { objects: HandleTable<Object>, trains: Trains }
+pub type Yard {
+  objects: HandleTable<Object>,
+  trains: Trains,
+
+  // The collection that new objects have called for, in bytes. A step pays off one car's size.
+  debt: Int = 0,
+}
 
 // Smaller cars make shorter steps, but each object has to fit in one car.
 pub fn Yard.new(car_size: CarSize = default_car_size) -> Yard {
@@ -59,6 +65,7 @@ pub fn Yard.create(edit self, links: Size = 0, bytes: Size = 0) -> Handle fails 
   size = object_size(links, bytes)
   if size > @trains.car_size { fail :too_large(size, @trains.car_size) }
   id = @objects.next_id() else fail :out_of_handles
+  @debt += size * steps_per_new_car
   @objects.add(Object { place: @trains.add(id, links, bytes) })
 }
 
