@@ -24,7 +24,7 @@ pub fn Yard.step(edit self) -> ignorable Step {
   (action, moved_bytes) = if @trains.has_scrap() {
     @trains.recycle_scrap(id => @objects.remove(id))
     (Action.recycled_car, 0)
-  } else if @trains.is_oldest_wanted() {
+  } else if @trains.wanted_car() is not none {
     (Action.emptied_car, @empty_oldest_car())
   } else {
     @trains.drop_oldest()
@@ -50,14 +50,28 @@ pub fn Yard.collect_all(edit self) {
 // trace.
 fn Yard.empty_oldest_car(edit self) -> Int {
   car = @trains.uncouple_oldest_car()
-  var moved = 0
-  while @trains.take_leaving(car) is some(id) { moved += @move(id) }
+  var left = 0, stayed = 0
+  while @trains.take_leaving(car) is some(id) { left += @move(id) }
   while @trains.take_staying(car) is some(id) {
     // An object that a later train wanted too has already left.
-    if @place(id).car == car { moved += @move(id) }
+    if @place(id).car == car { stayed += @move(id) }
   }
 
   @trains.recycle_uncoupled(car, id => @objects.remove(id))
+  left + stayed + @leave_early(stayed)
+}
+
+// Makes up for the bytes that only went to the back of the oldest train, by moving as many out of
+// it from other cars. Otherwise a chain that points towards the front would give up one car for
+// each lap of its train, and a train of n cars would take n * n / 2 steps. Returns the bytes moved.
+fn Yard.leave_early(edit self, bytes: Int) -> Int {
+  var moved = 0
+  while moved < bytes and @trains.wanted_car() is some(car) {
+    moved += @move(
+      @trains.take_leaving(car) else panic("a wanted car has an object that's leaving")
+    )
+  }
+
   moved
 }
 

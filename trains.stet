@@ -21,6 +21,7 @@ data CoupledCar {
   train: TrainNumber = no_train,
   serial: Int = 0,
   remembered: RememberedSet = RememberedSet {},
+  wanted_at: Size = 0,  // Its position in its train's `wanted_cars`, while it's there.
 }
 
 // The objects of one car that have been referred to from behind it. Neither list has one twice.
@@ -29,7 +30,11 @@ pub data RememberedSet {
   staying: List<ObjectId> = [],  // These are wanted by a later car of the same train.
 }
 
-data Train { cars: Deque<CarId> = Deque(), object_count: Size = 0, leaving_count: Size = 0 }
+data Train {
+  cars: Deque<CarId> = Deque(),
+  object_count: Size = 0,
+  wanted_cars: List<CarId> = [],  // Those that have objects that are leaving, in no order.
+}
 
 pub type Trains {
   pub readonly car_size: CarSize,
@@ -66,14 +71,14 @@ pub fn Trains.remember(edit self, car: CarId, id: ObjectId, wanted_by: TrainNumb
   if wanted_by == train {
     @cars[car].remembered.staying.push(id)
   } else {
+    if @cars[car].remembered.leaving.is_empty() { @list_as_wanted(car) }
     @cars[car].remembered.leaving.push(id)
-    @train(train).leaving_count += 1
   }
 }
 
 pub fn Trains.take_leaving(edit self, car: CarId) -> ObjectId? {
   id = try @cars[car].remembered.leaving.pop()
-  @train(@train_of(car)).leaving_count -= 1
+  if @cars[car].remembered.leaving.is_empty() { @unlist_as_wanted(car) }
   id
 }
 
@@ -81,7 +86,20 @@ pub fn Trains.take_staying(edit self, car: CarId) -> ObjectId? {
   @cars[car].remembered.staying.pop()
 }
 
-pub fn Trains.is_oldest_wanted(self) -> Bool { @train(@oldest).leaving_count > 0 }
+// A car of the oldest train that has an object that's leaving. If there's none, the train is dead.
+pub fn Trains.wanted_car(self) -> CarId? { @train(@oldest).wanted_cars.last() }
+
+fn Trains.list_as_wanted(edit self, car: CarId) {
+  train = @train_of(car)
+  @cars[car].wanted_at = @train(train).wanted_cars.size
+  @train(train).wanted_cars.push(car)
+}
+
+fn Trains.unlist_as_wanted(edit self, car: CarId) {
+  (train, at) = (@train_of(car), @cars[car].wanted_at)
+  @train(train).wanted_cars.swap_remove(at)
+  if @train(train).wanted_cars.get(at) is some(swapped) { @cars[swapped].wanted_at = at }
+}
 
 fn Trains.train(self, number: TrainNumber) -> edit Train { @trains[number - @oldest] }
 

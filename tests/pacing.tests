@@ -1,5 +1,5 @@
 import railyard { Handle, Yard }
-import ./shapes { add_ring, expect_intact, room_size }
+import ./shapes { add_ring, add_room, expect_intact, next, previous, room_size }
 
 test "steps stay due until they're taken, and idle steps earn no credit" {
   var yard = Yard.new(10 * room_size)
@@ -26,4 +26,21 @@ test "a world that stays the same size stays within a few times its own memory" 
   }
 
   for city in cities { expect_intact(yard, city) }
+}
+
+test "a long chain that points against the order of its cars doesn't stall collection" {
+  var yard = Yard.new(4 * room_size)
+  rooms = add_ring(edit yard, 800)
+  yard.set_link(rooms[0], previous, none)
+  yard.add_root(rooms[0])
+  yard.collect_all()
+
+  // The rooms now lie in order in one train. From here on, they're only reached from the far end.
+  yard.add_root(rooms[799])
+  yard.remove_root(rooms[0])
+  for room in rooms { yard.set_link(room, next, none) }
+
+  litter = add_room(edit yard, 0)
+  for _ in 0..2 * yard.car_count() { yard.step() }
+  expect not yard.has(litter) and yard.object_count() == 800
 }
