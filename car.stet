@@ -48,7 +48,7 @@ pub fn Car.move_to(edit self, at: Offset, edit destination: Car) -> Offset {
   new_at = destination.claim_room(size)
   destination.bytes[new_at..new_at + size].copy_from(@bytes[at..at + size])
 
-  // The sizes stay behind, so that `clear` can step over the gap.
+  // The sizes stay behind, so that `each_object` can step over the gap.
   @bytes.store_le32(at, no_object)
   new_at
 }
@@ -61,14 +61,25 @@ fn Car.claim_room(edit self, size: Int) -> Offset {
 
 // Empties the car, and calls `discard` with each object that was still in it.
 pub fn Car.clear(edit self, discard: fn(ObjectId)) {
-  var at = 0
+  @each_object((id, _) => discard(id))
+  @used = 0
+}
+
+// Calls `visit` with the id of each object in the car, and with the id in each of its links.
+pub fn Car.each_id(self, visit: fn(ObjectId)) {
+  @each_object((id, at) => {
+    visit(id)
+    for index in 0..@link_count(at) { visit(@link(at, index)) }
+  })
+}
+
+fn Car.each_object(self, visit: fn(ObjectId, Offset)) {
+  var at: Offset = 0
   while at < @used {
     id = @bytes.load_le32(at)
-    if id != no_object { discard(id) }
-    at += @size_of(u32(at))
+    if id != no_object { visit(id, at) }
+    at += u32(@size_of(at))
   }
-
-  @used = 0
 }
 
 pub fn Car.size_of(self, at: Offset) -> Int { object_size(@link_count(at), @content_size(at)) }

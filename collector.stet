@@ -50,6 +50,10 @@ pub fn Yard.collect_all(edit self) {
 // trace.
 fn Yard.empty_oldest_car(edit self) -> Int {
   car = @trains.uncouple_oldest_car()
+
+  // A step mostly waits for handle table entries, so it asks for them all before it needs any.
+  @trains.body(car).each_id(id => @objects.prefetch(id))
+
   var left = 0, stayed = 0
   while @trains.take_leaving(car) is some(id) { left += @move(id) }
   while @trains.take_staying(car) is some(id) {

@@ -72,6 +72,8 @@ pub fn HandleTable.handle(self, id: ObjectId) -> Handle {
 
 pub fn HandleTable.entry(self, id: ObjectId) -> edit Entry { @slots[id].entry }
 
+pub fn HandleTable.prefetch(self, id: ObjectId) { @slots.prefetch(id) }
+
 // Whether the handle's slot has moved on to a later generation.
 pub spec fn HandleTable.has_expired(self, handle: Handle) -> Bool {
   handle.id < @slots.size and handle.generation < @slots[handle.id].generation
