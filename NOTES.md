@@ -7,6 +7,9 @@
   mustn't lengthen a step. Links go through the handle table, so a move rewrites none of them, and a
   remembered set folds all the links to one object into the newest train that they came from. Every
   object is treated that way, so there's no threshold for popularity and no special kind of car.
+- **May a step touch more than the oldest car?** Here it also moves about a car's worth of wanted
+  objects from elsewhere in the oldest train, at most. Without that, a long chain holds up all
+  collection for a number of steps that grows with the square of its length.
 
 ## Rules that must always hold
 1. Anything that I can reach from a root keeps its contents and its links, however often it moves.
@@ -18,3 +21,16 @@
    object that was reclaimed.
 5. A call that's refused changes nothing.
 6. A world that stays the same size doesn't need more and more memory.
+
+## Other rules
+- An object's number of links and of bytes is fixed when it's created.
+- An unreachable object can be used, linked to or rooted until it's reclaimed, and all that it leads
+  to is still there. Linking to it or rooting it, even briefly, can put off its reclamation.
+- Each car's worth of new objects makes 12 steps due. At least one is always due, those that aren't
+  taken stay due, and extra steps earn no credit.
+- Empty cars and handle slots are kept for reuse, so a yard's memory doesn't shrink until it's dropped.
+- A step that needs a new car allocates it. Now and then a step doubles one of the lists of cars, and
+  that copy, of a small record for each car, is the only work in a step that grows with the world.
+- A yard has 2^32 - 1 handle slots, and each serves 2^31 - 1 objects in turn. When none is left,
+  `create` is refused.
+- A handle isn't tied to its yard. In another yard it may be refused, or name an unrelated object.
