@@ -12,7 +12,7 @@ const max_steps_per_tick = 20
 data Options {
   cities: Count = 100,  // the number of cities, each of 3,001 objects
   ticks: Count = 5000,  // how long the world runs
-  seed: Int = 1,
+  seed: Int = 1,        // chooses what happens
 }
 
 Options is cli.Cli

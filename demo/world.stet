@@ -23,7 +23,7 @@ const player_room = 0
 // A room, its owner and its items each hold the room's address, for `is_intact` to compare.
 const address_size = 8
 
-pub type Count = Size where it >= 1, "must be at least 1"
+pub type Count = Int where 1 <= it
 
 pub type World {
   pub yard: Yard = Yard.new(),

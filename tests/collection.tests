@@ -51,7 +51,8 @@ test "a reclaimed object's handle is refused, even after its memory is reused" {
   expect yard.link(room, next) == room
 }
 
-// The algorithm as it was first published never gets past the first train here.
+// This is the "futile collection" that can stall a train collector whose barrier forgets
+// references.
 test "moving the only reference to a train about doesn't hold up the garbage behind it" {
   var yard = Yard.new(room_size)
   ring = add_ring(edit yard, each(2, 3, 5))
