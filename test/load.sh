@@ -1,0 +1,17 @@
+#!/bin/sh
+# Plays the benchmark's game on the real yard and on the plain one, which have to answer alike.
+set -e
+mkdir -p tmp
+work=$(mktemp -d tmp/load.XXXXXX)
+trap 'rm -r "$work"' EXIT
+cp tests/plain.stet "$work"
+for file in game.stet main.stet; do
+  sed 's|^import railyard|import ./plain|' "bench/$file" > "$work/$file"
+done
+
+stet build bench/main.stet -o "$work/real"
+stet build "$work/main.stet" -o "$work/plain"
+"$work/real" --ticks 1500 > "$work/real.txt"
+"$work/plain" --ticks 1500 > "$work/plain.txt" 2> /dev/null
+cat "$work/real.txt"
+diff "$work/plain.txt" "$work/real.txt"

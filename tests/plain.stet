@@ -1,0 +1,90 @@
+// A plain version of the yard, with the same calls. Nothing in it moves, and only `collect_all`
+// reclaims anything, by tracing the whole graph. The tests compare the real yard's answers with it.
+import railyard { Refusal }
+
+pub type CarSize = railyard.CarSize
+
+pub const default_car_size = 16 * 1024
+
+// The object's position in the list of all that were ever created.
+pub type Handle = Int
+
+data Object { links: List<Handle?>, contents: List<u8>, root_count: Int = 0 }
+
+pub type Yard { car_size: CarSize, objects: List<Object?> = [], debt: Int = 0 }
+
+pub fn Yard.new(car_size: CarSize = default_car_size) -> Yard { Yard { car_size } }
+
+pub fn Yard.create(edit self, links: Size = 0, bytes: Size = 0) -> Handle fails Refusal {
+  size = 12 + 4 * links + bytes
+  if size > @car_size { fail :too_large(size, @car_size) }
+  @debt += 12 * size
+  @objects.push(Object { links: List.filled(links, none), contents: List.filled(bytes, 0) })
+  @objects.size - 1
+}
+
+pub fn Yard.has(self, handle: Handle) -> Bool { @objects[handle] is not none }
+
+pub fn Yard.contents(self, handle: Handle) -> edit [u8] fails Refusal {
+  @object(handle).contents[..]
+}
+
+pub fn Yard.link_count(self, handle: Handle) -> Size fails Refusal { @object(handle).links.size }
+
+pub fn Yard.link(self, source: Handle, index: Int) -> Handle? fails Refusal {
+  @check_link(source, index)
+  @object(source).links[index]
+}
+
+pub fn Yard.set_link(edit self, source: Handle, index: Int, target: Handle?) fails Refusal {
+  @check_link(source, index)
+  if target is some(handle) and not @has(handle) { fail :reclaimed }
+  @object(source).links[index] = target
+}
+
+pub fn Yard.add_root(edit self, handle: Handle) fails Refusal { @object(handle).root_count += 1 }
+
+pub fn Yard.remove_root(edit self, handle: Handle) fails Refusal {
+  if @object(handle).root_count == 0 { fail :not_a_root }
+  @object(handle).root_count -= 1
+}
+
+pub fn Yard.step(edit self) { @debt = max(@debt - @car_size, 0) }
+
+pub fn Yard.steps_due(self) -> Int { max(@debt / @car_size, 1) }
+
+pub fn Yard.collect_all(edit self) {
+  for handle, is_reachable in @reachable() {
+    if not is_reachable { @objects[handle] = none }
+  }
+}
+
+pub fn Yard.object_count(self) -> Size { @objects.count(object => object is not none) }
+
+pub fn Yard.car_count(self) -> Size { 0 }
+
+// Says for each handle whether a root leads to it.
+pub fn Yard.reachable(self) -> List<Bool> {
+  var seen = List.filled(@objects.size, false), pending = List<Handle>()
+  for handle, object in @objects {
+    if (object?.root_count else 0) > 0 { pending.push(handle) }
+  }
+
+  while pending.pop() is some(handle) {
+    if not seen[handle] and @objects[handle] is some(object) {
+      seen[handle] = true
+      pending.extend(object.links.filter_map(link => link))
+    }
+  }
+
+  seen
+}
+
+fn Yard.object(self, handle: Handle) -> edit Object fails Refusal {
+  @objects[handle] else fail :reclaimed
+}
+
+fn Yard.check_link(self, source: Handle, index: Int) fails Refusal {
+  link_count = @link_count(source)
+  if not 0 <= index < link_count { fail :no_such_link(index, link_count) }
+}

@@ -1,0 +1,132 @@
+// Makes the same calls on a real yard and a plain one. These games are too large for model.tests,
+// which checks everything after each move, so they reach what only happens at scale.
+import railyard { Refusal }
+import random
+
+// `handles` has the real handle for each plain one.
+type Pair { real: railyard.Yard, plain: Yard, rng: random.Rng, handles: List<railyard.Handle> = [] }
+
+fn Pair.new(car_size: CarSize, seed: Int) -> Pair {
+  Pair { real: railyard.Yard.new(car_size), plain: Yard.new(car_size), rng: random.new(seed) }
+}
+
+fn refusal(call: fn() fails Refusal) -> Refusal? {
+  call() catch e { return e }
+  none
+}
+
+fn Pair.create(edit self, links: Size, bytes: Size) {
+  expected = refusal(() => { _ = @plain.create(links, bytes) })
+  expect refusal(() => @handles.push(@real.create(links, bytes))) == expected
+  if expected is not none { return }
+
+  newest = @handles.size - 1
+  @expect_same(newest)
+  contents = @rng.bytes(bytes)
+  @plain.contents(newest).copy_from(contents)
+  @real.contents(@handles[newest]).copy_from(contents)
+}
+
+fn Pair.set_link(edit self, source: Handle, index: Int, target: Handle?) {
+  real_target = target.map(handle => @handles[handle])
+  expected = refusal(() => @plain.set_link(source, index, target))
+  expect refusal(() => @real.set_link(@handles[source], index, real_target)) == expected
+}
+
+fn Pair.add_root(edit self, handle: Handle) {
+  expected = refusal(() => @plain.add_root(handle))
+  expect refusal(() => @real.add_root(@handles[handle])) == expected
+}
+
+fn Pair.remove_root(edit self, handle: Handle) {
+  expected = refusal(() => @plain.remove_root(handle))
+  expect refusal(() => @real.remove_root(@handles[handle])) == expected
+}
+
+// The real yard chooses when garbage goes, so the plain one follows it, once that's been checked.
+fn Pair.take_steps(edit self, count: Int) {
+  for _ in 0..count {
+    expect @real.steps_due() == @plain.steps_due()
+    count_before = @real.object_count()
+    step = @real.step()
+    @plain.step()
+    expect step.moved_bytes < 3 * @plain.car_size
+    expect step.reclaimed_objects == count_before - @real.object_count()
+  }
+
+  for handle, is_reachable in @plain.reachable() {
+    if not @real.has(@handles[handle]) {
+      expect not is_reachable
+      @plain.objects[handle] = none
+    }
+  }
+
+  @expect_all_same()
+}
+
+fn Pair.collect_all(edit self) {
+  @real.collect_all()
+  @plain.collect_all()
+  @expect_all_same()
+}
+
+fn Pair.expect_all_same(self) {
+  expect @real.object_count() == @plain.object_count()
+  for handle in 0..@handles.size { @expect_same(handle) }
+}
+
+fn Pair.expect_same(self, handle: Handle) {
+  real = @handles[handle]
+  expect @real.has(real) == @plain.has(handle)
+  if not @plain.has(handle) { return }
+  expect @real.contents(real) == @plain.contents(handle)
+  expect @real.link_count(real) == @plain.link_count(handle)
+  for index in 0..@plain.link_count(handle) {
+    target = @plain.link(handle, index)
+    expect @real.link(real, index) == target.map(at => @handles[at])
+    if target is some(at) { expect @plain.has(at) }
+  }
+}
+
+// Any object that was ever created, though usually a recent one.
+fn Pair.any_object(edit self) -> Handle {
+  span = if @rng.below(4) == 0 { @handles.size } else { min(@handles.size, 60) }
+  @handles.size - 1 - @rng.below(span)
+}
+
+fn Pair.play(edit self) {
+  match @rng.below(100) {
+    0 => @create(@rng.below(40), @rng.below(300))
+    1..=15 => @create(@rng.below(5), @rng.below(20))
+    16 => @add_root(@any_object())
+    17..=24 => @remove_root(@any_object())
+    25..=27 => @set_link(@any_object(), @rng.below(4), none)
+    28..=33 => @set_link(@any_object(), @rng.below(41) - 1, @any_object())
+    else => @set_link(@any_object(), @rng.below(4), @any_object())
+  }
+}
+
+test "a yard gives the plain one's answers in a large game" (seed: u32, scale: u8) {
+  var pair = Pair.new((48 + Int(seed) % 48) << (scale % 7), seed)
+  pair.create(4, 0)
+  for _ in 0..12 {
+    for _ in 0..pair.rng.below(1500) { pair.play() }
+    pair.take_steps(1 + pair.rng.below(pair.real.steps_due()))
+  }
+
+  pair.collect_all()
+}
+
+test "they agree on objects whose counts are near a power of two" {
+  count = (1 << each(3, 7, 8, 16)) + each(-2, -1, 0, 1)
+  (links, bytes) = each((count, 3), (3, count))
+  var pair = Pair.new(300_000, 1)
+  for _ in 0..2 { pair.create(2, 5) }
+  pair.create(links, bytes)
+  pair.create(2, 5)
+  pair.add_root(0)
+  pair.set_link(0, 1, 2)
+  for index in [-1, links - 1, links] { pair.set_link(2, index, 3) }
+  pair.collect_all()
+  expect pair.real.object_count() == 3
+}
