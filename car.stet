@@ -59,21 +59,9 @@ fn Car.claim_room(edit self, size: Int) -> Offset {
   replace(edit @used, u32(@used + size))
 }
 
-// Empties the car, and calls `discard` with each object that was still in it.
-pub fn Car.clear(edit self, discard: fn(ObjectId)) {
-  @each_object((id, _) => discard(id))
-  @used = 0
-}
+pub fn Car.clear(edit self) { @used = 0 }
 
-// Calls `visit` with the id of each object in the car, and with the id in each of its links.
-pub fn Car.each_id(self, visit: fn(ObjectId)) {
-  @each_object((id, at) => {
-    visit(id)
-    for index in 0..@link_count(at) { visit(@link(at, index)) }
-  })
-}
-
-fn Car.each_object(self, visit: fn(ObjectId, Offset)) {
+pub fn Car.each_object(self, visit: fn(ObjectId, Offset)) {
   var at: Offset = 0
   while at < @used {
     id = @bytes.load_le32(at)

@@ -1,6 +1,7 @@
 fn clear_and_list(edit car: Car) -> List<ObjectId> {
   var ids = List<ObjectId>()
-  car.clear(id => ids.push(id))
+  car.each_object((id, _) => ids.push(id))
+  car.clear()
   ids
 }
 
@@ -37,7 +38,7 @@ test "a new object shows nothing of the one that was there before" {
   before = car.add(1, 1, 4)
   car.set_link(before, 0, 9)
   car.contents(before).fill(0xff)
-  car.clear(_ => {})
+  car.clear()
 
   at = car.add(2, 1, 4)
   expect car.link(at, 0) == no_object and car.contents(at) == [0, 0, 0, 0]

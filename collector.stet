@@ -24,10 +24,11 @@ pub fn Yard.step(edit self) -> ignorable Step {
   (action, moved_bytes) = if @trains.has_scrap() {
     @trains.recycle_scrap(id => @objects.remove(id))
     (Action.recycled_car, 0)
-  } else if @trains.wanted_car() is not none {
+  } else if @trains.is_oldest_wanted() {
     (Action.emptied_car, @empty_oldest_car())
   } else {
     @trains.drop_oldest()
+    @known_leaving.clear()
     (Action.dropped_train, 0)
   }
 
@@ -45,56 +46,88 @@ pub fn Yard.collect_all(edit self) {
   while @trains.oldest <= last or @trains.has_scrap() { @step() }
 }
 
-// Returns the number of bytes moved. A moved object's links pass through the barrier, which adds
-// its neighbours in this car to the remembered set, so that set is also the list of what's left to
-// trace.
+// Returns the number of bytes moved.
 fn Yard.empty_oldest_car(edit self) -> Int {
   car = @trains.uncouple_oldest_car()
+  var waiting = List<ObjectId>()
+  @trains.body(car).each_object((id, _) => {
+    @objects.prefetch(id)
+    waiting.push(id)
+  })
 
-  // A step mostly waits for handle table entries, so it asks for them all before it needs any.
-  @trains.body(car).each_id(id => @objects.prefetch(id))
+  var left = 0, stayed = 0, reclaimed = 0
+  waiting.retain(id => {
+    is_leaving = marks.is_leaving(@marks[id])
+    if is_leaving { left += @move(id) }
+    not is_leaving
+  })
 
-  var left = 0, stayed = 0
-  while @trains.take_leaving(car) is some(id) { left += @move(id) }
-  while @trains.take_staying(car) is some(id) {
-    // An object that a later train wanted too has already left.
-    if @place(id).car == car { stayed += @move(id) }
+  // A link to an object is remembered unless it comes from in front. So taken in order, an object
+  // that's still unwanted when its turn comes has no link to it from any that remains.
+  for id in waiting {
+    if marks.is_leaving(@marks[id]) {
+      left += @move(id)
+    } else if marks.is_wanted(@marks[id]) {
+      stayed += @move(id)
+    } else {
+      reclaimed += @size_of(id)
+      @objects.remove(id)
+      @trains.count_reclaimed()
+    }
   }
 
-  @trains.recycle_uncoupled(car, id => @objects.remove(id))
-  left + stayed + @leave_early(stayed)
+  @trains.recycle(car)
+  progress = left + reclaimed
+  is_stalling = progress * 4 < @trains.car_size
+  left + stayed + if is_stalling { @leave_early(@trains.car_size - progress) } else { 0 }
 }
 
-// Makes up for the bytes that only went to the back of the oldest train, by moving as many out of
-// it from other cars. Otherwise a chain that points towards the front would give up one car for
-// each lap of its train, and a train of n cars would take n * n / 2 steps. Returns the bytes moved.
+// Makes up for a car that did little to shorten the oldest train, by moving about `bytes` out of it
+// from other cars. Otherwise a chain that points towards the front would give up one car for each
+// lap of its train, and a train of n cars would take n * n / 2 steps. Returns the bytes moved.
 fn Yard.leave_early(edit self, bytes: Int) -> Int {
-  var moved = 0
-  while moved < bytes and @trains.wanted_car() is some(car) {
-    moved += @move(
-      @trains.take_leaving(car) else panic("a wanted car has an object that's leaving")
-    )
+  var moved = 0, skipped = 0, has_surveyed = false
+  while moved + skipped * link_size < bytes and @trains.is_oldest_wanted() {
+    if @known_leaving.pop() is some(id) {
+      is_leaving =
+        marks.is_leaving(@marks[id]) and marks.track(@marks[id]) == @trains.oldest_track()
+      if is_leaving { moved += @move(id) } else { skipped += 1 }
+    } else {
+      if has_surveyed { break }
+      @survey()
+      has_surveyed = true
+    }
   }
 
   moved
 }
 
+// Looks in one more car for objects that were already leaving when their train became the oldest.
+fn Yard.survey(edit self) {
+  car = @trains.next_unsurveyed_car() else return
+  @trains.body(car).each_object((id, _) => {
+    if marks.is_leaving(@marks[id]) { @known_leaving.push(id) }
+  })
+}
+
 // Moves a survivor to the back of the train that wants it, and returns its size.
 fn Yard.move(edit self, id: ObjectId) -> Int {
-  edit object = @objects.entry(id)
-  is_root = object.root_count > 0
-  size = @trains.body(object.place.car).size_of(object.place.offset)
-  place = @trains.move(object.place, if is_root { @trains.newest() } else { object.wanted_by })
-  object.place = place
+  mark = @marks[id]
+  track = if marks.is_root(mark) { @trains.newest_track() } else { marks.wanted_by(mark) }
+  place = @trains.move(@place(id), track)
+  @objects.entry(id) = place
 
-  // No car that links to it is behind it now.
-  object.wanted_by = no_train
+  // Nothing that links to it is behind it now.
+  @marks[id] = marks.unwanted(track)
 
-  if is_root { @remember_root(id) }
+  if marks.is_root(mark) { @remember_root(id) }
   for index in 0..@trains.body(place.car).link_count(place.offset) {
-    target = @trains.body(place.car).link(place.offset, index)
-    if target != no_object { @remember_link(place.car, target) }
+    @remember(track, @trains.body(place.car).link(place.offset, index))
   }
 
-  size
+  @size_of(id)
+}
+
+fn Yard.size_of(self, id: ObjectId) -> Int {
+  @trains.body(@place(id).car).size_of(@place(id).offset)
 }

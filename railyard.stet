@@ -4,9 +4,10 @@ pub module
 
 part barrier, collector
 
-import ./car { ObjectId, no_object, object_size }
+import ./car { ObjectId, link_size, no_object, object_size }
 import ./handles { HandleTable }
-import ./trains { CarId, Place, TrainNumber, Trains, no_train }
+import ./marks { Mark, Track }
+import ./trains { Place, Trains }
 
 pub type Handle = handles.Handle
 
@@ -35,19 +36,19 @@ pub Refusal is Shown {
   }
 }
 
-// What the handle table holds for each object.
-data Object {
-  place: Place,
-  root_count: Size = 0,
-
-  // The newest train that has referred to the object from a later car, since the object last moved.
-  wanted_by: TrainNumber = no_train,
-}
-
 // A heap of objects. Each has a fixed number of links to other objects, and of bytes of contents.
 pub type Yard {
-  objects: HandleTable<Object>,
+  objects: HandleTable<Place>,
   trains: Trains,
+
+  // There's one for each id.
+  marks: List<Mark> = [marks.unchanging],
+
+  // An object's first root is in its mark, and any more are counted here.
+  extra_roots: Map<ObjectId, Int> = Map(),
+
+  // Objects that were found to be leaving the oldest train. Some may have left since.
+  known_leaving: List<ObjectId> = [],
 
   // The collection that new objects have called for, in bytes. A step pays off one car's size.
   debt: Int = 0,
@@ -55,8 +56,7 @@ pub type Yard {
 
 // Smaller cars make shorter steps, but each object has to fit in one car.
 pub fn Yard.new(car_size: CarSize = default_car_size) -> Yard {
-  filler = Object { place: Place { car: 0, offset: 0 } }
-  Yard { objects: HandleTable.new(filler), trains: Trains.new(car_size) }
+  Yard { objects: HandleTable.new(Place { car: 0, offset: 0 }), trains: Trains.new(car_size) }
 }
 
 // Makes an object whose links are empty and whose contents are zero. In its car it takes 12 bytes,
@@ -66,7 +66,10 @@ pub fn Yard.create(edit self, links: Size = 0, bytes: Size = 0) -> Handle fails 
   if size > @trains.car_size { fail :too_large(size, @trains.car_size) }
   id = @objects.next_id() else fail :out_of_handles
   @debt += size * steps_per_new_car
-  @objects.add(Object { place: @trains.add(id, links, bytes) })
+  place = @trains.add(id, links, bytes)
+  mark = marks.unwanted(@trains.newest_track())
+  if id == @marks.size { @marks.push(mark) } else { @marks[id] = mark }
+  @objects.add(place)
 }
 
 // Whether the object is still there. An unreachable one is until a step reclaims it, and until then
@@ -96,22 +99,24 @@ pub fn Yard.set_link(edit self, source: Handle, index: Int, target: Handle?) fai
   place = @place_with_link(source, index)
   id = if target is some(handle) { @resolve(handle) } else { no_object }
   @trains.body(place.car).set_link(place.offset, index, id)
-  if id != no_object { @remember_link(place.car, id) }
+  @remember(marks.track(@marks[@resolve(source)]), id)
 }
 
 // Keeps an object alive, along with all that its links lead to. Roots are counted, so an object
 // that was added twice has to be removed twice.
 pub fn Yard.add_root(edit self, handle: Handle) fails Refusal {
   id = @resolve(handle)
-  @objects.entry(id).root_count += 1
-  @remember_root(id)
+  if marks.is_root(@marks[id]) { @extra_roots.increment(id) } else { @remember_root(id) }
 }
 
 pub fn Yard.remove_root(edit self, handle: Handle) fails Refusal {
   id = @resolve(handle)
-  edit object = @objects.entry(id)
-  if object.root_count == 0 { fail :not_a_root }
-  object.root_count -= 1
+  if not marks.is_root(@marks[id]) { fail :not_a_root }
+  match @extra_roots.get(id) {
+    none => @marks[id] = marks.without_root(@marks[id])
+    some(1) => _ = @extra_roots.swap_remove(id)
+    some(count) => @extra_roots[id] = count - 1
+  }
 }
 
 // The number of objects that haven't been reclaimed, whether or not they're reachable.
@@ -124,14 +129,14 @@ pub fn Yard.car_count(self) -> Size { @trains.car_count() }
 // together, or the game could revive one whose neighbours had already gone.
 fn Yard.find(self, handle: Handle) -> ObjectId? {
   id = try @objects.find(handle)
-  if @trains.train_of(@place(id).car) >= @trains.oldest { id } else { none }
+  if marks.track(@marks[id]) == @trains.scrap_track() { none } else { id }
 }
 
 fn Yard.resolve(self, handle: Handle) -> ObjectId fails Refusal {
   @find(handle) else fail :reclaimed
 }
 
-fn Yard.place(self, id: ObjectId) -> Place { @objects.entry(id).place }
+fn Yard.place(self, id: ObjectId) -> Place { @objects.entry(id) }
 
 fn Yard.place_with_link(self, handle: Handle, index: Int) -> Place fails Refusal {
   place = @place(@resolve(handle))

@@ -41,36 +41,29 @@ test "roots are counted" {
   expect yard.remove_root(player) fails :not_a_root
 }
 
-fn Yard.car_of(self, handle: Handle) -> CarId { @place(@resolve(handle)).car }
+fn Yard.mark(self, handle: Handle) -> Mark { @marks[@resolve(handle)] }
 
-fn Yard.train_of(self, handle: Handle) -> TrainNumber { @trains.train_of(@car_of(handle)) }
+fn Yard.track(self, handle: Handle) -> Track { marks.track(@mark(handle)) }
 
-fn Yard.wanted_by(self, handle: Handle) -> TrainNumber {
-  @objects.entry(@resolve(handle)).wanted_by
+// The track of the newest train that's remembered to want the object.
+fn Yard.wanted_by(self, handle: Handle) -> Track? {
+  if marks.is_wanted(@mark(handle)) { marks.wanted_by(@mark(handle)) } else { none }
 }
 
-// The numbers of leaving and staying objects that are remembered for an object's car.
-fn Yard.remembered_with(self, handle: Handle) -> (Int, Int) {
-  remembered = @trains.remembered(@car_of(handle))
-  (remembered.leaving.size, remembered.staying.size)
-}
+fn Yard.leaving_with(self, handle: Handle) -> Int { @trains.leaving_count(@track(handle)) }
 
-test "the barrier remembers just the links that point to an older car" {
+test "the barrier remembers just the links that don't point to a newer train" {
   var yard = Yard.new(car_size: 16)
   rooms = List.filled_by(100, _ => yard.create(links: 1))
-  var second = 1
-  while yard.train_of(rooms[second - 1]) != yard.train_of(rooms[second]) { second += 1 }
+  far = rooms[99]
+  expect yard.track(rooms[98]) == yard.track(far) and yard.track(rooms[0]) != yard.track(far)
 
-  (front, back, far) = (rooms[second - 1], rooms[second], rooms[99])
-  for target in [front, back, far] {
-    yard.set_link(front, 0, target)
-    expect yard.remembered_with(target) == (0, 0)
-  }
-
-  yard.set_link(back, 0, front)
-  expect yard.remembered_with(front) == (0, 1) and yard.wanted_by(front) == yard.train_of(back)
-  yard.set_link(far, 0, front)
-  expect yard.remembered_with(front) == (1, 1) and yard.wanted_by(front) == yard.train_of(far)
+  yard.set_link(rooms[0], 0, far)
+  expect yard.wanted_by(far) is none
+  yard.set_link(far, 0, rooms[98])
+  expect yard.wanted_by(rooms[98]) == yard.track(far) and yard.leaving_with(rooms[98]) == 0
+  yard.set_link(far, 0, rooms[0])
+  expect yard.wanted_by(rooms[0]) == yard.track(far) and yard.leaving_with(rooms[0]) == 1
 }
 
 test "a popular object is remembered once, for the newest train that links to it" {
@@ -78,5 +71,5 @@ test "a popular object is remembered once, for the newest train that links to it
   sun = yard.create(bytes: 52)
   rooms = List.filled_by(5000, _ => yard.create(links: 1))
   for room in rooms + rooms.reversed() { yard.set_link(room, 0, sun) }
-  expect yard.remembered_with(sun) == (1, 0) and yard.wanted_by(sun) == yard.train_of(rooms[4999])
+  expect yard.leaving_with(sun) == 1 and yard.wanted_by(sun) == yard.track(rooms[4999])
 }
