@@ -19,10 +19,10 @@ pub data Step { action: Action, moved_bytes: Size, reclaimed_objects: Size }
 
 // Does one small piece of collection. Any object that no root leads to may be reclaimed by it.
 pub fn Yard.step(edit self) -> ignorable Step {
-  @debt = max(@debt - @trains.car_size, 0)
+  @debt = max(@debt - @car_size(), 0)
   count_before = @object_count()
-  (action, moved_bytes) = if @trains.has_scrap() {
-    @trains.recycle_scrap(id => @objects.remove(id))
+  (action, moved_bytes) = if @trains.has_scrap {
+    @recycle_scrap()
     (Action.recycled_car, 0)
   } else if @trains.is_oldest_wanted() {
     (Action.emptied_car, @empty_oldest_car())
@@ -37,20 +37,26 @@ pub fn Yard.step(edit self) -> ignorable Step {
 
 // How many steps would keep pace with the objects that have been created. It's at least 1, since a
 // game can abandon things without creating any. Steps that a tick has no time for stay due.
-pub fn Yard.steps_due(self) -> Int { max(@debt / @trains.car_size, 1) }
+pub fn Yard.steps_due(self) -> Int { max(@debt / @car_size(), 1) }
 
 // Steps until all that's unreachable has been reclaimed. This stops the world, so it's for tests,
 // loading screens and the like.
 pub fn Yard.collect_all(edit self) {
   last = @trains.newest() + 1
-  while @trains.oldest <= last or @trains.has_scrap() { @step() }
+  while @trains.oldest <= last or @trains.has_scrap { @step() }
+}
+
+fn Yard.recycle_scrap(edit self) {
+  car = @trains.uncouple_scrap()
+  @trains.cars.each_object(car, (id, _) => @objects.remove(id))
+  @trains.cars.give_back(car)
 }
 
 // Returns the number of bytes moved.
 fn Yard.empty_oldest_car(edit self) -> Int {
   car = @trains.uncouple_oldest_car()
   var waiting = List<ObjectId>()
-  @trains.body(car).each_object((id, _) => {
+  @trains.cars.each_object(car, (id, _) => {
     @objects.prefetch(id)
     waiting.push(id)
   })
@@ -76,10 +82,10 @@ fn Yard.empty_oldest_car(edit self) -> Int {
     }
   }
 
-  @trains.recycle(car)
+  @trains.cars.give_back(car)
   progress = left + reclaimed
-  is_stalling = progress * 4 < @trains.car_size
-  left + stayed + if is_stalling { @leave_early(@trains.car_size - progress) } else { 0 }
+  is_stalling = progress * 4 < @car_size()
+  left + stayed + if is_stalling { @leave_early(@car_size() - progress) } else { 0 }
 }
 
 // Makes up for a car that did little to shorten the oldest train, by moving about `bytes` out of it
@@ -105,7 +111,7 @@ fn Yard.leave_early(edit self, bytes: Int) -> Int {
 // Looks in one more car for objects that were already leaving when their train became the oldest.
 fn Yard.survey(edit self) {
   car = @trains.next_unsurveyed_car() else return
-  @trains.body(car).each_object((id, _) => {
+  @trains.cars.each_object(car, (id, _) => {
     if marks.is_leaving(@marks[id]) { @known_leaving.push(id) }
   })
 }
@@ -114,20 +120,15 @@ fn Yard.survey(edit self) {
 fn Yard.move(edit self, id: ObjectId) -> Int {
   mark = @marks[id]
   track = if marks.is_root(mark) { @trains.newest_track() } else { marks.wanted_by(mark) }
-  place = @trains.move(@place(id), track)
-  @objects.entry(id) = place
+  at = @trains.move(@objects.slot(id).address, track)
+  @objects.move(id, at)
 
   // Nothing that links to it is behind it now.
   @marks[id] = marks.unwanted(track)
 
   if marks.is_root(mark) { @remember_root(id) }
-  for index in 0..@trains.body(place.car).link_count(place.offset) {
-    @remember(track, @trains.body(place.car).link(place.offset, index))
-  }
-
+  for index in 0..@trains.cars.link_count(at) { @remember(track, @trains.cars.link(at, index)) }
   @size_of(id)
 }
 
-fn Yard.size_of(self, id: ObjectId) -> Int {
-  @trains.body(@place(id).car).size_of(@place(id).offset)
-}
+fn Yard.size_of(self, id: ObjectId) -> Int { @trains.cars.size_of(@objects.slot(id).address) }

@@ -1,25 +1,25 @@
-fn remove(edit handles: HandleTable<Int>, handle: Handle) {
+fn remove(edit handles: HandleTable, handle: Handle) {
   handles.remove(handles.find(handle) else panic("the handle was already removed"))
 }
 
 test "a handle doesn't find the object that takes its slot" {
-  var handles = HandleTable<Int>.new(0)
-  first = handles.add(1)
+  var handles = HandleTable.new()
+  first = handles.add(1, 0, 0)
   remove(edit handles, first)
   expect handles.find(first) is none
 
-  second = handles.add(2)
+  second = handles.add(2, 0, 0)
   expect second.id == first.id and second != first
   expect handles.find(first) is none
-  expect handles.find(second) is some(id) and handles.entry(id) == 2
+  expect handles.find(second) is some(id) and handles.slot(id).address == 2
 }
 
 test "vacant slots are all used before the table grows" {
-  var handles = HandleTable<Int>.new(0)
+  var handles = HandleTable.new()
   for _ in 0..10 {
-    added = List.filled_by(5, number => handles.add(number))
+    added = List.filled_by(5, number => handles.add(number, 0, 0))
     for number, handle in added {
-      expect handle.id != no_object and handles.entry(handle.id) == number
+      expect handle.id != no_object and handles.slot(handle.id).address == number
       remove(edit handles, handle)
     }
   }
@@ -29,12 +29,12 @@ test "vacant slots are all used before the table grows" {
 }
 
 test "a slot is retired before its generation can wrap around" {
-  var handles = HandleTable<Int>.new(0)
-  remove(edit handles, handles.add(1))
+  var handles = HandleTable.new()
+  remove(edit handles, handles.add(1, 0, 0))
   handles.slots[1].generation = last_generation - 2
 
-  last = handles.add(2)
+  last = handles.add(2, 0, 0)
   remove(edit handles, last)
-  expect last.id == 1 and handles.add(3).id == 2
+  expect last.id == 1 and handles.add(3, 0, 0).id == 2
   expect handles.find(last) is none
 }

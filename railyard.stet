@@ -4,15 +4,16 @@ pub module
 
 part barrier, collector
 
-import ./car { ObjectId, link_size, no_object, object_size }
-import ./handles { HandleTable }
+import hint
+import ./cars { Address, ObjectId, link_size, no_object, object_size }
+import ./handles { HandleTable, many }
 import ./marks { Mark, Track }
-import ./trains { Place, Trains }
+import ./trains { Trains }
 
 pub type Handle = handles.Handle
 
 // The number of bytes in a car, from 12 to 2^32 - 1.
-pub type CarSize = car.CarSize
+pub type CarSize = cars.CarSize
 
 pub const default_car_size = 16 * 1024
 
@@ -38,7 +39,7 @@ pub Refusal is Shown {
 
 // A heap of objects. Each has a fixed number of links to other objects, and of bytes of contents.
 pub type Yard {
-  objects: HandleTable<Place>,
+  objects: HandleTable,
   trains: Trains,
 
   // There's one for each id.
@@ -56,20 +57,21 @@ pub type Yard {
 
 // Smaller cars make shorter steps, but each object has to fit in one car.
 pub fn Yard.new(car_size: CarSize = default_car_size) -> Yard {
-  Yard { objects: HandleTable.new(Place { car: 0, offset: 0 }), trains: Trains.new(car_size) }
+  Yard { objects: HandleTable.new(), trains: Trains.new(car_size) }
 }
 
 // Makes an object whose links are empty and whose contents are zero. In its car it takes 12 bytes,
 // 4 more for each link, and its contents. To keep it, link to it or root it before the next step.
 pub fn Yard.create(edit self, links: Size = 0, bytes: Size = 0) -> Handle fails Refusal {
   size = object_size(links, bytes)
-  if size > @trains.car_size { fail :too_large(size, @trains.car_size) }
+  if size > @car_size() { fail :too_large(size, @car_size()) }
   id = @objects.next_id() else fail :out_of_handles
   @debt += size * steps_per_new_car
-  place = @trains.add(id, links, bytes)
+  at = @trains.add(size)
+  @trains.cars.write_blank(at, id, u32(links), u32(bytes))
   mark = marks.unwanted(@trains.newest_track())
   if id == @marks.size { @marks.push(mark) } else { @marks[id] = mark }
-  @objects.add(place)
+  @objects.add(at, u32(links), u32(bytes))
 }
 
 // Whether the object is still there. An unreachable one is until a step reclaims it, and until then
@@ -77,29 +79,36 @@ pub fn Yard.create(edit self, links: Size = 0, bytes: Size = 0) -> Handle fails 
 pub fn Yard.has(self, handle: Handle) -> Bool { @find(handle) is not none }
 
 // The object's own bytes and not a copy, so they can be changed in place.
-pub fn Yard.contents(self, handle: Handle) -> edit [u8] fails Refusal {
-  place = @place(@resolve(handle))
-  @trains.body(place.car).contents(place.offset)
+pub inline fn Yard.contents(self, handle: Handle) -> edit [u8] fails Refusal {
+  slot = @objects.slot(@resolve(handle))
+  at = slot.address
+  var link_count: u32 = slot.link_count, content_size: u32 = slot.content_size
+  if content_size == many {
+    hint.cold_path()
+    (link_count, content_size) = (@trains.cars.link_count(at), @trains.cars.content_size(at))
+  }
+
+  @trains.cars.contents(at, link_count, content_size)
 }
 
 pub fn Yard.link_count(self, handle: Handle) -> Size fails Refusal {
-  place = @place(@resolve(handle))
-  @trains.body(place.car).link_count(place.offset)
+  slot = @objects.slot(@resolve(handle))
+  if slot.link_count < many { slot.link_count } else { @trains.cars.link_count(slot.address) }
 }
 
 // Follows a link, or returns none if it's empty.
-pub fn Yard.link(self, source: Handle, index: Int) -> Handle? fails Refusal {
-  place = @place_with_link(source, index)
-  target = @trains.body(place.car).link(place.offset, index)
+pub inline fn Yard.link(self, source: Handle, index: Int) -> Handle? fails Refusal {
+  target = @trains.cars.link(@address_with_link(@resolve(source), index), index)
   if target == no_object { none } else { @objects.handle(target) }
 }
 
 // Points a link at `target`, or empties it if that's none.
-pub fn Yard.set_link(edit self, source: Handle, index: Int, target: Handle?) fails Refusal {
-  place = @place_with_link(source, index)
-  id = if target is some(handle) { @resolve(handle) } else { no_object }
-  @trains.body(place.car).set_link(place.offset, index, id)
-  @remember(marks.track(@marks[@resolve(source)]), id)
+pub inline fn Yard.set_link(edit self, source: Handle, index: Int, target: Handle?) fails Refusal {
+  source_id = @resolve(source)
+  at = @address_with_link(source_id, index)
+  target_id = if target is some(handle) { @resolve(handle) } else { no_object }
+  @trains.cars.set_link(at, index, target_id)
+  @remember(marks.track(@marks[source_id]), target_id)
 }
 
 // Keeps an object alive, along with all that its links lead to. Roots are counted, so an object
@@ -123,24 +132,29 @@ pub fn Yard.remove_root(edit self, handle: Handle) fails Refusal {
 pub fn Yard.object_count(self) -> Size { @trains.object_count }
 
 // The number of cars in use.
-pub fn Yard.car_count(self) -> Size { @trains.car_count() }
+pub fn Yard.car_count(self) -> Size { @trains.cars.in_use() }
+
+fn Yard.car_size(self) -> CarSize { @trains.cars.car_size }
 
 // A dropped train's objects keep their handles until their cars are recycled. They have to vanish
 // together, or the game could revive one whose neighbours had already gone.
-fn Yard.find(self, handle: Handle) -> ObjectId? {
+inline fn Yard.find(self, handle: Handle) -> ObjectId? {
   id = try @objects.find(handle)
-  if marks.track(@marks[id]) == @trains.scrap_track() { none } else { id }
+  if @trains.has_scrap and marks.track(@marks[id]) == @trains.scrap_track() { none } else { id }
 }
 
-fn Yard.resolve(self, handle: Handle) -> ObjectId fails Refusal {
+inline fn Yard.resolve(self, handle: Handle) -> ObjectId fails Refusal {
   @find(handle) else fail :reclaimed
 }
 
-fn Yard.place(self, id: ObjectId) -> Place { @objects.entry(id) }
+// The address of an object, which has to have a link with that index.
+inline fn Yard.address_with_link(self, id: ObjectId, index: Int) -> Address fails Refusal {
+  slot = @objects.slot(id)
+  if not 0 <= index < slot.link_count {
+    hint.cold_path()
+    link_count = @trains.cars.link_count(slot.address)
+    if not 0 <= index < link_count { fail :no_such_link(index, link_count) }
+  }
 
-fn Yard.place_with_link(self, handle: Handle, index: Int) -> Place fails Refusal {
-  place = @place(@resolve(handle))
-  link_count = @trains.body(place.car).link_count(place.offset)
-  if not 0 <= index < link_count { fail :no_such_link(index, link_count) }
-  place
+  slot.address
 }

@@ -1,0 +1,114 @@
+// A car is a fixed-size run of bytes, in which objects are laid end to end:
+//
+//     | id: u32 | link count: u32 | content size: u32 | links: u32 each | contents |
+//
+// A link holds its target's id, which stays the same when the target moves.
+//
+// All the cars share one list. That makes an object's place a single number, and a list that large
+// gets huge pages, which makes it much quicker to read at random.
+
+pub const header_size = 12
+pub const link_size = 4
+
+const link_count_at = 4
+const content_size_at = 8
+
+// A list that's made of zeros takes no memory until it's written, but one that grows does. So a
+// yard of huge cars starts with as many as it takes to collect a world that doesn't fill one.
+const huge_car_size = 1 << 20
+const first_huge_cars = 3
+
+// An object's position in the handle table.
+pub type ObjectId = u32
+
+// Stands for an empty link, and in a header for an object that has moved out.
+pub const no_object: ObjectId = 0
+
+// A position among the bytes of all the cars.
+pub type Address = Size
+
+// A car has room for at least a header, and each of its objects' counts fits in 32 bits.
+pub type CarSize = Int where header_size <= it <= 0xffff_ffff
+
+// The part of a car that objects have been put in.
+pub data Car { start: Address, end: Address }
+
+pub type Cars {
+  pub readonly car_size: CarSize,
+  bytes: List<u8> = [],
+  built: Size = 0,
+  spare: List<Address> = [],
+}
+
+pub fn object_size(link_count: Size, content_size: Size) -> Int {
+  header_size + link_count * link_size + content_size
+}
+
+pub fn Cars.new(car_size: CarSize) -> Cars { Cars { car_size } }
+
+pub fn Cars.in_use(self) -> Size { @built - @spare.size }
+
+pub fn Cars.take_empty(edit self) -> Car {
+  start = @spare.pop() else { @build() }
+  Car { start, end: start }
+}
+
+pub fn Cars.give_back(edit self, car: Car) { @spare.push(car.start) }
+
+fn Cars.build(edit self) -> Address {
+  if @built == 0 and @car_size >= huge_car_size {
+    @bytes = List.filled(first_huge_cars * @car_size, 0)
+  }
+
+  @built += 1
+  @bytes.grow_to(@built * @car_size, 0)
+  (@built - 1) * @car_size
+}
+
+// Writes an object whose links are empty and whose contents are zero.
+pub fn Cars.write_blank(edit self, at: Address, id: ObjectId, link_count: u32, content_size: u32) {
+  edit object = @bytes[at..at + object_size(link_count, content_size)]
+  object.fill(0)
+  object.store_le32(0, id)
+  object.store_le32(link_count_at, link_count)
+  object.store_le32(content_size_at, content_size)
+}
+
+pub fn Cars.move(edit self, from: Address, to: Address) {
+  @bytes.copy_items(from, to, @size_of(from))
+
+  // The sizes stay behind, so that `each_object` can step over the gap.
+  @bytes.store_le32(from, no_object)
+}
+
+// Calls `visit` with each object that's still in the car.
+pub fn Cars.each_object(self, car: Car, visit: fn(ObjectId, Address)) {
+  var at: Address = car.start
+  while at < car.end {
+    id = @bytes.load_le32(at)
+    if id != no_object { visit(id, at) }
+    at += @size_of(at)
+  }
+}
+
+pub fn Cars.size_of(self, at: Address) -> Int { object_size(@link_count(at), @content_size(at)) }
+
+pub fn Cars.link_count(self, at: Address) -> u32 { @bytes.load_le32(at + link_count_at) }
+
+pub fn Cars.content_size(self, at: Address) -> u32 { @bytes.load_le32(at + content_size_at) }
+
+pub fn Cars.link(self, at: Address, index: Size) -> ObjectId {
+  @bytes.load_le32(link_at(at, index))
+}
+
+pub fn Cars.set_link(edit self, at: Address, index: Size, target: ObjectId) {
+  @bytes.store_le32(link_at(at, index), target)
+}
+
+// The caller gives the counts, since it can usually get them without waiting for the header.
+pub fn Cars.contents(self, at: Address, link_count: u32, content_size: u32) -> edit [u8] {
+  start = link_at(at, link_count)
+  @bytes[start..start + content_size]
+}
+
+fn link_at(at: Address, index: Size) -> Int { at + header_size + index * link_size }

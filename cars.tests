@@ -1,0 +1,61 @@
+// Adds a blank object at the end of a car.
+fn Cars.add(edit self, edit car: Car, id: ObjectId, link_count: u32, content_size: u32) -> Address {
+  @write_blank(car.end, id, link_count, content_size)
+  replace(edit car.end, car.end + object_size(link_count, content_size))
+}
+
+fn Cars.contents_at(self, at: Address) -> edit [u8] {
+  @contents(at, @link_count(at), @content_size(at))
+}
+
+fn Cars.ids(self, car: Car) -> List<ObjectId> {
+  var ids = List<ObjectId>()
+  @each_object(car, (id, _) => ids.push(id))
+  ids
+}
+
+test "an object keeps its links and contents in another car" (
+  links: List<u32>,
+  contents: List<u8>,
+) {
+  size = object_size(links.size, contents.size)
+  var cars = Cars.new(size + 13)
+  var second = cars.take_empty(), first = cars.take_empty()
+  _ = cars.add(edit second, 1, 0, 1)
+  at = cars.add(edit first, 2, u32(links.size), u32(contents.size))
+  for index, target in links { cars.set_link(at, index, target) }
+  cars.contents_at(at).copy_from(contents)
+
+  moved = second.end
+  cars.move(at, moved)
+  second.end += size
+  expect List.filled_by(cars.link_count(moved), index => cars.link(moved, index)) == links
+  expect cars.contents_at(moved) == contents
+  expect cars.ids(second) == [1, 2] and cars.ids(first) == []
+}
+
+test "a walk through a car passes over the objects that moved out" {
+  var cars = Cars.new(100)
+  var car = cars.take_empty(), other = cars.take_empty()
+  _ = cars.add(edit car, 1, 2, 3)
+  middle = cars.add(edit car, 2, 1, 7)
+  _ = cars.add(edit car, 3, 0, 0)
+  cars.move(middle, other.start)
+  expect cars.ids(car) == [1, 3]
+
+  cars.give_back(car)
+  expect cars.in_use() == 1 and cars.take_empty() == Car { start: car.start, end: car.start }
+}
+
+test "a new object shows nothing of the one that was there before" {
+  var cars = Cars.new(20)
+  var car = cars.take_empty()
+  before = cars.add(edit car, 1, 1, 4)
+  cars.set_link(before, 0, 9)
+  cars.contents_at(before).fill(0xff)
+  cars.give_back(car)
+
+  car = cars.take_empty()
+  at = cars.add(edit car, 2, 1, 4)
+  expect at == before and cars.link(at, 0) == no_object and cars.contents_at(at) == [0, 0, 0, 0]
+}
