@@ -14,23 +14,139 @@
 // that train at the front forever, and no garbage behind it would be reached. As it is, a
 // remembered object has to leave the train, at the price of one needless move if it has died in the
 // meantime.
+//
+// Links wait in a queue, and are marked a few hundred at a time by a loop that has no branch to
+// mispredict. Whoever asks whether an object is wanted has to call `flush` first.
 
-part of railyard
+import hint
+import ./cars { ObjectId, no_object }
+import ./marks { Mark, Track, track_count }
 
-// Notes that the train on `source` refers to `target`, which may be `no_object`.
-fn Yard.remember(edit self, source: Track, target: ObjectId) {
-  mark = @marks[target]
-  raised = marks.wanted_from(mark, source)
-  @marks[target] = raised
-  if marks.is_leaving(raised) and not marks.is_leaving(mark) {
-    @trains.count_leaving(marks.track(mark))
-    if marks.track(mark) == @trains.oldest_track() { @known_leaving.push(target) }
+const queue_capacity = 512
+
+// For each source track and mark, the low byte is the new mark, and the high byte is 1 if that
+// starts its object leaving.
+const outcomes: [[u16; 256]; track_count] = tabulate_outcomes()
+
+fn tabulate_outcomes() -> [[u16; 256]; track_count] {
+  var rows = [[u16(0); 256]; track_count]
+  for source in 0..track_count {
+    for mark in 0..256 {
+      raised = marks.wanted_from(u8(mark), source)
+      starts_leaving = marks.is_leaving(raised) and not marks.is_leaving(u8(mark))
+      rows[source][mark] = u16(raised) | if starts_leaving { 0x100 } else { 0 }
+    }
   }
+
+  rows
+}
+
+type QueueSize = Int where 0 <= it <= queue_capacity
+
+pub type Barrier {
+  // There's one for each id.
+  marks: List<Mark> = [marks.unchanging],
+
+  // Each waiting link's target, and its source's track or mark.
+  targets: [ObjectId; queue_capacity] = [no_object; queue_capacity],
+  sources: [u8; queue_capacity] = [0; queue_capacity],
+  queued: QueueSize = 0,
+
+  // How many objects a later train or a root wants from each track's train.
+  leaving_counts: [Int; track_count] = [0; track_count],
+
+  // Objects that were found to be leaving the oldest train. Some may have left since.
+  known_leaving: List<ObjectId> = [],
+  oldest: Track = 0,
+}
+
+pub fn Barrier.new() -> Barrier { Barrier {} }
+
+pub fn Barrier.mark(self, id: ObjectId) -> Mark { @marks[id] }
+
+// Forgets all about an object that has just joined the back of a train, where nothing is behind it.
+pub fn Barrier.reset(edit self, id: ObjectId, track: Track) { @marks[id] = marks.unwanted(track) }
+
+// Does the same for a new object, whose id may be new too.
+pub fn Barrier.add(edit self, id: ObjectId, track: Track) {
+  if id == @marks.size { @marks.push(0) }
+  @reset(id, track)
+}
+
+// Notes that `source` links to `target`, which may be `no_object`.
+pub inline fn Barrier.remember_link(edit self, source: ObjectId, target: ObjectId) {
+  @enqueue(@marks[source], target)
 }
 
 // A root counts as a link from the next train. That may not exist yet, but will by the time that
 // the object's own train is the oldest.
-fn Yard.remember_root(edit self, id: ObjectId) {
+pub fn Barrier.add_root(edit self, id: ObjectId) {
   @marks[id] = marks.with_root(@marks[id])
-  @remember(marks.track_after(marks.track(@marks[id]), 1), id)
+  @enqueue(u8(marks.track_after(marks.track(@marks[id]), 1)), id)
 }
+
+pub fn Barrier.remove_root(edit self, id: ObjectId) { @marks[id] = marks.without_root(@marks[id]) }
+
+inline fn Barrier.enqueue(edit self, source: u8, target: ObjectId) {
+  if @queued == queue_capacity {
+    hint.cold_path()
+    @flush()
+  }
+
+  at = @queued
+  (@targets[at], @sources[at]) = (target, source)
+  @queued = at + 1
+}
+
+// Marks the targets of the links that are waiting.
+pub fn Barrier.flush(edit self) {
+  claim @queued == 0
+
+  hint.no_inline()
+
+  // The targets that start leaving are gathered at the front of the queue.
+  var started = 0
+  for at in 0..replace(edit @queued, 0) {
+    invariant 0 <= started <= at
+
+    target = @targets[at]
+    outcome = outcomes[marks.track(@sources[at])][@marks[target]]
+    @marks[target] = u8(outcome & 0xff)
+    @targets[started] = target
+    started += (outcome >> 8) & 1
+  }
+
+  var from_oldest = 0
+  for at in 0..started {
+    invariant 0 <= from_oldest <= at
+
+    target = @targets[at]
+    track = marks.track(@marks[target])
+    @leaving_counts[track] += 1
+    @targets[from_oldest] = target
+    from_oldest += Int(track == @oldest)
+  }
+
+  @known_leaving.extend(@targets[..from_oldest])
+}
+
+pub fn Barrier.leaving_count(self, track: Track) -> Int { @leaving_counts[track] }
+
+// Whether any object is leaving the oldest train. If none is, the train is dead.
+pub fn Barrier.is_oldest_wanted(self) -> Bool { @leaving_counts[@oldest] > 0 }
+
+// Notes that some objects have left the oldest train.
+pub fn Barrier.count_departures(edit self, count: Int) { @leaving_counts[@oldest] -= count }
+
+pub fn Barrier.set_oldest(edit self, track: Track) {
+  @oldest = track
+  @known_leaving.clear()
+}
+
+pub fn Barrier.is_leaving_oldest(self, id: ObjectId) -> Bool {
+  marks.is_leaving(@marks[id]) and marks.track(@marks[id]) == @oldest
+}
+
+pub fn Barrier.push_known_leaving(edit self, id: ObjectId) { @known_leaving.push(id) }
+
+pub fn Barrier.pop_known_leaving(edit self) -> ObjectId? { @known_leaving.pop() }

@@ -20,15 +20,16 @@ pub data Step { action: Action, moved_bytes: Size, reclaimed_objects: Size }
 // Does one small piece of collection. Any object that no root leads to may be reclaimed by it.
 pub fn Yard.step(edit self) -> ignorable Step {
   @debt = max(@debt - @car_size(), 0)
+  @barrier.flush()
   count_before = @object_count()
   (action, moved_bytes) = if @trains.has_scrap {
     @recycle_scrap()
     (Action.recycled_car, 0)
-  } else if @trains.is_oldest_wanted() {
+  } else if @barrier.is_oldest_wanted() {
     (Action.emptied_car, @empty_oldest_car())
   } else {
     @trains.drop_oldest()
-    @known_leaving.clear()
+    @barrier.set_oldest(@trains.oldest_track())
     (Action.dropped_train, 0)
   }
 
@@ -63,7 +64,7 @@ fn Yard.empty_oldest_car(edit self) -> Int {
 
   var left = 0, stayed = 0, reclaimed = 0
   waiting.retain(id => {
-    is_leaving = marks.is_leaving(@marks[id])
+    is_leaving = marks.is_leaving(@barrier.mark(id))
     if is_leaving { left += @move(id) }
     not is_leaving
   })
@@ -71,9 +72,10 @@ fn Yard.empty_oldest_car(edit self) -> Int {
   // A link to an object is remembered unless it comes from in front. So taken in order, an object
   // that's still unwanted when its turn comes has no link to it from any that remains.
   for id in waiting {
-    if marks.is_leaving(@marks[id]) {
+    if not marks.is_leaving(@barrier.mark(id)) { @barrier.flush() }
+    if marks.is_leaving(@barrier.mark(id)) {
       left += @move(id)
-    } else if marks.is_wanted(@marks[id]) {
+    } else if marks.is_wanted(@barrier.mark(id)) {
       stayed += @move(id)
     } else {
       reclaimed += @size_of(id)
@@ -82,6 +84,7 @@ fn Yard.empty_oldest_car(edit self) -> Int {
     }
   }
 
+  @barrier.flush()
   @trains.cars.give_back(car)
   progress = left + reclaimed
   is_stalling = progress * 4 < @car_size()
@@ -93,11 +96,10 @@ fn Yard.empty_oldest_car(edit self) -> Int {
 // lap of its train, and a train of n cars would take n * n / 2 steps. Returns the bytes moved.
 fn Yard.leave_early(edit self, bytes: Int) -> Int {
   var moved = 0, skipped = 0, has_surveyed = false
-  while moved + skipped * link_size < bytes and @trains.is_oldest_wanted() {
-    if @known_leaving.pop() is some(id) {
-      is_leaving =
-        marks.is_leaving(@marks[id]) and marks.track(@marks[id]) == @trains.oldest_track()
-      if is_leaving { moved += @move(id) } else { skipped += 1 }
+  while moved + skipped * link_size < bytes and @barrier.is_oldest_wanted() {
+    if @barrier.pop_known_leaving() is some(id) {
+      if @barrier.is_leaving_oldest(id) { moved += @move(id) } else { skipped += 1 }
+      @barrier.flush()
     } else {
       if has_surveyed { break }
       @survey()
@@ -112,22 +114,24 @@ fn Yard.leave_early(edit self, bytes: Int) -> Int {
 fn Yard.survey(edit self) {
   car = @trains.next_unsurveyed_car() else return
   @trains.cars.each_object(car, (id, _) => {
-    if marks.is_leaving(@marks[id]) { @known_leaving.push(id) }
+    if marks.is_leaving(@barrier.mark(id)) { @barrier.push_known_leaving(id) }
   })
 }
 
 // Moves a survivor to the back of the train that wants it, and returns its size.
 fn Yard.move(edit self, id: ObjectId) -> Int {
-  mark = @marks[id]
+  mark = @barrier.mark(id)
   track = if marks.is_root(mark) { @trains.newest_track() } else { marks.wanted_by(mark) }
   at = @trains.move(@objects.slot(id).address, track)
   @objects.move(id, at)
+  @barrier.count_departures(Int(marks.is_leaving(mark)))
+  @barrier.reset(id, track)
 
-  // Nothing that links to it is behind it now.
-  @marks[id] = marks.unwanted(track)
+  if marks.is_root(mark) { @barrier.add_root(id) }
+  for index in 0..@trains.cars.link_count(at) {
+    @barrier.remember_link(id, @trains.cars.link(at, index))
+  }
 
-  if marks.is_root(mark) { @remember_root(id) }
-  for index in 0..@trains.cars.link_count(at) { @remember(track, @trains.cars.link(at, index)) }
   @size_of(id)
 }
 

@@ -2,9 +2,10 @@
 
 pub module
 
-part barrier, collector
+part collector
 
 import hint
+import ./barrier { Barrier }
 import ./cars { Address, ObjectId, link_size, no_object, object_size }
 import ./handles { HandleTable, many }
 import ./marks { Mark, Track }
@@ -41,15 +42,10 @@ pub Refusal is Shown {
 pub type Yard {
   objects: HandleTable,
   trains: Trains,
-
-  // There's one for each id.
-  marks: List<Mark> = [marks.unchanging],
+  barrier: Barrier = Barrier.new(),
 
   // An object's first root is in its mark, and any more are counted here.
   extra_roots: Map<ObjectId, Int> = Map(),
-
-  // Objects that were found to be leaving the oldest train. Some may have left since.
-  known_leaving: List<ObjectId> = [],
 
   // The collection that new objects have called for, in bytes. A step pays off one car's size.
   debt: Int = 0,
@@ -69,8 +65,7 @@ pub fn Yard.create(edit self, links: Size = 0, bytes: Size = 0) -> Handle fails 
   @debt += size * steps_per_new_car
   at = @trains.add(size)
   @trains.cars.write_blank(at, id, u32(links), u32(bytes))
-  mark = marks.unwanted(@trains.newest_track())
-  if id == @marks.size { @marks.push(mark) } else { @marks[id] = mark }
+  @barrier.add(id, @trains.newest_track())
   @objects.add(at, u32(links), u32(bytes))
 }
 
@@ -108,21 +103,21 @@ pub inline fn Yard.set_link(edit self, source: Handle, index: Int, target: Handl
   at = @address_with_link(source_id, index)
   target_id = if target is some(handle) { @resolve(handle) } else { no_object }
   @trains.cars.set_link(at, index, target_id)
-  @remember(marks.track(@marks[source_id]), target_id)
+  @barrier.remember_link(source_id, target_id)
 }
 
 // Keeps an object alive, along with all that its links lead to. Roots are counted, so an object
 // that was added twice has to be removed twice.
 pub fn Yard.add_root(edit self, handle: Handle) fails Refusal {
   id = @resolve(handle)
-  if marks.is_root(@marks[id]) { @extra_roots.increment(id) } else { @remember_root(id) }
+  if marks.is_root(@barrier.mark(id)) { @extra_roots.increment(id) } else { @barrier.add_root(id) }
 }
 
 pub fn Yard.remove_root(edit self, handle: Handle) fails Refusal {
   id = @resolve(handle)
-  if not marks.is_root(@marks[id]) { fail :not_a_root }
+  if not marks.is_root(@barrier.mark(id)) { fail :not_a_root }
   match @extra_roots.get(id) {
-    none => @marks[id] = marks.without_root(@marks[id])
+    none => @barrier.remove_root(id)
     some(1) => _ = @extra_roots.swap_remove(id)
     some(count) => @extra_roots[id] = count - 1
   }
@@ -140,7 +135,11 @@ fn Yard.car_size(self) -> CarSize { @trains.cars.car_size }
 // together, or the game could revive one whose neighbours had already gone.
 inline fn Yard.find(self, handle: Handle) -> ObjectId? {
   id = try @objects.find(handle)
-  if @trains.has_scrap and marks.track(@marks[id]) == @trains.scrap_track() { none } else { id }
+  if @trains.has_scrap and marks.track(@barrier.mark(id)) == @trains.scrap_track() {
+    none
+  } else {
+    id
+  }
 }
 
 inline fn Yard.resolve(self, handle: Handle) -> ObjectId fails Refusal {

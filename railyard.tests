@@ -41,16 +41,20 @@ test "roots are counted" {
   expect yard.remove_root(player) fails :not_a_root
 }
 
-fn Yard.mark(self, handle: Handle) -> Mark { @marks[@resolve(handle)] }
+fn Yard.mark(self, handle: Handle) -> Mark { @barrier.mark(@resolve(handle)) }
 
 fn Yard.track(self, handle: Handle) -> Track { marks.track(@mark(handle)) }
 
 // The track of the newest train that's remembered to want the object.
-fn Yard.wanted_by(self, handle: Handle) -> Track? {
+fn Yard.wanted_by(edit self, handle: Handle) -> Track? {
+  @barrier.flush()
   if marks.is_wanted(@mark(handle)) { marks.wanted_by(@mark(handle)) } else { none }
 }
 
-fn Yard.leaving_with(self, handle: Handle) -> Int { @trains.leaving_count(@track(handle)) }
+fn Yard.leaving_with(edit self, handle: Handle) -> Int {
+  @barrier.flush()
+  @barrier.leaving_count(@track(handle))
+}
 
 test "the barrier remembers just the links that don't point to a newer train" {
   var yard = Yard.new(car_size: 16)

@@ -22,7 +22,6 @@ data Train {
   limit: Address = 0,
 
   object_count: Size = 0,
-  leaving_count: Size = 0,  // The objects that a later train or a root wants.
 }
 
 pub type Trains {
@@ -51,13 +50,6 @@ pub fn Trains.newest_track(self) -> Track { track_after(0, @newest()) }
 
 pub fn Trains.scrap_track(self) -> Track { track_after(@oldest_track(), -1) }
 
-pub fn Trains.leaving_count(self, track: Track) -> Size { @tracks[track].leaving_count }
-
-pub fn Trains.count_leaving(edit self, track: Track) { @tracks[track].leaving_count += 1 }
-
-// Whether any object is leaving the oldest train. If none is, the train is dead.
-pub fn Trains.is_oldest_wanted(self) -> Bool { @leaving_count(@oldest_track()) > 0 }
-
 // Makes room for a new object in the newest train.
 pub fn Trains.add(edit self, size: Size) -> Address {
   if not @tracks[@newest_track()].has_room(size) and @needs_new_train() { @train_count += 1 }
@@ -68,7 +60,6 @@ pub fn Trains.add(edit self, size: Size) -> Address {
 // Moves an object of the oldest train to the back of the train on `track`.
 pub fn Trains.move(edit self, from: Address, track: Track) -> Address {
   @tracks[@oldest_track()].object_count -= 1
-  if track != @oldest_track() { @tracks[@oldest_track()].leaving_count -= 1 }
   to = @board(track, @cars.size_of(from))
   @cars.move(from, to)
   to
