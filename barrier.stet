@@ -19,10 +19,13 @@
 // mispredict. Whoever asks whether an object is wanted has to call `flush` first.
 
 import hint
-import ./cars { ObjectId, no_object }
+import ./cars { ObjectId, few_links, link_size, no_object }
 import ./marks { Mark, Track, track_count }
 
-const queue_capacity = 512
+// There's room for a typical car's links. The game's are marked sooner, so that few are left over
+// for a step.
+const queue_capacity = 1536
+const game_queue_limit = 256
 
 // For each source track and mark, the low byte is the new mark, and the high byte is 1 if that
 // starts its object leaving.
@@ -75,22 +78,37 @@ pub fn Barrier.add(edit self, id: ObjectId, track: Track) {
 
 // Notes that `source` links to `target`, which may be `no_object`.
 pub inline fn Barrier.remember_link(edit self, source: ObjectId, target: ObjectId) {
-  @enqueue(@marks[source], target)
+  @enqueue(@marks[source], target, game_queue_limit)
+}
+
+// Notes the links of an object that has moved to the train on `source`.
+pub fn Barrier.remember_links(edit self, source: Track, links: [u8]) {
+  for at in 0..links.size by link_size { @enqueue(u8(source), links.load_le32(at), queue_capacity) }
+}
+
+pub inline fn Barrier.has_room_for_few(self) -> Bool { @queued <= queue_capacity - few_links }
+
+// Does the same for the first `count` of `few_links` links, with no branch.
+pub inline fn Barrier.remember_few(edit self, source: Track, links: [u8], count: u32) {
+  at = @queued
+  for k in 0..few_links { @targets[at + k] = links.load_le32(k * link_size) }
+  for k in 0..few_links { @sources[at + k] = u8(source) }
+  @queued = at + count
 }
 
 // A root counts as a link from the next train. That may not exist yet, but will by the time that
 // the object's own train is the oldest.
 pub fn Barrier.add_root(edit self, id: ObjectId) {
   @marks[id] = marks.with_root(@marks[id])
-  @enqueue(u8(marks.track_after(marks.track(@marks[id]), 1)), id)
+  @enqueue(u8(marks.track_after(marks.track(@marks[id]), 1)), id, game_queue_limit)
 }
 
 pub fn Barrier.remove_root(edit self, id: ObjectId) { @marks[id] = marks.without_root(@marks[id]) }
 
-inline fn Barrier.enqueue(edit self, source: u8, target: ObjectId) {
-  if @queued == queue_capacity {
+inline fn Barrier.enqueue(edit self, source: u8, target: ObjectId, limit: QueueSize) {
+  if @queued >= limit {
     hint.cold_path()
-    @flush()
+    @mark_targets()
   }
 
   at = @queued
@@ -99,7 +117,11 @@ inline fn Barrier.enqueue(edit self, source: u8, target: ObjectId) {
 }
 
 // Marks the targets of the links that are waiting.
-pub fn Barrier.flush(edit self) {
+pub inline fn Barrier.flush(edit self) {
+  if @queued > 0 { @mark_targets() }
+}
+
+fn Barrier.mark_targets(edit self) {
   claim @queued == 0
 
   hint.no_inline()
@@ -146,6 +168,8 @@ pub fn Barrier.set_oldest(edit self, track: Track) {
 pub fn Barrier.is_leaving_oldest(self, id: ObjectId) -> Bool {
   marks.is_leaving(@marks[id]) and marks.track(@marks[id]) == @oldest
 }
+
+pub fn Barrier.knows_any_leaving(self) -> Bool { not @known_leaving.is_empty() }
 
 pub fn Barrier.push_known_leaving(edit self, id: ObjectId) { @known_leaving.push(id) }
 

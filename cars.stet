@@ -10,6 +10,16 @@
 pub const header_size = 12
 pub const link_size = 4
 
+// Most objects are within these limits. It's quicker to copy this much of each, and some of what
+// follows it, than to branch on its size.
+pub const small_size = 128
+pub const few_links = 8
+
+const cache_line = 64
+
+// How far ahead of itself a walk through a car prefetches.
+const lookahead = 12 * cache_line
+
 const link_count_at = 4
 const content_size_at = 8
 
@@ -32,6 +42,8 @@ pub type CarSize = Int where header_size <= it <= 0xffff_ffff
 
 // The part of a car that objects have been put in.
 pub data Car { start: Address, end: Address }
+
+pub const no_car = Car { start: 0, end: 0 }
 
 pub type Cars {
   pub readonly car_size: CarSize,
@@ -74,20 +86,57 @@ pub fn Cars.write_blank(edit self, at: Address, id: ObjectId, link_count: u32, c
   object.store_le32(content_size_at, content_size)
 }
 
-pub fn Cars.move(edit self, from: Address, to: Address) {
-  @bytes.copy_items(from, to, @size_of(from))
+pub fn Cars.copy_object(edit self, from: Address, to: Address, size: Size) {
+  @bytes.copy_items(from, to, size)
+}
 
-  // The sizes stay behind, so that `each_object` can step over the gap.
-  @bytes.store_le32(from, no_object)
+pub inline fn Cars.can_copy_small(self, from: Address, to: Int) -> Bool {
+  from <= @bytes.size - small_size and 0 <= to <= @bytes.size - small_size
+}
+
+// Copies a small object, and overwrites what follows its new place, up to `small_size` in all.
+pub inline fn Cars.copy_small(edit self, from: Address, to: Address) {
+  for offset in 0..small_size by 32 { @bytes.copy32(from + offset, to + offset) }
+}
+
+// Notes that an object has moved out. Its sizes stay behind, so that `each_object` can step over
+// the gap.
+pub fn Cars.vacate(edit self, at: Address) { @bytes.store_le32(at, no_object) }
+
+pub inline fn Cars.prefetch_small(self, at: Int) {
+  for offset in 0..small_size by cache_line { @bytes.prefetch(at + offset) }
+}
+
+pub fn Cars.prefetch_all(self, car: Car) {
+  for at in car.start..car.end by cache_line { @bytes.prefetch(at) }
+}
+
+pub fn Cars.id(self, at: Address) -> ObjectId { @bytes.load_le32(at) }
+
+// An object's id, its number of links and its size.
+pub inline fn Cars.header(self, at: Address) -> (ObjectId, u32, Size) {
+  header = @bytes[at..at + header_size]
+  link_count = header.load_le32(link_count_at)
+  (header.load_le32(0), link_count, object_size(link_count, header.load_le32(content_size_at)))
+}
+
+pub fn Cars.links(self, at: Address, link_count: u32) -> [u8] {
+  @bytes[link_at(at, 0)..link_at(at, link_count)]
+}
+
+// A small object's links, and whatever follows them.
+pub inline fn Cars.first_links(self, at: Address) -> [u8] {
+  @bytes[link_at(at, 0)..link_at(at, few_links)]
 }
 
 // Calls `visit` with each object that's still in the car.
 pub fn Cars.each_object(self, car: Car, visit: fn(ObjectId, Address)) {
   var at: Address = car.start
   while at < car.end {
-    id = @bytes.load_le32(at)
+    @bytes.prefetch(at + lookahead)
+    (id, _, size) = @header(at)
     if id != no_object { visit(id, at) }
-    at += @size_of(at)
+    at += size
   }
 }
 

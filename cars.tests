@@ -27,7 +27,8 @@ test "an object keeps its links and contents in another car" (
   cars.contents_at(at).copy_from(contents)
 
   moved = second.end
-  cars.move(at, moved)
+  cars.copy_object(at, moved, size)
+  cars.vacate(at)
   second.end += size
   expect List.filled_by(cars.link_count(moved), index => cars.link(moved, index)) == links
   expect cars.contents_at(moved) == contents
@@ -36,15 +37,15 @@ test "an object keeps its links and contents in another car" (
 
 test "a walk through a car passes over the objects that moved out" {
   var cars = Cars.new(100)
-  var car = cars.take_empty(), other = cars.take_empty()
+  var car = cars.take_empty()
   _ = cars.add(edit car, 1, 2, 3)
   middle = cars.add(edit car, 2, 1, 7)
   _ = cars.add(edit car, 3, 0, 0)
-  cars.move(middle, other.start)
+  cars.vacate(middle)
   expect cars.ids(car) == [1, 3]
 
   cars.give_back(car)
-  expect cars.in_use() == 1 and cars.take_empty() == Car { start: car.start, end: car.start }
+  expect cars.in_use() == 0 and cars.take_empty() == Car { start: car.start, end: car.start }
 }
 
 test "a new object shows nothing of the one that was there before" {

@@ -9,6 +9,18 @@ part of railyard
 // run well ahead of creation. More steps would trade time for memory.
 const steps_per_new_car = 12
 
+// How many objects `leave_early` fetches at once.
+const early_batch = 32
+
+// Where a step sorts its car's objects. It's only kept between steps so that they needn't allocate.
+data Siding {
+  bins: [List<Address>; bin_count] = [List<Address>(); bin_count],
+  unsorted: List<Address> = [],
+
+  // The part of the next car that hasn't been prefetched.
+  unfetched: Car = no_car,
+}
+
 pub type Action =
   | emptied_car    // The oldest car's survivors moved out, and the rest were reclaimed.
   | dropped_train  // Nothing outside the oldest train wanted it, so all of it was reclaimed.
@@ -56,54 +68,153 @@ fn Yard.recycle_scrap(edit self) {
 // Returns the number of bytes moved.
 fn Yard.empty_oldest_car(edit self) -> Int {
   car = @trains.uncouple_oldest_car()
-  var waiting = List<ObjectId>()
-  @trains.cars.each_object(car, (id, _) => {
-    @objects.prefetch(id)
-    waiting.push(id)
-  })
+  @siding.unfetched = @trains.next_car()
+  @sort_car(car)
+  var left = @move_leaving(), stayed = 0, reclaimed = 0
 
-  var left = 0, stayed = 0, reclaimed = 0
-  waiting.retain(id => {
-    is_leaving = marks.is_leaving(@barrier.mark(id))
-    if is_leaving { left += @move(id) }
-    not is_leaving
-  })
+  // Those objects' links call for more, and that's nearly all that will leave.
+  @sort_again()
+  left += @move_leaving()
 
   // A link to an object is remembered unless it comes from in front. So taken in order, an object
   // that's still unwanted when its turn comes has no link to it from any that remains.
-  for id in waiting {
-    if not marks.is_leaving(@barrier.mark(id)) { @barrier.flush() }
-    if marks.is_leaving(@barrier.mark(id)) {
-      left += @move(id)
-    } else if marks.is_wanted(@barrier.mark(id)) {
-      stayed += @move(id)
+  var done = 0, have_some_left = false
+  while done < @siding.bins[not_leaving].size {
+    at = @siding.bins[not_leaving][done]
+    id = @trains.cars.id(at)
+    if have_some_left or not marks.is_wanted(@barrier.mark(id)) { @barrier.flush() }
+    have_some_left = marks.is_leaving(@barrier.mark(id))
+    if marks.is_wanted(@barrier.mark(id)) {
+      (count, size) = @move_some(not_leaving, done)
+      if have_some_left { left += size } else { stayed += size }
+      done += count
     } else {
-      reclaimed += @size_of(id)
+      reclaimed += @trains.cars.size_of(at)
       @objects.remove(id)
       @trains.count_reclaimed()
+      done += 1
     }
   }
 
-  @barrier.flush()
+  @siding.bins[not_leaving].clear()
   @trains.cars.give_back(car)
+  @trains.cars.prefetch_all(@siding.unfetched)
   progress = left + reclaimed
   is_stalling = progress * 4 < @car_size()
   left + stayed + if is_stalling { @leave_early(@car_size() - progress) } else { 0 }
+}
+
+// Puts each of the car's objects in the bin for its mark, and asks for the slots that will change.
+fn Yard.sort_car(edit self, car: Car) {
+  hint.no_inline()
+  @trains.cars.each_object(car, (id, at) => {
+    @objects.prefetch(id)
+    @siding.bins[marks.bin(@barrier.mark(id))].push(at)
+  })
+}
+
+fn Yard.sort_again(edit self) {
+  hint.no_inline()
+  swap(edit @siding.unsorted, edit @siding.bins[not_leaving])
+  @siding.bins[not_leaving].clear()
+  for at in @siding.unsorted {
+    @siding.bins[marks.bin(@barrier.mark(@trains.cars.id(at)))].push(at)
+  }
+}
+
+// Empties the bins of the objects that are leaving, and returns the bytes moved.
+fn Yard.move_leaving(edit self) -> Int {
+  var moved = 0
+  for bin in not_leaving + 1..bin_count {
+    var done = 0
+    while done < @siding.bins[bin].size {
+      (count, size) = @move_some(bin, done)
+      done += count
+      moved += size
+    }
+
+    @siding.bins[bin].clear()
+  }
+
+  @barrier.flush()
+  moved
+}
+
+// Moves at least one object from a bin, starting at `first`. Returns their number and their size.
+fn Yard.move_some(edit self, bin: Bin, first: Size) -> (Int, Int) {
+  (count, size) = @move_small(bin, first)
+  if count > 0 { (count, size) } else { (1, @move(@siding.bins[bin][first])) }
+}
+
+// Does what `move` would for each object from `first` on, for as long as they're small, have the
+// same mark and fit in the same car. Returns their number and their size.
+simd fn Yard.move_small(edit self, bin: Bin, first: Size) -> (Size, Size) {
+  addresses = @siding.bins[bin][first..]
+  mark = @barrier.mark(@trains.cars.id(addresses[0]))
+  if marks.is_root(mark) { return (0, 0) }
+  track = marks.wanted_by(mark)
+  (start, limit) = @trains.room(track)
+  unfetched = @siding.unfetched.start
+  var to = start, count = 0
+  for from in addresses {
+    if to > limit - small_size or not @trains.cars.can_copy_small(from, to) { break }
+    (id, link_count, size) = @trains.cars.header(from)
+    if size > small_size or link_count > few_links { break }
+
+    // A mark may have risen since it was sorted, if the barrier's queue has filled.
+    if @barrier.mark(id) != mark or not @barrier.has_room_for_few() { break }
+
+    // Asking for the next car bit by bit hides the wait for it.
+    @trains.cars.prefetch_small(unfetched + (to - start))
+
+    @objects.move(id, to)
+    @barrier.reset(id, track)
+    @barrier.remember_few(track, @trains.cars.first_links(from), link_count)
+    @trains.cars.copy_small(from, to)
+    to += size
+    count += 1
+  }
+
+  @siding.unfetched.start += to - start
+  @trains.count_moved(track, count, to - start)
+  if marks.is_leaving(mark) { @barrier.count_departures(count) }
+  (count, to - start)
 }
 
 // Makes up for a car that did little to shorten the oldest train, by moving about `bytes` out of it
 // from other cars. Otherwise a chain that points towards the front would give up one car for each
 // lap of its train, and a train of n cars would take n * n / 2 steps. Returns the bytes moved.
 fn Yard.leave_early(edit self, bytes: Int) -> Int {
-  var moved = 0, skipped = 0, has_surveyed = false
-  while moved + skipped * link_size < bytes and @barrier.is_oldest_wanted() {
-    if @barrier.pop_known_leaving() is some(id) {
-      if @barrier.is_leaving_oldest(id) { moved += @move(id) } else { skipped += 1 }
-      @barrier.flush()
-    } else {
+  var moved = 0, looks = @car_size() / link_size, has_surveyed = false
+  while moved < bytes and looks > 0 {
+    @barrier.flush()
+    if not @barrier.is_oldest_wanted() { break }
+    if not @barrier.knows_any_leaving() {
       if has_surveyed { break }
       @survey()
       has_surveyed = true
+    }
+
+    // They're scattered, so a few are fetched at once.
+    var ids = [no_object; early_batch], count = 0
+    while count < early_batch and looks > 0 and @barrier.pop_known_leaving() is some(id) {
+      looks -= 1
+      if not @barrier.is_leaving_oldest(id) { continue }
+      @objects.prefetch(id)
+      ids[count] = id
+      count += 1
+    }
+
+    for id in ids[..count] { @trains.cars.prefetch_small(@objects.slot(id).address) }
+    for id in ids[..count] {
+      if moved >= bytes {
+        @barrier.push_known_leaving(id)
+        continue
+      }
+
+      at = @objects.slot(id).address
+      moved += @move(at)
+      @trains.cars.vacate(at)
     }
   }
 
@@ -119,20 +230,14 @@ fn Yard.survey(edit self) {
 }
 
 // Moves a survivor to the back of the train that wants it, and returns its size.
-fn Yard.move(edit self, id: ObjectId) -> Int {
+fn Yard.move(edit self, from: Address) -> Int {
+  (id, link_count, size) = @trains.cars.header(from)
   mark = @barrier.mark(id)
   track = if marks.is_root(mark) { @trains.newest_track() } else { marks.wanted_by(mark) }
-  at = @trains.move(@objects.slot(id).address, track)
-  @objects.move(id, at)
-  @barrier.count_departures(Int(marks.is_leaving(mark)))
+  @objects.move(id, @trains.move(from, size, track))
   @barrier.reset(id, track)
-
+  @barrier.count_departures(Int(marks.is_leaving(mark)))
   if marks.is_root(mark) { @barrier.add_root(id) }
-  for index in 0..@trains.cars.link_count(at) {
-    @barrier.remember_link(id, @trains.cars.link(at, index))
-  }
-
-  @size_of(id)
+  @barrier.remember_links(track, @trains.cars.links(from, link_count))
+  size
 }
-
-fn Yard.size_of(self, id: ObjectId) -> Int { @trains.cars.size_of(@objects.slot(id).address) }

@@ -42,6 +42,15 @@ pub fn is_wanted(mark: Mark) -> Bool { mark >= 1 << lead_shift }
 // Whether a later train wants the object.
 pub fn is_leaving(mark: Mark) -> Bool { mark >= 2 << lead_shift }
 
+// A step sorts objects into bins. Those that are leaving share a bin if they share a mark, and all
+// the rest go in the first.
+pub const bin_count = 16
+pub const not_leaving = 3
+
+pub type Bin = Int where 0 <= it < bin_count
+
+pub fn bin(mark: Mark) -> Bin { max(Int(mark >> 4), not_leaving) }
+
 // The track of the newest train that wants an object, if any does.
 pub fn wanted_by(mark: Mark) -> Track { track_after(track(mark), Int(mark >> lead_shift) - 1) }
 

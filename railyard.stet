@@ -6,9 +6,11 @@ part collector
 
 import hint
 import ./barrier { Barrier }
-import ./cars { Address, ObjectId, link_size, no_object, object_size }
+import ./cars {
+  Address, Car, ObjectId, few_links, small_size, link_size, no_car, no_object, object_size,
+}
 import ./handles { HandleTable, many }
-import ./marks { Mark, Track }
+import ./marks { Bin, Mark, Track, bin_count, not_leaving }
 import ./trains { Trains }
 
 pub type Handle = handles.Handle
@@ -46,6 +48,8 @@ pub type Yard {
 
   // An object's first root is in its mark, and any more are counted here.
   extra_roots: Map<ObjectId, Int> = Map(),
+
+  siding: Siding = Siding {},
 
   // The collection that new objects have called for, in bytes. A step pays off one car's size.
   debt: Int = 0,

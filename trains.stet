@@ -2,7 +2,7 @@
 // its back.
 
 import hint
-import ./cars { Address, Car, CarSize, Cars }
+import ./cars { Address, Car, CarSize, Cars, no_car }
 import ./marks { Track, max_trains, track_after, track_count }
 
 // The newest train is closed to new objects once it has this share of all the cars. A dead cycle is
@@ -11,8 +11,6 @@ const cars_per_newest_train_car = 8
 
 // Trains are numbered in the order that they were made, with no gaps.
 pub type TrainNumber = Int
-
-const no_car = Car { start: 0, end: 0 }
 
 data Train {
   closed_cars: Deque<Car> = Deque(),
@@ -32,7 +30,7 @@ pub type Trains {
   train_count: Int = 2,
 
   // The track before the oldest train's has the cars of a dropped train, until they're recycled.
-  tracks: List<Train> = List.filled(track_count, Train {}),
+  tracks: [Train; track_count] = [Train {}; track_count],
   pub readonly has_scrap: Bool = false,
 
   // How many cars at the front of the oldest train `next_unsurveyed_car` has yet to return.
@@ -58,11 +56,23 @@ pub fn Trains.add(edit self, size: Size) -> Address {
 }
 
 // Moves an object of the oldest train to the back of the train on `track`.
-pub fn Trains.move(edit self, from: Address, track: Track) -> Address {
+pub fn Trains.move(edit self, from: Address, size: Size, track: Track) -> Address {
   @tracks[@oldest_track()].object_count -= 1
-  to = @board(track, @cars.size_of(from))
-  @cars.move(from, to)
+  to = @board(track, size)
+  @cars.copy_object(from, to, size)
   to
+}
+
+// Where the free part of a train's last car starts and ends.
+pub fn Trains.room(self, track: Track) -> (Address, Address) {
+  (@tracks[track].open_car.end, @tracks[track].limit)
+}
+
+// Notes that objects of the oldest train were copied into the first `size` bytes of that room.
+pub fn Trains.count_moved(edit self, track: Track, count: Size, size: Size) {
+  @tracks[@oldest_track()].object_count -= count
+  @tracks[track].object_count += count
+  @tracks[track].open_car.end += size
 }
 
 // Notes that an object of the oldest train was reclaimed.
@@ -77,8 +87,12 @@ fn Trains.needs_new_train(self) -> Bool {
 }
 
 // Counts one more object in a train, and returns where it has to go.
-fn Trains.board(edit self, track: Track, size: Size) -> Address {
-  if not @tracks[track].has_room(size) { @couple_car(track) }
+inline fn Trains.board(edit self, track: Track, size: Size) -> Address {
+  if not @tracks[track].has_room(size) {
+    hint.cold_path()
+    @couple_car(track)
+  }
+
   edit train = @tracks[track]
   train.object_count += 1
   replace(edit train.open_car.end, train.open_car.end + size)
@@ -99,6 +113,9 @@ pub fn Trains.uncouple_oldest_car(edit self) -> Car {
   if train.closed_cars.is_empty() { train.close() }
   train.closed_cars.pop_front() else panic("a train that's wanted has a car")
 }
+
+// The car that's likely to be uncoupled next.
+pub fn Trains.next_car(self) -> Car { @tracks[@oldest_track()].closed_cars.first() else no_car }
 
 // Returns each car that the oldest train had when it became the oldest and still has, last first.
 pub fn Trains.next_unsurveyed_car(edit self) -> Car? {
