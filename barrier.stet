@@ -50,7 +50,7 @@ pub type Barrier {
   // There's one for each id.
   marks: List<Mark> = [marks.unchanging],
 
-  // Each waiting link's target, and its source's track or mark.
+  // Each waiting link's target, and its source's track.
   targets: [ObjectId; queue_capacity] = [no_object; queue_capacity],
   sources: [u8; queue_capacity] = [0; queue_capacity],
   queued: QueueSize = 0,
@@ -76,14 +76,14 @@ pub fn Barrier.add(edit self, id: ObjectId, track: Track) {
   @reset(id, track)
 }
 
-// Notes that `source` links to `target`, which may be `no_object`.
-pub inline fn Barrier.remember_link(edit self, source: ObjectId, target: ObjectId) {
-  @enqueue(@marks[source], target, game_queue_limit)
+// Notes that the game has linked an object of the train on `source` to `target`, or to `no_object`.
+pub inline fn Barrier.remember_link(edit self, source: Track, target: ObjectId) {
+  @enqueue(source, target, game_queue_limit)
 }
 
 // Notes the links of an object that has moved to the train on `source`.
 pub fn Barrier.remember_links(edit self, source: Track, links: [u8]) {
-  for at in 0..links.size by link_size { @enqueue(u8(source), links.load_le32(at), queue_capacity) }
+  for at in 0..links.size by link_size { @enqueue(source, links.load_le32(at), queue_capacity) }
 }
 
 pub inline fn Barrier.has_room_for_few(self) -> Bool { @queued <= queue_capacity - few_links }
@@ -100,19 +100,19 @@ pub inline fn Barrier.remember_few(edit self, source: Track, links: [u8], count:
 // the object's own train is the oldest.
 pub fn Barrier.add_root(edit self, id: ObjectId) {
   @marks[id] = marks.with_root(@marks[id])
-  @enqueue(u8(marks.track_after(marks.track(@marks[id]), 1)), id, game_queue_limit)
+  @enqueue(marks.track_after(marks.track(@marks[id]), 1), id, game_queue_limit)
 }
 
 pub fn Barrier.remove_root(edit self, id: ObjectId) { @marks[id] = marks.without_root(@marks[id]) }
 
-inline fn Barrier.enqueue(edit self, source: u8, target: ObjectId, limit: QueueSize) {
+inline fn Barrier.enqueue(edit self, source: Track, target: ObjectId, limit: QueueSize) {
   if @queued >= limit {
     hint.cold_path()
     @mark_targets()
   }
 
   at = @queued
-  (@targets[at], @sources[at]) = (target, source)
+  (@targets[at], @sources[at]) = (target, u8(source))
   @queued = at + 1
 }
 

@@ -34,8 +34,8 @@ pub type ObjectId = u32
 // Stands for an empty link, and in a header for an object that has moved out.
 pub const no_object: ObjectId = 0
 
-// A position among the bytes of all the cars.
-pub type Address = Size
+// A position among the bytes of all the cars. No machine gives a program more than 256 TiB.
+pub type Address = Int where 0 <= it < 1 << 48
 
 // A car has room for at least a header, and each of its objects' counts fits in 32 bits.
 pub type CarSize = Int where header_size <= it <= 0xffff_ffff

@@ -167,7 +167,7 @@ simd fn Yard.move_small(edit self, bin: Bin, first: Size) -> (Size, Size) {
     // Asking for the next car bit by bit hides the wait for it.
     @trains.cars.prefetch_small(unfetched + (to - start))
 
-    @objects.move(id, to)
+    @objects.move(id, to, track)
     @barrier.reset(id, track)
     @barrier.remember_few(track, @trains.cars.first_links(from), link_count)
     @trains.cars.copy_small(from, to)
@@ -205,14 +205,14 @@ fn Yard.leave_early(edit self, bytes: Int) -> Int {
       count += 1
     }
 
-    for id in ids[..count] { @trains.cars.prefetch_small(@objects.slot(id).address) }
+    for id in ids[..count] { @trains.cars.prefetch_small(@objects.slot(id).address()) }
     for id in ids[..count] {
       if moved >= bytes {
         @barrier.push_known_leaving(id)
         continue
       }
 
-      at = @objects.slot(id).address
+      at = @objects.slot(id).address()
       moved += @move(at)
       @trains.cars.vacate(at)
     }
@@ -234,7 +234,7 @@ fn Yard.move(edit self, from: Address) -> Int {
   (id, link_count, size) = @trains.cars.header(from)
   mark = @barrier.mark(id)
   track = if marks.is_root(mark) { @trains.newest_track() } else { marks.wanted_by(mark) }
-  @objects.move(id, @trains.move(from, size, track))
+  @objects.move(id, @trains.move(from, size, track), track)
   @barrier.reset(id, track)
   @barrier.count_departures(Int(marks.is_leaving(mark)))
   if marks.is_root(mark) { @barrier.add_root(id) }

@@ -2,13 +2,19 @@
 // an object changes one slot, however many references it has.
 
 import ./cars { Address, ObjectId, no_object }
+import ./marks { Track }
 
 // A slot that reaches this generation is never used again, since starting over at 0 would revive
 // its old handles.
 const last_generation: u32 = 0xffff_fffe
 
-// A slot has this for a count that's too large for it, and then only the object's header knows.
-pub const many: u16 = 0xffff
+// A slot has this for a content size that's too large for it, which only the object's header has.
+pub const large_size = 0xfff
+
+const size_shift = 4
+const address_shift = 16
+const track_bits: u64 = 0xf
+const size_bits: u64 = large_size << size_shift
 
 // Names one object wherever it moves, and finds nothing once that object is reclaimed. It doesn't
 // keep the object alive. Use it only with the yard that it came from.
@@ -17,16 +23,24 @@ pub type Handle { id: ObjectId, generation: u32 }
 pub Handle is Equal
 
 // The generation is odd while the slot holds an object, so no handle matches a vacant slot, even a
-// handle from another table. The counts repeat the object's header, which is seldom in the cache.
-pub type Slot {
-  generation: u32 = 0,
-  pub readonly link_count: u16 = 0,
-  pub readonly content_size: u16 = 0,
-  pub readonly address: Address = 0,
+// handle from another table. The rest is all that a game's call needs to know about the object, so
+// that it waits for neither its header nor its mark. `place` is:
+//
+//     | address: 48 bits | content size: 12 bits | track: 4 bits |
+pub type Slot { generation: u32 = 0, pub readonly link_count: u32 = 0, place: u64 = 0 }
+
+pub fn Slot.address(self) -> Address { Int(@place >> address_shift) }
+
+pub fn Slot.content_size(self) -> u32 { u32((@place & size_bits) >> size_shift) }
+
+pub fn Slot.track(self) -> Track { Int(@place & track_bits) }
+
+fn Slot.move(edit self, address: Address, track: Track) {
+  @place = (u64(address) << address_shift) | (@place & size_bits) | u64(track)
 }
 
-// The vacant slots are chained together by their addresses, so that reclaiming an object never has
-// to grow a list. The first slot takes up the id of `no_object`.
+// The vacant slots are chained together by their link counts, so that reclaiming an object never
+// has to grow a list. The first slot takes up the id of `no_object`.
 pub type HandleTable { slots: List<Slot> = [Slot {}], first_vacant: ObjectId = no_object }
 
 pub fn HandleTable.new() -> HandleTable { HandleTable {} }
@@ -36,7 +50,13 @@ pub fn HandleTable.next_id(self) -> ObjectId? {
   if @first_vacant != no_object { @first_vacant } else { u32.of(@slots.size) }
 }
 
-pub fn HandleTable.add(edit self, address: Address, link_count: u32, content_size: u32) -> Handle {
+pub fn HandleTable.add(
+  edit self,
+  address: Address,
+  track: Track,
+  link_count: u32,
+  content_size: u32,
+) -> Handle {
   tested claim @find(result) == (old self).next_id() and @find(result) is not none
   tested claim every handle: Handle {
     if (old self).has_expired(handle) { @has_expired(handle) }
@@ -45,11 +65,10 @@ pub fn HandleTable.add(edit self, address: Address, link_count: u32, content_siz
   id = @next_id() else panic("the caller checks that an id is left")
   if id == @slots.size { @slots.push(Slot {}) }
   edit slot = @slots[id]
-  @first_vacant = u32(slot.address)
+  @first_vacant = replace(edit slot.link_count, link_count)
   slot.generation += 1
-  slot.link_count = u16(min(link_count, many))
-  slot.content_size = if link_count < many { u16(min(content_size, many)) } else { many }
-  slot.address = address
+  slot.place = u64(min(content_size, large_size)) << size_shift
+  slot.move(address, track)
   @prefetch(@first_vacant)
   @handle(id)
 }
@@ -65,7 +84,7 @@ pub fn HandleTable.remove(edit self, id: ObjectId) {
 
   edit slot = @slots[id]
   slot.generation += 1
-  if slot.generation < last_generation { slot.address = replace(edit @first_vacant, id) }
+  if slot.generation < last_generation { slot.link_count = replace(edit @first_vacant, id) }
 }
 
 pub fn HandleTable.find(self, handle: Handle) -> ObjectId? {
@@ -81,7 +100,9 @@ pub fn HandleTable.handle(self, id: ObjectId) -> Handle {
 
 pub fn HandleTable.slot(self, id: ObjectId) -> read Slot { @slots[id] }
 
-pub fn HandleTable.move(edit self, id: ObjectId, address: Address) { @slots[id].address = address }
+pub fn HandleTable.move(edit self, id: ObjectId, address: Address, track: Track) {
+  @slots[id].move(address, track)
+}
 
 pub fn HandleTable.prefetch(self, id: ObjectId) { @slots.prefetch(id) }
 

@@ -4,22 +4,22 @@ fn remove(edit handles: HandleTable, handle: Handle) {
 
 test "a handle doesn't find the object that takes its slot" {
   var handles = HandleTable.new()
-  first = handles.add(1, 0, 0)
+  first = handles.add(1, 0, 0, 0)
   remove(edit handles, first)
   expect handles.find(first) is none
 
-  second = handles.add(2, 0, 0)
+  second = handles.add(2, 0, 0, 0)
   expect second.id == first.id and second != first
   expect handles.find(first) is none
-  expect handles.find(second) is some(id) and handles.slot(id).address == 2
+  expect handles.find(second) is some(id) and handles.slot(id).address() == 2
 }
 
 test "vacant slots are all used before the table grows" {
   var handles = HandleTable.new()
   for _ in 0..10 {
-    added = List.filled_by(5, number => handles.add(number, 0, 0))
+    added = List.filled_by(5, number => handles.add(number, 0, 0, 0))
     for number, handle in added {
-      expect handle.id != no_object and handles.slot(handle.id).address == number
+      expect handle.id != no_object and handles.slot(handle.id).address() == number
       remove(edit handles, handle)
     }
   }
@@ -30,11 +30,27 @@ test "vacant slots are all used before the table grows" {
 
 test "a slot is retired before its generation can wrap around" {
   var handles = HandleTable.new()
-  remove(edit handles, handles.add(1, 0, 0))
+  remove(edit handles, handles.add(1, 0, 0, 0))
   handles.slots[1].generation = last_generation - 2
 
-  last = handles.add(2, 0, 0)
+  last = handles.add(2, 0, 0, 0)
   remove(edit handles, last)
-  expect last.id == 1 and handles.add(3, 0, 0).id == 2
+  expect last.id == 1 and handles.add(3, 0, 0, 0).id == 2
   expect handles.find(last) is none
+}
+
+test "a slot keeps its counts through a move" (
+  first: (Address, Track),
+  second: (Address, Track),
+  link_count: u32,
+  content_size: u32,
+) {
+  var handles = HandleTable.new()
+  id = handles.add(first.0, first.1, link_count, content_size).id
+  expect (handles.slot(id).address(), handles.slot(id).track()) == first
+
+  handles.move(id, second.0, second.1)
+  slot = handles.slot(id)
+  expect (slot.address(), slot.track()) == second and slot.link_count == link_count
+  expect slot.content_size() == min(content_size, large_size)
 }

@@ -9,7 +9,7 @@ import ./barrier { Barrier }
 import ./cars {
   Address, Car, ObjectId, few_links, small_size, link_size, no_car, no_object, object_size,
 }
-import ./handles { HandleTable, many }
+import ./handles { HandleTable, Slot, large_size }
 import ./marks { Bin, Mark, Track, bin_count, not_leaving }
 import ./trains { Trains }
 
@@ -70,7 +70,7 @@ pub fn Yard.create(edit self, links: Size = 0, bytes: Size = 0) -> Handle fails 
   at = @trains.add(size)
   @trains.cars.write_blank(at, id, u32(links), u32(bytes))
   @barrier.add(id, @trains.newest_track())
-  @objects.add(at, u32(links), u32(bytes))
+  @objects.add(at, @trains.newest_track(), u32(links), u32(bytes))
 }
 
 // Whether the object is still there. An unreachable one is until a step reclaims it, and until then
@@ -80,34 +80,32 @@ pub fn Yard.has(self, handle: Handle) -> Bool { @find(handle) is not none }
 // The object's own bytes and not a copy, so they can be changed in place.
 pub inline fn Yard.contents(self, handle: Handle) -> edit [u8] fails Refusal {
   slot = @objects.slot(@resolve(handle))
-  at = slot.address
-  var link_count: u32 = slot.link_count, content_size: u32 = slot.content_size
-  if content_size == many {
+  var size = slot.content_size()
+  if size == large_size {
     hint.cold_path()
-    (link_count, content_size) = (@trains.cars.link_count(at), @trains.cars.content_size(at))
+    size = @trains.cars.content_size(slot.address())
   }
 
-  @trains.cars.contents(at, link_count, content_size)
+  @trains.cars.contents(slot.address(), slot.link_count, size)
 }
 
 pub fn Yard.link_count(self, handle: Handle) -> Size fails Refusal {
-  slot = @objects.slot(@resolve(handle))
-  if slot.link_count < many { slot.link_count } else { @trains.cars.link_count(slot.address) }
+  @objects.slot(@resolve(handle)).link_count
 }
 
 // Follows a link, or returns none if it's empty.
 pub inline fn Yard.link(self, source: Handle, index: Int) -> Handle? fails Refusal {
-  target = @trains.cars.link(@address_with_link(@resolve(source), index), index)
+  target = @trains.cars.link(@slot_with_link(source, index).address(), index)
   if target == no_object { none } else { @objects.handle(target) }
 }
 
 // Points a link at `target`, or empties it if that's none.
 pub inline fn Yard.set_link(edit self, source: Handle, index: Int, target: Handle?) fails Refusal {
-  source_id = @resolve(source)
-  at = @address_with_link(source_id, index)
-  target_id = if target is some(handle) { @resolve(handle) } else { no_object }
-  @trains.cars.set_link(at, index, target_id)
-  @barrier.remember_link(source_id, target_id)
+  slot = @slot_with_link(source, index)
+  (at, track) = (slot.address(), slot.track())
+  id = if target is some(handle) { @resolve(handle) } else { no_object }
+  @trains.cars.set_link(at, index, id)
+  @barrier.remember_link(track, id)
 }
 
 // Keeps an object alive, along with all that its links lead to. Roots are counted, so an object
@@ -139,25 +137,15 @@ fn Yard.car_size(self) -> CarSize { @trains.cars.car_size }
 // together, or the game could revive one whose neighbours had already gone.
 inline fn Yard.find(self, handle: Handle) -> ObjectId? {
   id = try @objects.find(handle)
-  if @trains.has_scrap and marks.track(@barrier.mark(id)) == @trains.scrap_track() {
-    none
-  } else {
-    id
-  }
+  if @trains.has_scrap and @objects.slot(id).track() == @trains.scrap_track { none } else { id }
 }
 
 inline fn Yard.resolve(self, handle: Handle) -> ObjectId fails Refusal {
   @find(handle) else fail :reclaimed
 }
 
-// The address of an object, which has to have a link with that index.
-inline fn Yard.address_with_link(self, id: ObjectId, index: Int) -> Address fails Refusal {
-  slot = @objects.slot(id)
-  if not 0 <= index < slot.link_count {
-    hint.cold_path()
-    link_count = @trains.cars.link_count(slot.address)
-    if not 0 <= index < link_count { fail :no_such_link(index, link_count) }
-  }
-
-  slot.address
+inline fn Yard.slot_with_link(self, handle: Handle, index: Int) -> read Slot fails Refusal {
+  slot = @objects.slot(@resolve(handle))
+  if not 0 <= index < slot.link_count { fail :no_such_link(index, slot.link_count) }
+  slot
 }

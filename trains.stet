@@ -31,6 +31,7 @@ pub type Trains {
 
   // The track before the oldest train's has the cars of a dropped train, until they're recycled.
   tracks: [Train; track_count] = [Train {}; track_count],
+  pub readonly scrap_track: Track = track_count - 1,
   pub readonly has_scrap: Bool = false,
 
   // How many cars at the front of the oldest train `next_unsurveyed_car` has yet to return.
@@ -45,8 +46,6 @@ pub fn Trains.newest(self) -> TrainNumber { @oldest + @train_count - 1 }
 pub fn Trains.oldest_track(self) -> Track { track_after(0, @oldest) }
 
 pub fn Trains.newest_track(self) -> Track { track_after(0, @newest()) }
-
-pub fn Trains.scrap_track(self) -> Track { track_after(@oldest_track(), -1) }
 
 // Makes room for a new object in the newest train.
 pub fn Trains.add(edit self, size: Size) -> Address {
@@ -129,7 +128,8 @@ pub fn Trains.next_unsurveyed_car(edit self) -> Car? {
 pub fn Trains.drop_oldest(edit self) {
   require not @has_scrap
 
-  edit train = @tracks[@oldest_track()]
+  @scrap_track = @oldest_track()
+  edit train = @tracks[@scrap_track]
   train.close()
   @has_scrap = not train.closed_cars.is_empty()
   @object_count -= replace(edit train.object_count, 0)
@@ -140,7 +140,7 @@ pub fn Trains.drop_oldest(edit self) {
 
 // Takes one car off the dropped train.
 pub fn Trains.uncouple_scrap(edit self) -> Car {
-  edit scrap = @tracks[@scrap_track()].closed_cars
+  edit scrap = @tracks[@scrap_track].closed_cars
   @has_scrap = scrap.size > 1
   scrap.pop_front() else panic("the caller checks that there is scrap")
 }

@@ -118,7 +118,7 @@ test "a yard gives the plain one's answers in a large game" (seed: u32, scale: u
 }
 
 test "they agree on objects whose counts are near a power of two" {
-  count = (1 << each(3, 7, 8, 16)) + each(-2, -1, 0, 1)
+  count = (1 << each(3, 7, 8, 12, 16)) + each(-2, -1, 0, 1)
   (links, bytes) = each((count, 3), (3, count))
   var pair = Pair.new(300_000, 1)
   for _ in 0..2 { pair.create(2, 5) }
