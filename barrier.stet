@@ -20,6 +20,7 @@
 
 import hint
 import ./cars { ObjectId, few_links, link_size, no_object }
+import ./id_stack { IdStack }
 import ./marks { Mark, Track, track_count }
 
 // There's room for a typical car's links. The game's are marked sooner, so that few are left over
@@ -59,7 +60,7 @@ pub type Barrier {
   leaving_counts: [Int; track_count] = [0; track_count],
 
   // Objects that were found to be leaving the oldest train. Some may have left since.
-  known_leaving: List<ObjectId> = [],
+  known_leaving: IdStack = IdStack.new(),
   oldest: Track = 0,
 }
 
@@ -149,7 +150,7 @@ fn Barrier.mark_targets(edit self) {
     from_oldest += Int(track == @oldest)
   }
 
-  @known_leaving.extend(@targets[..from_oldest])
+  for target in @targets[..from_oldest] { @known_leaving.push(target) }
 }
 
 pub fn Barrier.leaving_count(self, track: Track) -> Int { @leaving_counts[track] }

@@ -28,6 +28,10 @@ const content_size_at = 8
 const huge_car_size = 1 << 20
 const first_huge_cars = 3
 
+// Steps give back about as many cars as they take, so a few spares are enough for any world.
+const cars_per_spare = 8
+const max_spares = 16
+
 // An object's position in the handle table.
 pub type ObjectId = u32
 
@@ -66,6 +70,14 @@ pub fn Cars.take_empty(edit self) -> Car {
 }
 
 pub fn Cars.give_back(edit self, car: Car) { @spare.push(car.start) }
+
+// Builds cars ahead of need, so that steps seldom have to wait for memory.
+pub fn Cars.stock_spares(edit self) {
+  while @spare.size < min(@in_use() / cars_per_spare, max_spares) {
+    start = @build()
+    @spare.push(start)
+  }
+}
 
 fn Cars.build(edit self) -> Address {
   if @built == 0 and @car_size >= huge_car_size {

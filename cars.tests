@@ -60,3 +60,14 @@ test "a new object shows nothing of the one that was there before" {
   at = cars.add(edit car, 2, 1, 4)
   expect at == before and cars.link(at, 0) == no_object and cars.contents_at(at) == [0, 0, 0, 0]
 }
+
+test "spare cars are built ahead in a large yard, but not in a small one" {
+  var cars = Cars.new(20)
+  (count, spares) = each((3, 0), (1000, max_spares))
+  for _ in 0..count { _ = cars.take_empty() }
+  cars.stock_spares()
+  expect cars.in_use() == count and cars.spare.size == spares
+
+  for _ in 0..spares { _ = cars.take_empty() }
+  expect cars.bytes.size == (count + spares) * 20
+}

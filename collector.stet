@@ -61,6 +61,7 @@ pub fn Yard.collect_all(edit self) {
 
 fn Yard.recycle_scrap(edit self) {
   car = @trains.uncouple_scrap()
+  @trains.cars.each_object(car, (id, _) => @objects.prefetch(id))
   @trains.cars.each_object(car, (id, _) => @objects.remove(id))
   @trains.cars.give_back(car)
 }
@@ -185,8 +186,8 @@ simd fn Yard.move_small(edit self, bin: Bin, first: Size) -> (Size, Size) {
 // from other cars. Otherwise a chain that points towards the front would give up one car for each
 // lap of its train, and a train of n cars would take n * n / 2 steps. Returns the bytes moved.
 fn Yard.leave_early(edit self, bytes: Int) -> Int {
-  var moved = 0, looks = @car_size() / link_size, has_surveyed = false
-  while moved < bytes and looks > 0 {
+  var moved = 0, budget = bytes, looks = @car_size() / header_size, has_surveyed = false
+  while moved < budget and looks > 0 {
     @barrier.flush()
     if not @barrier.is_oldest_wanted() { break }
     if not @barrier.knows_any_leaving() {
@@ -206,8 +207,11 @@ fn Yard.leave_early(edit self, bytes: Int) -> Int {
     }
 
     for id in ids[..count] { @trains.cars.prefetch_small(@objects.slot(id).address()) }
+
+    // With this many it's no chain, so the lap will make headway too, and the step can be short.
+    if count == early_batch { budget = bytes.ceil_div(4) }
     for id in ids[..count] {
-      if moved >= bytes {
+      if moved >= budget {
         @barrier.push_known_leaving(id)
         continue
       }

@@ -7,7 +7,7 @@ part collector
 import hint
 import ./barrier { Barrier }
 import ./cars {
-  Address, Car, ObjectId, few_links, small_size, link_size, no_car, no_object, object_size,
+  Address, Car, ObjectId, few_links, small_size, header_size, no_car, no_object, object_size,
 }
 import ./handles { HandleTable, Slot, large_size }
 import ./marks { Bin, Mark, Track, bin_count, not_leaving }

@@ -49,7 +49,12 @@ pub fn Trains.newest_track(self) -> Track { track_after(0, @newest()) }
 
 // Makes room for a new object in the newest train.
 pub fn Trains.add(edit self, size: Size) -> Address {
-  if not @tracks[@newest_track()].has_room(size) and @needs_new_train() { @train_count += 1 }
+  if not @tracks[@newest_track()].has_room(size) {
+    if @needs_new_train() { @train_count += 1 }
+    @couple_car(@newest_track())
+    @cars.stock_spares()
+  }
+
   @object_count += 1
   @board(@newest_track(), size)
 }
