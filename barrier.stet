@@ -68,13 +68,19 @@ pub fn Barrier.new() -> Barrier { Barrier {} }
 
 pub fn Barrier.mark(self, id: ObjectId) -> Mark { @marks[id] }
 
-// Forgets all about an object that has just joined the back of a train, where nothing is behind it.
-pub fn Barrier.reset(edit self, id: ObjectId, track: Track) { @marks[id] = marks.unwanted(track) }
-
-// Does the same for a new object, whose id may be new too.
+// Marks a new object, whose id may be new too.
 pub fn Barrier.add(edit self, id: ObjectId, track: Track) {
   if id == @marks.size { @marks.push(0) }
-  @reset(id, track)
+  @marks[id] = marks.unwanted(track)
+}
+
+// Gives an object that has moved its mark from `marks.after_move`. `count_moves` has to follow.
+pub fn Barrier.set_mark(edit self, id: ObjectId, mark: Mark) { @marks[id] = mark }
+
+// Notes that some objects of the oldest train have moved, and had their marks changed like this.
+pub fn Barrier.count_moves(edit self, before: Mark, after: Mark, count: Size) {
+  if marks.is_leaving(before) { @leaving_counts[@oldest] -= count }
+  if marks.is_leaving(after) { @leaving_counts[marks.track(after)] += count }
 }
 
 // Notes that the game has linked an object of the train on `source` to `target`, or to `no_object`.
@@ -84,7 +90,14 @@ pub inline fn Barrier.remember_link(edit self, source: Track, target: ObjectId) 
 
 // Notes the links of an object that has moved to the train on `source`.
 pub fn Barrier.remember_links(edit self, source: Track, links: [u8]) {
-  for at in 0..links.size by link_size { @enqueue(source, links.load_le32(at), queue_capacity) }
+  var rest = links
+  while rest.size >= few_links * link_size {
+    if not @has_room_for_few() { @mark_targets() }
+    @remember_few(source, rest, few_links)
+    rest = rest[few_links * link_size..]
+  }
+
+  for at in 0..rest.size by link_size { @enqueue(source, rest.load_le32(at), queue_capacity) }
 }
 
 pub inline fn Barrier.has_room_for_few(self) -> Bool { @queued <= queue_capacity - few_links }
@@ -97,11 +110,9 @@ pub inline fn Barrier.remember_few(edit self, source: Track, links: [u8], count:
   @queued = at + count
 }
 
-// A root counts as a link from the next train. That may not exist yet, but will by the time that
-// the object's own train is the oldest.
 pub fn Barrier.add_root(edit self, id: ObjectId) {
   @marks[id] = marks.with_root(@marks[id])
-  @enqueue(marks.track_after(marks.track(@marks[id]), 1), id, game_queue_limit)
+  @enqueue(marks.root_source(marks.track(@marks[id])), id, game_queue_limit)
 }
 
 pub fn Barrier.remove_root(edit self, id: ObjectId) { @marks[id] = marks.without_root(@marks[id]) }
@@ -157,9 +168,6 @@ pub fn Barrier.leaving_count(self, track: Track) -> Int { @leaving_counts[track]
 
 // Whether any object is leaving the oldest train. If none is, the train is dead.
 pub fn Barrier.is_oldest_wanted(self) -> Bool { @leaving_counts[@oldest] > 0 }
-
-// Notes that some objects have left the oldest train.
-pub fn Barrier.count_departures(edit self, count: Int) { @leaving_counts[@oldest] -= count }
 
 pub fn Barrier.set_oldest(edit self, track: Track) {
   @oldest = track

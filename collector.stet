@@ -152,8 +152,8 @@ fn Yard.move_some(edit self, bin: Bin, first: Size) -> (Int, Int) {
 simd fn Yard.move_small(edit self, bin: Bin, first: Size) -> (Size, Size) {
   addresses = @siding.bins[bin][first..]
   mark = @barrier.mark(@trains.cars.id(addresses[0]))
-  if marks.is_root(mark) { return (0, 0) }
-  track = marks.wanted_by(mark)
+  new_mark = marks.after_move(mark, @trains.newest_track())
+  track = marks.track(new_mark)
   (start, limit) = @trains.room(track)
   unfetched = @siding.unfetched.start
   var to = start, count = 0
@@ -169,7 +169,7 @@ simd fn Yard.move_small(edit self, bin: Bin, first: Size) -> (Size, Size) {
     @trains.cars.prefetch_small(unfetched + (to - start))
 
     @objects.move(id, to, track)
-    @barrier.reset(id, track)
+    @barrier.set_mark(id, new_mark)
     @barrier.remember_few(track, @trains.cars.first_links(from), link_count)
     @trains.cars.copy_small(from, to)
     to += size
@@ -178,7 +178,7 @@ simd fn Yard.move_small(edit self, bin: Bin, first: Size) -> (Size, Size) {
 
   @siding.unfetched.start += to - start
   @trains.count_moved(track, count, to - start)
-  if marks.is_leaving(mark) { @barrier.count_departures(count) }
+  @barrier.count_moves(mark, new_mark, count)
   (count, to - start)
 }
 
@@ -237,11 +237,11 @@ fn Yard.survey(edit self) {
 fn Yard.move(edit self, from: Address) -> Int {
   (id, link_count, size) = @trains.cars.header(from)
   mark = @barrier.mark(id)
-  track = if marks.is_root(mark) { @trains.newest_track() } else { marks.wanted_by(mark) }
+  new_mark = marks.after_move(mark, @trains.newest_track())
+  track = marks.track(new_mark)
   @objects.move(id, @trains.move(from, size, track), track)
-  @barrier.reset(id, track)
-  @barrier.count_departures(Int(marks.is_leaving(mark)))
-  if marks.is_root(mark) { @barrier.add_root(id) }
+  @barrier.set_mark(id, new_mark)
+  @barrier.count_moves(mark, new_mark, 1)
   @barrier.remember_links(track, @trains.cars.links(from, link_count))
   size
 }

@@ -60,3 +60,17 @@ pub fn wanted_from(mark: Mark, source: Track) -> Mark {
   if distance >= max_trains { return mark }  // The source is the older train.
   max(mark, (mark & (root_bit | track_bits)) | u8((distance + 1) << lead_shift))
 }
+
+// A root counts as a link from the train after its object's. That may not exist yet, but will by
+// the time that the object's own train is the oldest.
+pub fn root_source(track: Track) -> Track { track_after(track, 1) }
+
+// The mark of a survivor once it has moved. It goes to the back of the train that wants it, where
+// no link to it comes from behind. A root goes to the newest train.
+pub fn after_move(mark: Mark, newest: Track) -> Mark {
+  if is_root(mark) {
+    wanted_from(with_root(unwanted(newest)), root_source(newest))
+  } else {
+    unwanted(wanted_by(mark))
+  }
+}

@@ -20,3 +20,13 @@ test "a mark keeps the newest train that has wanted its object, whichever track 
 test "no train changes the mark that empty links lead to" {
   expect wanted_from(unchanging, each(0..track_count)) == unchanging
 }
+
+test "a survivor joins the train that wants it, and a root is wanted again" (own: Track) {
+  (wanting, newest) = (track_after(own, each(0, 2)), track_after(own, 4))
+  mark = wanted_from(unwanted(own), wanting)
+  expect after_move(mark, newest) == unwanted(wanting)
+
+  root = after_move(with_root(mark), newest)
+  expect is_root(root) and track(root) == newest
+  expect is_leaving(root) and wanted_by(root) == track_after(newest, 1)
+}

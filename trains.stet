@@ -146,8 +146,12 @@ pub fn Trains.drop_oldest(edit self) {
 // Takes one car off the dropped train.
 pub fn Trains.uncouple_scrap(edit self) -> Car {
   edit scrap = @tracks[@scrap_track].closed_cars
-  @has_scrap = scrap.size > 1
-  scrap.pop_front() else panic("the caller checks that there is scrap")
+  car = scrap.pop_front() else panic("the caller checks that there is scrap")
+  @has_scrap = not scrap.is_empty()
+
+  // Otherwise every track would keep room for the longest train.
+  if not @has_scrap { scrap = Deque() }
+  car
 }
 
 fn Train.car_count(self) -> Size { @closed_cars.size + Int(@limit != 0) }
