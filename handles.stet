@@ -57,8 +57,8 @@ pub fn HandleTable.add(
   link_count: u32,
   content_size: u32,
 ) -> Handle {
-  tested claim @find(result) == (old self).next_id() and @find(result) is not none
-  tested claim every handle: Handle {
+  claim @find(result) == (old self).next_id() and @find(result) is not none
+  claim every handle: Handle {
     if (old self).has_expired(handle) { @has_expired(handle) }
   }
 
@@ -74,11 +74,11 @@ pub fn HandleTable.add(
 }
 
 pub fn HandleTable.remove(edit self, id: ObjectId) {
-  tested claim every handle: Handle {
+  claim every handle: Handle {
     if (old self).find(handle) == id or (old self).has_expired(handle) { @has_expired(handle) }
   }
 
-  tested claim every handle: Handle {
+  claim every handle: Handle {
     if handle.id != id { @find(handle) == (old self).find(handle) }
   }
 
@@ -88,7 +88,7 @@ pub fn HandleTable.remove(edit self, id: ObjectId) {
 }
 
 pub fn HandleTable.find(self, handle: Handle) -> ObjectId? {
-  tested claim if @has_expired(handle) { result is none }
+  claim if @has_expired(handle) { result is none }
 
   slot = try @slots.get(handle.id)
   if slot.generation == handle.generation { handle.id } else { none }

@@ -7,7 +7,7 @@ part collector
 import hint
 import ./barrier { Barrier }
 import ./cars {
-  Address, Car, ObjectId, few_links, small_size, header_size, no_car, no_object, object_size,
+  Address, Car, ObjectId, few_links, header_size, no_car, no_object, object_size, small_size,
 }
 import ./handles { HandleTable, Slot, large_size }
 import ./marks { Bin, Mark, Track, bin_count, not_leaving }
@@ -45,11 +45,10 @@ pub type Yard {
   objects: HandleTable,
   trains: Trains,
   barrier: Barrier = Barrier.new(),
+  siding: Siding = Siding {},
 
   // An object's first root is in its mark, and any more are counted here.
   extra_roots: Map<ObjectId, Int> = Map(),
-
-  siding: Siding = Siding {},
 
   // The collection that new objects have called for, in bytes. A step pays off one car's size.
   debt: Int = 0,
@@ -144,6 +143,7 @@ inline fn Yard.resolve(self, handle: Handle) -> ObjectId fails Refusal {
   @find(handle) else fail :reclaimed
 }
 
+// The slot of an object, which has to have a link with that index.
 inline fn Yard.slot_with_link(self, handle: Handle, index: Int) -> read Slot fails Refusal {
   slot = @objects.slot(@resolve(handle))
   if not 0 <= index < slot.link_count { fail :no_such_link(index, slot.link_count) }

@@ -44,3 +44,14 @@ test "a long chain that points against the order of its cars doesn't stall colle
   for _ in 0..2 * yard.car_count() { yard.step() }
   expect not yard.has(litter) and yard.object_count() == 800
 }
+
+test "nor does one whose far end was wanted before its train was the oldest" {
+  var yard = Yard.new(4 * room_size)
+  rooms = List.filled_by(800, number => add_room(edit yard, number))
+  for at in 1..800 { yard.set_link(rooms[at], previous, rooms[at - 1]) }
+  yard.add_root(rooms[799])
+
+  litter = add_room(edit yard, 0)
+  for _ in 0..3 * yard.car_count() { yard.step() }
+  expect not yard.has(litter) and yard.object_count() == 800
+}

@@ -117,6 +117,22 @@ test "a yard gives the plain one's answers in a large game" (seed: u32, scale: u
   pair.collect_all()
 }
 
+test "they agree on cars that have more links than the barrier can queue" (seed: u32) {
+  var pair = Pair.new(each(16 * 1024, 1 << 20), seed)
+  for _ in 0..1500 { pair.create(8, 1) }
+  for handle in 0..each(1, 1000) { pair.add_root(handle) }
+  for _ in 0..4 {
+    for source in 0..1500 {
+      if pair.rng.below(2) == 0 { pair.set_link(source, pair.rng.below(8), pair.any_object()) }
+    }
+
+    pair.add_root(pair.any_object())
+    pair.take_steps(1 + pair.rng.below(4))
+  }
+
+  pair.collect_all()
+}
+
 test "they agree on objects whose counts are near a power of two" {
   count = (1 << each(3, 7, 8, 12, 16)) + each(-2, -1, 0, 1)
   (links, bytes) = each((count, 3), (3, count))
