@@ -59,7 +59,7 @@ pub type Barrier {
   // How many objects a later train or a root wants from each track's train.
   leaving_counts: [Int; track_count] = [0; track_count],
 
-  // Objects that were found to be leaving the oldest train. Some may have left since.
+  // Objects that have started leaving since their train became the oldest. Some may have left.
   known_leaving: IdStack = IdStack.new(),
   oldest: Track = 0,
 }

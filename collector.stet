@@ -185,16 +185,14 @@ simd fn Yard.move_small(edit self, bin: Bin, first: Size) -> (Size, Size) {
 // Makes up for a car that did little to shorten the oldest train, by moving about `bytes` out of it
 // from other cars. Otherwise a chain that points towards the front would give up one car for each
 // lap of its train, and a train of n cars would take n * n / 2 steps. Returns the bytes moved.
+//
+// It only knows of objects that started leaving after their train became the oldest. The first lap
+// finds all the others.
 fn Yard.leave_early(edit self, bytes: Int) -> Int {
-  var moved = 0, budget = bytes, looks = @car_size() / header_size, has_surveyed = false
+  var moved = 0, budget = bytes, looks = @car_size() / header_size
   while moved < budget and looks > 0 {
     @barrier.flush()
-    if not @barrier.is_oldest_wanted() { break }
-    if not @barrier.knows_any_leaving() {
-      if has_surveyed { break }
-      @survey()
-      has_surveyed = true
-    }
+    if not (@barrier.is_oldest_wanted() and @barrier.knows_any_leaving()) { break }
 
     // They're scattered, so a few are fetched at once.
     var ids = [no_object; early_batch], count = 0
@@ -223,14 +221,6 @@ fn Yard.leave_early(edit self, bytes: Int) -> Int {
   }
 
   moved
-}
-
-// Looks in one more car for objects that were already leaving when their train became the oldest.
-fn Yard.survey(edit self) {
-  car = @trains.next_unsurveyed_car() else return
-  @trains.cars.each_object(car, (id, _) => {
-    if marks.is_leaving(@barrier.mark(id)) { @barrier.push_known_leaving(id) }
-  })
 }
 
 // Moves a survivor to the back of the train that wants it, and returns its size.

@@ -33,9 +33,6 @@ pub type Trains {
   tracks: [Train; track_count] = [Train {}; track_count],
   pub readonly scrap_track: Track = track_count - 1,
   pub readonly has_scrap: Bool = false,
-
-  // How many cars at the front of the oldest train `next_unsurveyed_car` has yet to return.
-  unsurveyed: Size = 0,
   pub readonly object_count: Size = 0,
 }
 
@@ -112,7 +109,6 @@ fn Trains.couple_car(edit self, track: Track) {
 
 // Takes the first car off the oldest train, so that nothing more boards it.
 pub fn Trains.uncouple_oldest_car(edit self) -> Car {
-  @unsurveyed = max(@unsurveyed - 1, 0)
   edit train = @tracks[@oldest_track()]
   if train.closed_cars.is_empty() { train.close() }
   train.closed_cars.pop_front() else panic("a train that's wanted has a car")
@@ -120,14 +116,6 @@ pub fn Trains.uncouple_oldest_car(edit self) -> Car {
 
 // The car that's likely to be uncoupled next.
 pub fn Trains.next_car(self) -> Car { @tracks[@oldest_track()].closed_cars.first() else no_car }
-
-// Returns each car that the oldest train had when it became the oldest and still has, last first.
-pub fn Trains.next_unsurveyed_car(edit self) -> Car? {
-  if @unsurveyed == 0 { return none }
-  @unsurveyed -= 1
-  train = @tracks[@oldest_track()]
-  train.closed_cars.get(@unsurveyed) else train.open_car
-}
 
 // Turns the oldest train into scrap, without looking at any of its cars.
 pub fn Trains.drop_oldest(edit self) {
@@ -140,7 +128,6 @@ pub fn Trains.drop_oldest(edit self) {
   @object_count -= replace(edit train.object_count, 0)
   @oldest += 1
   @train_count = max(@train_count - 1, 2)
-  @unsurveyed = @tracks[@oldest_track()].car_count()
 }
 
 // Takes one car off the dropped train.
