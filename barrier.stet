@@ -18,7 +18,6 @@
 // Links wait in a queue, and are marked a few hundred at a time by a loop that has no branch to
 // mispredict. Whoever asks whether an object is wanted has to call `flush` first.
 
-import hint
 import ./cars { ObjectId, few_links, link_size, no_object }
 import ./id_stack { IdStack }
 import ./marks { Mark, Track, track_count }
@@ -118,10 +117,7 @@ pub fn Barrier.add_root(edit self, id: ObjectId) {
 pub fn Barrier.remove_root(edit self, id: ObjectId) { @marks[id] = marks.without_root(@marks[id]) }
 
 inline fn Barrier.enqueue(edit self, source: Track, target: ObjectId, limit: QueueSize) {
-  if @queued >= limit {
-    hint.cold_path()
-    @mark_targets()
-  }
+  if @queued >= limit { @mark_targets() }
 
   at = @queued
   (@targets[at], @sources[at]) = (target, u8(source))
@@ -135,8 +131,6 @@ pub inline fn Barrier.flush(edit self) {
 
 fn Barrier.mark_targets(edit self) {
   claim @queued == 0
-
-  hint.no_inline()
 
   // The targets that start leaving are gathered at the front of the queue.
   var started = 0

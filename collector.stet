@@ -107,7 +107,6 @@ fn Yard.empty_oldest_car(edit self) -> Int {
 
 // Puts each of the car's objects in the bin for its mark, and asks for the slots that will change.
 fn Yard.sort_car(edit self, car: Car) {
-  hint.no_inline()
   @trains.cars.each_object(car, (id, at) => {
     @objects.prefetch(id)
     @siding.bins[marks.bin(@barrier.mark(id))].push(at)
@@ -115,7 +114,6 @@ fn Yard.sort_car(edit self, car: Car) {
 }
 
 fn Yard.sort_again(edit self) {
-  hint.no_inline()
   swap(edit @siding.unsorted, edit @siding.bins[not_leaving])
   @siding.bins[not_leaving].clear()
   for at in @siding.unsorted {

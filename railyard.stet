@@ -4,7 +4,6 @@ pub module
 
 part collector
 
-import hint
 import ./barrier { Barrier }
 import ./cars {
   Address, Car, ObjectId, few_links, header_size, no_car, no_object, object_size, small_size,
@@ -80,10 +79,7 @@ pub fn Yard.has(self, handle: Handle) -> Bool { @find(handle) is not none }
 pub inline fn Yard.contents(self, handle: Handle) -> edit [u8] fails Refusal {
   slot = @objects.slot(@resolve(handle))
   var size = slot.content_size()
-  if size == large_size {
-    hint.cold_path()
-    size = @trains.cars.content_size(slot.address())
-  }
+  if size == large_size { size = @trains.cars.content_size(slot.address()) }
 
   @trains.cars.contents(slot.address(), slot.link_count, size)
 }

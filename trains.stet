@@ -1,7 +1,6 @@
 // Keeps cars in order, in trains that are themselves in order. Objects only ever join a train at
 // its back.
 
-import hint
 import ./cars { Address, Car, CarSize, Cars, no_car }
 import ./marks { Track, max_trains, track_after, track_count }
 
@@ -89,10 +88,7 @@ fn Trains.needs_new_train(self) -> Bool {
 
 // Counts one more object in a train, and returns where it has to go.
 inline fn Trains.board(edit self, track: Track, size: Size) -> Address {
-  if not @tracks[track].has_room(size) {
-    hint.cold_path()
-    @couple_car(track)
-  }
+  if not @tracks[track].has_room(size) { @couple_car(track) }
 
   edit train = @tracks[track]
   train.object_count += 1
@@ -100,7 +96,6 @@ inline fn Trains.board(edit self, track: Track, size: Size) -> Address {
 }
 
 fn Trains.couple_car(edit self, track: Track) {
-  hint.no_inline()
   edit train = @tracks[track]
   train.close()
   train.open_car = @cars.take_empty()
