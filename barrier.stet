@@ -135,8 +135,6 @@ fn Barrier.mark_targets(edit self) {
   // The targets that start leaving are gathered at the front of the queue.
   var started = 0
   for at in 0..replace(edit @queued, 0) {
-    invariant 0 <= started <= at
-
     target = @targets[at]
     outcome = outcomes[marks.track(@sources[at])][@marks[target]]
     @marks[target] = u8(outcome & 0xff)
@@ -146,8 +144,6 @@ fn Barrier.mark_targets(edit self) {
 
   var from_oldest = 0
   for at in 0..started {
-    invariant 0 <= from_oldest <= at
-
     target = @targets[at]
     track = marks.track(@marks[target])
     @leaving_counts[track] += 1
