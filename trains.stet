@@ -6,7 +6,7 @@ import ./marks { Track, max_trains, track_after, track_count }
 
 // The newest train is closed to new objects once it has this share of all the cars. A dead cycle is
 // copied once for each train that it spans, so a large world needs longer trains and not more.
-const cars_per_newest_train_car = 8
+const cars_per_newest_train_car = 12
 
 // Trains are numbered in the order that they were made, with no gaps.
 pub type TrainNumber = Int
