@@ -10,6 +10,9 @@
 - **May a step touch more than the oldest car?** Here it also moves about a car's worth of wanted
   objects from elsewhere in the oldest train, at most. Without that, a long chain holds up all
   collection for a number of steps that grows with the square of its length.
+- **Does a car's remembered set have to be a list that the car holds?** Here it's the marks of the
+  car's objects, a byte each in one table. It also has links from the same train that point backwards
+  or within the car, so a dead cycle inside one car may last until its train is dropped.
 
 ## Rules that must always hold
 1. Anything that I can reach from a root keeps its contents and its links, however often it moves.
@@ -29,8 +32,11 @@
 - Each car's worth of new objects makes 12 steps due. At least one is always due, those that aren't
   taken stay due, and extra steps earn no credit.
 - Empty cars and handle slots are kept for reuse, so a yard's memory doesn't shrink until it's dropped.
-- A step that needs a new car allocates it. Now and then a step doubles one of the lists of cars, and
-  that copy, of a small record for each car, is the only work in a step that grows with the world.
+- `create` keeps a few cars spare, and a step that runs out of them allocates another. Now and then a
+  step doubles a list of cars, and that's the only work in a step that grows with the world. The
+  cars' bytes are one such list, which Linux remaps but another system might copy.
+- A yard whose cars are 1 MiB or more reserves address space for three with its first object, and
+  only uses memory as it fills them. Later cars take their full size at once.
 - A yard has 2^32 - 1 handle slots, and each serves 2^31 - 1 objects in turn. When none is left,
   `create` is refused.
 - A handle isn't tied to its yard. In another yard it may be refused, or name an unrelated object.

@@ -60,20 +60,39 @@ A call that's refused fails with a `Refusal`, and changes nothing.
     stet build demo/main.stet -o tmp/demo && tmp/demo
 
 It runs a world of 300,000 objects through 19.6 million link updates, abandons 500 cities on the way,
-and reports its longest step. `--cities`, `--ticks` and `--seed` change the world. On a shared Xeon
-core it took about 3 s, with a median step of 36 µs and a longest of about 0.3 ms. Those are times on
-the clock, so they include whatever else the machine did.
+and reports its longest step. `--cities`, `--ticks` and `--seed` change the world.
+
+## How fast it is
+    stet build bench/main.stet -o tmp/bench && tmp/bench
+
+This runs a game server's load for 10,000 ticks: 300,000 live objects, 4,000 link changes and 200
+short-lived objects a tick, and a city abandoned every tenth. On a shared Xeon core:
+
+| | Before tuning | Now |
+|-|-|-|
+| The whole run, on a busy machine | 14.6 s | 6.2 s |
+| of which steps | 7.3 s | 2.1 s |
+| The median step | 37 µs | 10 µs |
+| One step in 1,000 | 152 µs | 54 µs |
+| The longest step, taking each step's best of four runs | 169 µs | 34 µs |
+| Peak memory | 42 MB | 31 to 33 MB |
+
+In any one run the longest step is 0.2 to 0.9 ms, because the machine interrupts it. The time outside
+steps is nearly all spent waiting for objects that aren't in the cache. `create` is the call that
+usually waits for new memory, which can take 0.4 ms for each 2 MB that the heap grows.
 
 ## How it works
 - **Popular objects** cost a step no more than others. Links go through a handle table, so a move
   rewrites none of them (handles.stet), and a car's remembered set folds all the links to an object
-  into the newest train that wants it (barrier.stet).
+  into one byte, which names the newest train that wants it (marks.stet, barrier.stet).
 - **Shuffling can't stall it.** The barrier doesn't forget a reference until its target has moved, so
   the oldest train shrinks on every lap, however the game shifts its references about.
-- **Long chains can't stall it.** When survivors only go to the back of their own train, the step also
-  moves as many bytes of wanted objects out of that train's other cars (collector.stet). In all, a step
+- **Long chains can't stall it.** When a car does little to shorten its train, the step also moves up
+  to about a car of wanted objects out of that train's other cars (collector.stet). In all, a step
   moves less than three cars' worth.
 - **A dead train is dropped in constant time.** Later steps recycle its cars, one each (trains.stet).
+- **It's laid out for the cache.** All the cars are in one list (cars.stet), an object's slot has all
+  that's needed to reach its links and contents, and the barrier and the steps work in batches.
 
 ## What's proved, and what's tested
 It's proved that once an entry is removed from the handle table, its handle finds nothing there,
@@ -82,6 +101,8 @@ whatever is added or removed later, and that a removal leaves other entries' han
 The collector itself is only tested:
 - That reachable objects keep their contents and links, that no link dangles, and that all garbage
   goes even while the game shuffles, by comparing random games with a plain graph (tests/).
+- That its answers and refusals are those of a plain version in which nothing moves, on large random
+  games (tests/plain.tests) and on the benchmark's (test/load.sh).
 - That a step moves less than three cars' worth, that memory levels off, and that cycles of 500,000
   objects are dropped whole, with and without popular objects (tests/ and test/). The time that a step
   takes is reported, but no test limits it.
