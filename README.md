@@ -96,7 +96,8 @@ usually waits for new memory, which can take 0.4 ms for each 2 MB that the heap 
 
 ## What's proved, and what's tested
 It's proved that once an entry is removed from the handle table, its handle finds nothing there,
-whatever is added or removed later, and that a removal leaves other entries' handles working.
+whatever is added, moved or removed later, and that a move or a removal leaves other entries' handles
+finding their slots. That a slot has its object's right address is only tested.
 
 The collector itself is only tested:
 - That reachable objects keep their contents and links, that no link dangles, and that all garbage

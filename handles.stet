@@ -101,6 +101,11 @@ pub fn HandleTable.handle(self, id: ObjectId) -> Handle {
 pub fn HandleTable.slot(self, id: ObjectId) -> read Slot { @slots[id] }
 
 pub fn HandleTable.move(edit self, id: ObjectId, address: Address, track: Track) {
+  claim every handle: Handle {
+    @find(handle) == (old self).find(handle)
+      and @has_expired(handle) == (old self).has_expired(handle)
+  }
+
   @slots[id].move(address, track)
 }
 
