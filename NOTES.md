@@ -19,7 +19,8 @@
 2. Anything that I can't reach is reclaimed if steps continue, even a cycle that spans many cars, and
    even while I keep shuffling links and roots.
 3. A step does a few cars' work at most, however large the world, the dead city or the crowd of
-   references to one object.
+   references to one object, and even while the heap grows. Its time doesn't depend on how many bytes
+   the world holds, on any system, whatever memory I've used and let go before.
 4. A handle finds its own object or is refused. It never finds another, and no link leads to an
    object that was reclaimed.
 5. A call that's refused changes nothing.
@@ -33,10 +34,8 @@
   taken stay due, and extra steps earn no credit.
 - Empty cars and handle slots are kept for reuse, so a yard's memory doesn't shrink until it's dropped.
 - `create` keeps a few cars spare, and a step that runs out of them allocates another. Now and then a
-  step doubles a list of cars, and that's the only work in a step that grows with the world. The
-  cars' bytes are one such list, which Linux remaps but another system might copy.
-- A yard whose cars are 1 MiB or more reserves address space for three with its first object, and
-  only uses memory as it fills them. Later cars take their full size at once.
+  step doubles one of the lists of cars, and that copy, of a small record for each car, is the only
+  work in a step that grows with the world.
 - A yard has 2^32 - 1 handle slots, and each serves 2^31 - 1 objects in turn. When none is left,
   `create` is refused.
 - A handle isn't tied to its yard. In another yard it may be refused, or name an unrelated object.

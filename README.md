@@ -91,8 +91,9 @@ usually waits for new memory, which can take 0.4 ms for each 2 MB that the heap 
   to about a car of wanted objects out of that train's other cars (collector.stet). In all, a step
   moves less than three cars' worth.
 - **A dead train is dropped in constant time.** Later steps recycle its cars, one each (trains.stet).
-- **It's laid out for the cache.** All the cars are in one list (cars.stet), an object's slot has all
-  that's needed to reach its links and contents, and the barrier and the steps work in batches.
+- **It's laid out for the cache.** An object's slot has all that's needed to reach its links and
+  contents, and the barrier and the steps work in batches.
+- **A growing heap copies no objects.** Each car is an allocation of its own (cars.stet).
 
 ## What's proved, and what's tested
 It's proved that once an entry is removed from the handle table, its handle finds nothing there,

@@ -69,5 +69,5 @@ test "spare cars are built ahead in a large yard, but not in a small one" {
   expect cars.in_use() == count and cars.spare.size == spares
 
   for _ in 0..spares { _ = cars.take_empty() }
-  expect cars.bytes.size == (count + spares) * 20
+  expect cars.bodies.size == count + spares
 }

@@ -153,31 +153,38 @@ simd fn Yard.move_small(edit self, bin: Bin, first: Size) -> (Size, Size) {
   new_mark = marks.after_move(mark, @trains.newest_track())
   track = marks.track(new_mark)
   (start, limit) = @trains.room(track)
-  unfetched = @siding.unfetched.start
-  var to = start, count = 0
-  for from in addresses {
-    if to > limit - small_size or not @trains.cars.can_copy_small(from, to) { break }
-    (id, link_count, size) = @trains.cars.header(from)
-    if size > small_size or link_count > few_links { break }
+  if limit - start < small_size { return (0, 0) }
 
-    // A mark may have risen since it was sorted, if the barrier's queue has filled.
-    if @barrier.mark(id) != mark or not @barrier.has_room_for_few() { break }
+  var moved = 0, count = 0
+  @trains.cars.fill_from(start, (edit room, others) => {
+    source = others.body(addresses[0])
+    unfetched = others.bytes_in(@siding.unfetched)
+    for from in addresses {
+      offset = others.offset(from)
+      if moved > room.size - small_size or offset > source.size - small_size { break }
+      object = source[offset..offset + small_size]
+      (id, link_count, size) = cars.read_header(object)
+      if size > small_size or link_count > few_links { break }
 
-    // Asking for the next car bit by bit hides the wait for it.
-    @trains.cars.prefetch_small(unfetched + (to - start))
+      // A mark may have risen since it was sorted, if the barrier's queue has filled.
+      if @barrier.mark(id) != mark or not @barrier.has_room_for_few() { break }
 
-    @objects.move(id, to, track)
-    @barrier.set_mark(id, new_mark)
-    @barrier.remember_few(track, @trains.cars.first_links(from), link_count)
-    @trains.cars.copy_small(from, to)
-    to += size
-    count += 1
-  }
+      // Asking for the next car bit by bit hides the wait for it.
+      cars.prefetch_small(unfetched, moved)
 
-  @siding.unfetched.start += to - start
-  @trains.count_moved(track, count, to - start)
+      @objects.move(id, start + moved, track)
+      @barrier.set_mark(id, new_mark)
+      @barrier.remember_few(track, cars.first_links(object), link_count)
+      room[moved..moved + small_size].copy_from(object)
+      moved += size
+      count += 1
+    }
+  })
+
+  @siding.unfetched.start += moved
+  @trains.count_moved(track, count, moved)
   @barrier.count_moves(mark, new_mark, count)
-  (count, to - start)
+  (count, moved)
 }
 
 // Makes up for a car that did little to shorten the oldest train, by moving about `bytes` out of it
@@ -202,7 +209,7 @@ fn Yard.leave_early(edit self, bytes: Int) -> Int {
       count += 1
     }
 
-    for id in ids[..count] { @trains.cars.prefetch_small(@objects.slot(id).address()) }
+    for id in ids[..count] { @trains.cars.prefetch_object(@objects.slot(id).address()) }
 
     // With this many it's no chain, so the lap will make headway too, and the step can be short.
     if count == early_batch { budget = bytes.ceil_div(4) }
