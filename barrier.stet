@@ -69,7 +69,13 @@ pub fn Barrier.mark(self, id: ObjectId) -> Mark { @marks[id] }
 
 // Marks a new object, whose id may be new too.
 pub fn Barrier.add(edit self, id: ObjectId, track: Track) {
-  if id == @marks.size { @marks.push(0) }
+  if id == @marks.size {
+    @marks.push(0)
+
+    // An object only starts leaving a train once, so with this much no step has to allocate more.
+    @known_leaving.make_room(id)
+  }
+
   @marks[id] = marks.unwanted(track)
 }
 

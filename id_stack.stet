@@ -1,5 +1,5 @@
-// A stack that grows a small block at a time. A list that doubled could make one step take as long
-// as fifty others.
+// A stack that grows a small block at a time. A list that doubled would make one call wait while
+// all of it was copied.
 
 import ./cars { ObjectId, no_object }
 
@@ -11,8 +11,13 @@ pub fn IdStack.new() -> IdStack { IdStack {} }
 
 pub fn IdStack.is_empty(self) -> Bool { @size == 0 }
 
+// Makes room for `count` ids in all.
+pub fn IdStack.make_room(edit self, count: Size) {
+  while @blocks.size * block_size < count { @blocks.push(List.filled(block_size, no_object)) }
+}
+
 pub fn IdStack.push(edit self, id: ObjectId) {
-  if @size == @blocks.size * block_size { @blocks.push(List.filled(block_size, no_object)) }
+  @make_room(@size + 1)
   @blocks[@size / block_size][@size % block_size] = id
   @size += 1
 }
