@@ -33,6 +33,9 @@ pub type ObjectId = u32
 // Stands for an empty link, and in a header for an object that has moved out.
 pub const no_object: ObjectId = 0
 
+// Cars are numbered in the order that they were built.
+pub type CarNumber = Size
+
 // A car's number, above just enough bits for an offset in that car. No machine gives a program the
 // memory to run out of these.
 pub type Address = Int where 0 <= it < 1 << 48
@@ -84,7 +87,7 @@ fn Cars.build(edit self) -> Address {
   (@bodies.size - 1) << @offset_bits
 }
 
-fn Cars.number(self, at: Address) -> Size { at >> @offset_bits }
+pub fn Cars.number(self, at: Address) -> CarNumber { at >> @offset_bits }
 
 pub fn Cars.offset(self, at: Address) -> Size { at & ((1 << @offset_bits) - 1) }
 

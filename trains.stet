@@ -2,6 +2,7 @@
 // its back.
 
 import ./cars { Address, Car, CarSize, Cars, no_car }
+import ./couplings { Couplings, Line }
 import ./marks { Track, max_trains, track_after, track_count }
 
 // The newest train is closed to new objects once it has this share of all the cars. A dead cycle is
@@ -12,9 +13,10 @@ const cars_per_newest_train_car = 12
 pub type TrainNumber = Int
 
 data Train {
-  closed_cars: Deque<Car> = Deque(),
+  line: Line = Line.new(),
 
   // The car at the back, which objects are joining, and where its room runs out, or 0 for no car.
+  // Its coupling shows it as empty until it's closed.
   open_car: Car = no_car,
   limit: Address = 0,
 
@@ -23,6 +25,7 @@ data Train {
 
 pub type Trains {
   pub cars: Cars,
+  couplings: Couplings = Couplings.new(),
   pub readonly oldest: TrainNumber = 0,
 
   // There are always at least two, so that new objects never prolong the oldest train.
@@ -82,7 +85,7 @@ pub fn Trains.count_reclaimed(edit self) {
 }
 
 fn Trains.needs_new_train(self) -> Bool {
-  is_long = @tracks[@newest_track()].car_count() * cars_per_newest_train_car > @cars.in_use()
+  is_long = @tracks[@newest_track()].line.size * cars_per_newest_train_car > @cars.in_use()
   is_long and @train_count < max_trains
 }
 
@@ -96,30 +99,44 @@ inline fn Trains.board(edit self, track: Track, size: Size) -> Address {
 }
 
 fn Trains.couple_car(edit self, track: Track) {
+  @close(track)
   edit train = @tracks[track]
-  train.close()
   train.open_car = @cars.take_empty()
   train.limit = train.open_car.start + @cars.car_size
+  @couplings.couple(edit train.line, @cars.number(train.open_car.start), train.open_car)
+}
+
+// Stops objects from joining a train's last car.
+fn Trains.close(edit self, track: Track) {
+  edit train = @tracks[track]
+  if train.limit != 0 {
+    @couplings.car(@cars.number(train.open_car.start)) = train.open_car
+  }
+
+  (train.open_car, train.limit) = (no_car, 0)
 }
 
 // Takes the first car off the oldest train, so that nothing more boards it.
 pub fn Trains.uncouple_oldest_car(edit self) -> Car {
-  edit train = @tracks[@oldest_track()]
-  if train.closed_cars.is_empty() { train.close() }
-  train.closed_cars.pop_front() else panic("a train that's wanted has a car")
+  track = @oldest_track()
+  if @tracks[track].line.size == 1 { @close(track) }
+  first = @tracks[track].line.first else panic("a train that's wanted has a car")
+  @couplings.uncouple(edit @tracks[track].line, first)
 }
 
 // The car that's likely to be uncoupled next.
-pub fn Trains.next_car(self) -> Car { @tracks[@oldest_track()].closed_cars.first() else no_car }
+pub fn Trains.next_car(self) -> Car {
+  if @tracks[@oldest_track()].line.first is some(first) { @couplings.car(first) } else { no_car }
+}
 
 // Turns the oldest train into scrap, without looking at any of its cars.
 pub fn Trains.drop_oldest(edit self) {
   require not @has_scrap
 
   @scrap_track = @oldest_track()
+  @close(@scrap_track)
   edit train = @tracks[@scrap_track]
-  train.close()
-  @has_scrap = not train.closed_cars.is_empty()
+  @has_scrap = train.line.size > 0
   @object_count -= replace(edit train.object_count, 0)
   @oldest += 1
   @train_count = max(@train_count - 1, 2)
@@ -127,20 +144,10 @@ pub fn Trains.drop_oldest(edit self) {
 
 // Takes one car off the dropped train.
 pub fn Trains.uncouple_scrap(edit self) -> Car {
-  edit scrap = @tracks[@scrap_track].closed_cars
-  car = scrap.pop_front() else panic("the caller checks that there is scrap")
-  @has_scrap = not scrap.is_empty()
-
-  // Otherwise every track would keep room for the longest train.
-  if not @has_scrap { scrap = Deque() }
-  car
+  edit scrap = @tracks[@scrap_track].line
+  first = scrap.first else panic("the caller checks that there is scrap")
+  @has_scrap = scrap.size > 1
+  @couplings.uncouple(edit scrap, first)
 }
-
-fn Train.car_count(self) -> Size { @closed_cars.size + Int(@limit != 0) }
 
 fn Train.has_room(self, size: Size) -> Bool { @open_car.end + size <= @limit }
-
-fn Train.close(edit self) {
-  if @limit != 0 { @closed_cars.push_back(@open_car) }
-  (@open_car, @limit) = (no_car, 0)
-}
