@@ -220,8 +220,9 @@ fn Yard.leave_early(edit self, bytes: Int) -> Int {
       }
 
       at = @objects.slot(id).address()
-      moved += @move(at)
-      @trains.cars.vacate(at)
+      size = @move(at)
+      @trains.vacate(at, size)
+      moved += size
     }
   }
 

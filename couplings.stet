@@ -12,7 +12,12 @@ pub type Line {
 
 pub fn Line.new() -> Line { Line {} }
 
-data Coupling { car: Car = no_car, ahead: CarNumber? = none, behind: CarNumber? = none }
+data Coupling {
+  car: Car = no_car,
+  vacated: Size = 0,  // The bytes that have moved out since it was coupled.
+  ahead: CarNumber? = none,
+  behind: CarNumber? = none,
+}
 
 pub type Couplings { by_car: List<Coupling> = [] }
 
@@ -29,9 +34,16 @@ pub fn Couplings.couple(edit self, edit line: Line, number: CarNumber, car: Car)
   line.size += 1
 }
 
+// Notes that `size` bytes have moved out of a car, and returns whether that was all that it held.
+pub fn Couplings.vacate(edit self, number: CarNumber, size: Size) -> Bool {
+  edit coupling = @by_car[number]
+  coupling.vacated += size
+  coupling.vacated == coupling.car.end - coupling.car.start
+}
+
 // Takes a car out of its line, from any position.
 pub fn Couplings.uncouple(edit self, edit line: Line, number: CarNumber) -> Car {
-  Coupling { car, ahead, behind } = @by_car[number]
+  Coupling { car, ahead, behind, .. } = @by_car[number]
   if ahead is some(other) { @by_car[other].behind = behind } else { line.first = behind }
   if behind is some(other) { @by_car[other].ahead = ahead } else { line.last = ahead }
   line.size -= 1

@@ -66,6 +66,17 @@ pub fn Trains.move(edit self, from: Address, size: Size, track: Track) -> Addres
   to
 }
 
+// Notes that an object has moved out of a car that's still in the oldest train. A closed car is
+// given back with its last object, or the heap would grow by a car for each one that left that way.
+pub fn Trains.vacate(edit self, at: Address, size: Size) {
+  @cars.vacate(at)
+  number = @cars.number(at)
+  if @couplings.vacate(number, size) {
+    car = @couplings.uncouple(edit @tracks[@oldest_track()].line, number)
+    @cars.give_back(car)
+  }
+}
+
 // Where the free part of a train's last car starts and ends.
 pub fn Trains.room(self, track: Track) -> (Address, Address) {
   (@tracks[track].open_car.end, @tracks[track].limit)

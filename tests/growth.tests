@@ -22,18 +22,20 @@ fn World.allowance(self) -> Int {
   6 * @car_size + record_bytes_per_car * @yard.car_count() + scratch_bytes
 }
 
-// Adds an object to a doubly linked chain, whose first object is the only root.
 fn World.add(edit self, bytes: Size) {
   @objects.reserve(1)
   asked = sim.bytes_allocated(() => @objects.push(@yard.create(links: 3, bytes)))
   expect asked <= @allowance() + spare_cars * @car_size + record_bytes_per_object * @objects.size
+}
 
-  newest = @objects[@objects.size - 1]
-  if @objects.size == 1 {
-    @yard.add_root(newest)
-  } else {
-    @set_link(@objects[@objects.size - 2], 0, newest)
-    @set_link(newest, 1, @objects[@objects.size - 2])
+// Links all the objects into a chain, in both directions, and roots its first.
+fn World.chain(edit self, is_shuffled: Bool) {
+  var order = copy @objects
+  if is_shuffled { @rng.shuffle(edit order) }
+  @yard.add_root(order[0])
+  for at in 1..order.size {
+    @set_link(order[at - 1], 0, order[at])
+    @set_link(order[at], 1, order[at - 1])
   }
 }
 
@@ -51,15 +53,18 @@ fn World.step(edit self) {
 }
 
 test "no call asks for memory in proportion to the bytes that the world holds" (seed: u32) {
+  is_shuffled = each(false, true)
   var rng = random.new(seed)
   car_size = 512 + rng.below(16 * 1024)
   largest = car_size / (2 + rng.below(8))
   var world = World { yard: Yard.new(car_size), car_size, rng }
 
-  // The heap grows both as objects are created, and as steps copy the chain to a newer train.
+  // The heap grows as objects are created. Steps grow it too if the chain is shuffled, since they
+  // then leave gaps in many cars as they move it to a newer train.
   for _ in 0..3 {
     car_count = world.yard.car_count() + 1 + world.rng.below(100)
     while world.yard.car_count() < car_count { world.add(world.rng.below(largest)) }
+    world.chain(is_shuffled)
     for _ in 0..world.rng.below(20) { world.link_at_random() }
     for _ in 0..world.rng.below(5 * car_count) { world.step() }
   }

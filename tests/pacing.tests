@@ -28,6 +28,18 @@ test "a world that stays the same size stays within a few times its own memory" 
   for city in cities { expect_intact(yard, city) }
 }
 
+test "a ring that moves to a newer train needs only a few more cars" {
+  var yard = Yard.new(16 * room_size)
+  ring = add_ring(edit yard, 16 * 200)
+  yard.add_root(ring[each(0, 1600, 3199)])
+  for _ in 0..5 * 200 {
+    yard.step()
+    expect yard.car_count() <= 200 + 16
+  }
+
+  expect_intact(yard, ring)
+}
+
 test "a long chain that points against the order of its cars doesn't stall collection" {
   var yard = Yard.new(4 * room_size)
   rooms = add_ring(edit yard, 800)
