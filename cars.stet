@@ -53,6 +53,7 @@ pub const no_car = Car { start: 0, end: 0 }
 pub type Cars {
   pub readonly car_size: CarSize,
   offset_bits: OffsetBits,
+  offset_mask: u32,
   bodies: List<List<u8>> = [],
   spare: List<Address> = [],
 }
@@ -62,7 +63,8 @@ pub fn object_size(link_count: Size, content_size: Size) -> Int {
 }
 
 pub fn Cars.new(car_size: CarSize) -> Cars {
-  Cars { car_size, offset_bits: u32(car_size - 1).bit_width() }
+  offset_bits: OffsetBits = u32(car_size - 1).bit_width()
+  Cars { car_size, offset_bits, offset_mask: u32((1 << offset_bits) - 1) }
 }
 
 pub fn Cars.in_use(self) -> Size { @bodies.size - @spare.size }
@@ -89,7 +91,7 @@ fn Cars.build(edit self) -> Address {
 
 pub fn Cars.number(self, at: Address) -> CarNumber { at >> @offset_bits }
 
-pub fn Cars.offset(self, at: Address) -> Size { at & ((1 << @offset_bits) - 1) }
+pub fn Cars.offset(self, at: Address) -> Size { u32.wrap(at) & @offset_mask }
 
 // All the bytes of the car that an address is in.
 pub inline fn Cars.body(self, at: Address) -> edit [u8] { @bodies[@number(at)] }
