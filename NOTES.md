@@ -1,18 +1,7 @@
 # Notes
 
 ## Open questions about the spec
-- **What makes an object reachable?** The spec names no roots. Here the game adds and removes them,
-  and a handle alone keeps nothing alive.
-- **What is "special care" for a heavily referenced object?** It's taken to mean that such an object
-  mustn't lengthen a step. Links go through the handle table, so a move rewrites none of them, and a
-  remembered set folds all the links to one object into the newest train that they came from. Every
-  object is treated that way, so there's no threshold for popularity and no special kind of car.
-- **May a step touch more than the oldest car?** Here it also moves about a car's worth of wanted
-  objects from elsewhere in the oldest train, at most. Without that, a long chain holds up all
-  collection for a number of steps that grows with the square of its length.
-- **Does a car's remembered set have to be a list that the car holds?** Here it's the marks of the
-  car's objects, a byte each in one table. It also has links from the same train that point backwards
-  or within the car, so a dead cycle inside one car may last until its train is dropped.
+None.
 
 ## Rules that must always hold
 1. Anything that I can reach from a root keeps its contents and its links, however often it moves.
@@ -27,6 +16,11 @@
 6. A world that stays the same size doesn't need more and more memory.
 
 ## Other rules
+- The game adds and removes its roots. A handle alone keeps nothing alive.
+- A popular object needs no special car, and no threshold makes it popular. It mustn't lengthen a step.
+- Besides the oldest car, a step may move about a car's worth of wanted objects from elsewhere in the
+  oldest train. A car that this empties stops counting in `car_count` at once.
+- A dead cycle inside one car may last until its train is dropped.
 - An object's number of links and of bytes is fixed when it's created.
 - An unreachable object can be used, linked to or rooted until it's reclaimed, and all that it leads
   to is still there. Linking to it or rooting it, even briefly, can put off its reclamation.
@@ -36,6 +30,9 @@
 - `create` keeps a few cars spare, and a step that runs out of them allocates another. Now and then a
   step doubles one of the lists of cars, and that copy, of a small record for each car, is the only
   work in a step that grows with the world.
+- No other call takes over a wait that a step is spared. README.md names each call that has a wait
+  that grows with the world, and says how long it is.
+- Where a short step conflicts with speed or memory, the short step wins.
 - A yard has 2^32 - 1 handle slots, and each serves 2^31 - 1 objects in turn. When none is left,
   `create` is refused.
 - A handle isn't tied to its yard. In another yard it may be refused, or name an unrelated object.
