@@ -68,18 +68,36 @@ and reports its longest step. `--cities`, `--ticks` and `--seed` change the worl
 This runs a game server's load for 10,000 ticks: 300,000 live objects, 4,000 link changes and 200
 short-lived objects a tick, and a city abandoned every tenth. On a shared Xeon core:
 
-| | Before tuning | Now |
-|-|-|-|
-| The whole run, on a busy machine | 14.6 s | 6.2 s |
-| of which steps | 7.3 s | 2.1 s |
-| The median step | 37 µs | 10 µs |
-| One step in 1,000 | 152 µs | 54 µs |
-| The longest step, taking each step's best of four runs | 169 µs | 34 µs |
-| Peak memory | 42 MB | 31 to 33 MB |
+| | |
+|-|-|
+| The whole run, on a busy machine | 6.8 s |
+| of which steps | 2.3 s |
+| The median step | 11 µs |
+| One step in 1,000 | 47 µs |
+| The longest step, taking each step's best of four runs | 60 to 85 µs |
+| Peak memory | 31 MB |
 
-In any one run the longest step is 0.2 to 0.9 ms, because the machine interrupts it. The time outside
-steps is nearly all spent waiting for objects that aren't in the cache. `create` is the call that
-usually waits for new memory, which can take 0.4 ms for each 2 MB that the heap grows.
+In any one run the longest step is 0.1 to 0.9 ms, because the machine interrupts it. The time outside
+steps is nearly all spent waiting for objects that aren't in the cache.
+
+### Waits that grow with the world
+These were measured on Linux, with objects of 40 bytes, in a program that had let go of 30 MB.
+
+| Call | When it waits | 300,000 objects | 3,000,000 objects |
+|-|-|-|-|
+| `create` | The number of objects first reaches a power of two, and it doubles the handle table and the marks: 17 bytes for each object, whatever its size | 2 ms | 5 ms |
+| `add_root` on an object that's already a root | The table of such objects is full, and it doubles that. Here every object is rooted twice | 2.5 ms | 30 ms |
+| `collect_all` | Always | 9 to 14 ms | 90 to 180 ms |
+| Dropping a yard | Always, as it frees each car | 0.5 ms | 9 ms |
+| `step` or `create` | It builds a car, and has to double a list that has a small record for each: about 20 ns a car | under 0.1 ms | 0.2 ms |
+
+Linux remaps the largest tables. A system that copies them all makes `create` wait for about 7 ns an
+object, or 15 ms at the last doubling before 3,000,000. Copying a yard copies all of its memory.
+
+Any call that needs new memory also waits for the system to clear it, which doesn't grow with the
+world. Once a program's heap is past 32 MB, Stet's runtime takes huge pages, one or two at a time,
+and that's 0.2 to 0.8 ms for every 2 to 4 MB. It's usually `create` that waits. Steps only grow the
+heap when they leave gaps in many cars, as with a long chain that was linked in a random order.
 
 ## How it works
 - **Popular objects** cost a step no more than others. Links go through a handle table, so a move
@@ -88,8 +106,8 @@ usually waits for new memory, which can take 0.4 ms for each 2 MB that the heap 
 - **Shuffling can't stall it.** The barrier doesn't forget a reference until its target has moved, so
   the oldest train shrinks on every lap, however the game shifts its references about.
 - **Long chains can't stall it.** When a car does little to shorten its train, the step also moves up
-  to about a car of wanted objects out of that train's other cars (collector.stet). In all, a step
-  moves less than three cars' worth.
+  to about a car of wanted objects out of that train's other cars (collector.stet), and gives back
+  any that it empties (couplings.stet). In all, a step moves less than three cars' worth.
 - **A dead train is dropped in constant time.** Later steps recycle its cars, one each (trains.stet).
 - **It's laid out for the cache.** An object's slot has all that's needed to reach its links and
   contents, and the barrier and the steps work in batches.
@@ -106,7 +124,9 @@ The collector itself is only tested:
 - That its answers and refusals are those of a plain version in which nothing moves, on large random
   games (tests/plain.tests) and on the benchmark's (test/load.sh).
 - That a step moves less than three cars' worth, that memory levels off, and that cycles of 500,000
-  objects are dropped whole, with and without popular objects (tests/ and test/). The time that a step
-  takes is reported, but no test limits it.
+  objects are dropped whole, with and without popular objects (tests/ and test/).
+- That no step, new link or new object asks for memory in proportion to the bytes that the world
+  holds (tests/growth.tests), and that no step takes over 0.5 ms in rings of up to 3,000,000 objects
+  after the program has let memory go, taking each step's best of five runs (test/stalls.sh).
 
 Indexes and arithmetic that the compiler can't prove safe are checked at run time.

@@ -1,5 +1,5 @@
 // Builds one large ring, and prints how many microseconds each of its steps takes, one to a line.
-// The heap grows during those steps, and the options choose what memory was let go beforehand.
+// Those steps move all of it, and the options choose what memory was let go beforehand.
 import cli
 import railyard { Handle, Yard }
 import ./game { Count }
@@ -8,7 +8,7 @@ const popular_count = 8
 const steps_per_car = 5
 const earlier_ring_size = 300_000
 
-// Times each step of a world whose heap is growing.
+// Times each step of one large ring.
 data Options {
   objects: Count = 300_000,  // the number of objects in the ring
   saved_game: Size = 0,      // the bytes in a buffer that's first filled, read and let go

@@ -1,5 +1,5 @@
 #!/bin/sh
-# Checks that no step stalls while the heap grows, whatever memory the program let go beforehand.
+# Checks that no step stalls as a large ring moves, whatever memory the program let go beforehand.
 set -e
 work=$(mktemp -d)
 trap 'rm -r "$work"' EXIT
