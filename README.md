@@ -96,8 +96,8 @@ object, or 15 ms at the last doubling before 3,000,000. Copying a yard copies al
 
 Any call that needs new memory also waits for the system to clear it, which doesn't grow with the
 world. Once a program's heap is past 32 MB, Stet's runtime takes huge pages, one or two at a time,
-and that's 0.2 to 0.8 ms for every 2 to 4 MB. It's usually `create` that waits. Steps only grow the
-heap when they leave gaps in many cars, as with a long chain that was linked in a random order.
+and that's 0.2 to 0.8 ms for every 2 to 4 MB. It's usually `create` that waits. Steps seldom grow the
+heap, unless they leave gaps in many cars, as with a long chain that was linked in a random order.
 
 ## How it works
 - **Popular objects** cost a step no more than others. Links go through a handle table, so a move
