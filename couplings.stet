@@ -34,11 +34,10 @@ pub fn Couplings.couple(edit self, edit line: Line, number: CarNumber, car: Car)
   line.size += 1
 }
 
-// Notes that `size` bytes have moved out of a car, and returns whether that was all that it held.
-pub fn Couplings.vacate(edit self, number: CarNumber, size: Size) -> Bool {
-  edit coupling = @by_car[number]
-  coupling.vacated += size
-  coupling.vacated == coupling.car.end - coupling.car.start
+// Notes that `size` bytes have moved out of a car, and returns how many have in all.
+pub fn Couplings.vacate(edit self, number: CarNumber, size: Size) -> Size {
+  @by_car[number].vacated += size
+  @by_car[number].vacated
 }
 
 // Takes a car out of its line, from any position.

@@ -66,14 +66,17 @@ pub fn Trains.move(edit self, from: Address, size: Size, track: Track) -> Addres
   to
 }
 
-// Notes that an object has moved out of a car that's still in the oldest train. A closed car is
-// given back with its last object, or the heap would grow by a car for each one that left that way.
+// Notes that an object has moved out of a car that's still in the oldest train. The car is given
+// back with its last object, or the heap would grow by a car for each one that left that way.
 pub fn Trains.vacate(edit self, at: Address, size: Size) {
   @cars.vacate(at)
-  number = @cars.number(at)
-  if @couplings.vacate(number, size) {
-    car = @couplings.uncouple(edit @tracks[@oldest_track()].line, number)
-    @cars.give_back(car)
+  (number, track) = (@cars.number(at), @oldest_track())
+  open_car = @tracks[track].open_car
+  is_open = @tracks[track].limit != 0 and @cars.number(open_car.start) == number
+  car = if is_open { open_car } else { @couplings.car(number) }
+  if @couplings.vacate(number, size) == car.end - car.start {
+    if is_open { @close(track) }
+    @cars.give_back(@couplings.uncouple(edit @tracks[track].line, number))
   }
 }
 

@@ -67,3 +67,22 @@ test "nor does one whose far end was wanted before its train was the oldest" {
   for _ in 0..3 * yard.car_count() { yard.step() }
   expect not yard.has(litter) and yard.object_count() == 800
 }
+
+test "a car that's emptied early stops counting at once, even the last of its train" {
+  var yard = Yard.new(10 * room_size)
+
+  // Litter uses up the trains, so that the last three cars are in one. It also fills two of those.
+  for _ in 0..10 { _ = yard.create(bytes: 10 * room_size - 12) }
+  cellar = add_room(edit yard, 0)
+  _ = yard.create(bytes: 10 * room_size - 12)
+  hall = add_room(edit yard, 1)
+  _ = yard.create(bytes: 9 * room_size - 12)
+  yard.set_link(hall, next, cellar)
+  while yard.car_count() > 8 { yard.step() }
+  yard.add_root(hall)
+  while yard.car_count() > 3 { yard.step() }
+
+  // The cellar moves to a new car at the back. The hall then leaves early, and the cellar follows.
+  expect yard.step().moved_bytes == 3 * room_size
+  expect yard.object_count() == 4 and yard.car_count() == 3
+}
