@@ -41,13 +41,19 @@ fn Slot.move(edit self, address: Address, track: Track) {
 
 // The vacant slots are chained together by their link counts, so that reclaiming an object never
 // has to grow a list. The first slot takes up the id of `no_object`.
-pub type HandleTable { slots: List<Slot> = [Slot {}], first_vacant: ObjectId = no_object }
+pub type HandleTable {
+  slots: List<Slot> = [Slot {}],
+  first_vacant: ObjectId = no_object,
+  last_id: ObjectId,
+}
 
-pub fn HandleTable.new() -> HandleTable { HandleTable {} }
+// A full table takes 64 GB, so tests give it fewer ids.
+pub fn HandleTable.new(last_id: ObjectId = 0xffff_ffff) -> HandleTable { HandleTable { last_id } }
 
 // The id that `add` will use next, or none if all are taken.
 pub fn HandleTable.next_id(self) -> ObjectId? {
-  if @first_vacant != no_object { @first_vacant } else { u32.of(@slots.size) }
+  if @first_vacant != no_object { return @first_vacant }
+  if @slots.size <= @last_id { u32(@slots.size) } else { none }
 }
 
 pub fn HandleTable.add(

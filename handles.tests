@@ -39,6 +39,17 @@ test "a slot is retired before its generation can wrap around" {
   expect handles.find(last) is none
 }
 
+test "a table whose slots are all retired has no id left" {
+  var handles = HandleTable.new(last_id: 1)
+  remove(edit handles, handles.add(1, 0, 0, 0))
+  handles.slots[1].generation = last_generation - 2
+  remove(edit handles, handles.add(2, 0, 0, 0))
+  expect handles.next_id() is none
+}
+
+// These are the limits in NOTES.md. Each object takes two generations.
+expect HandleTable.new().last_id == (1 << 32) - 1 and last_generation / 2 == (1 << 31) - 1
+
 test "a slot keeps its counts through a move" (
   first: (Address, Track),
   second: (Address, Track),

@@ -33,6 +33,23 @@ test "an object can fill a car, but no more" {
 
 expect "{Refusal.too_large(65, 64)}" == "an object of 65 bytes exceeds the car_size of 64"
 
+test "a yard with no handles left refuses an object, until it has reclaimed one" {
+  var yard = Yard { objects: HandleTable.new(last_id: 3), trains: Trains.new(each(16, 64)) }
+  rooms = List.filled_by(3, _ => yard.create(links: 1))
+  yard.add_root(rooms[0])
+  yard.set_link(rooms[0], 0, rooms[2])
+
+  before = copy yard
+  expect yard.create() fails :out_of_handles
+  expect yard.create(bytes: 100) fails :too_large(_, _)
+  expect yard == before
+
+  yard.collect_all()
+  newest = yard.create()
+  expect not rooms.has(newest) and not yard.has(rooms[1]) and yard.link(rooms[0], 0) == rooms[2]
+  expect yard.create() fails :out_of_handles
+}
+
 test "roots are counted" {
   var yard = Yard.new()
   player = yard.create()
