@@ -62,7 +62,7 @@ pub fn Yard.collect_all(edit self) {
 fn Yard.recycle_scrap(edit self) {
   car = @trains.uncouple_scrap()
   @trains.cars.each_object(car, (id, _) => @objects.prefetch(id))
-  @trains.cars.each_object(car, (id, _) => @objects.remove(id))
+  @trains.cars.each_object(car, (id, at) => @objects.remove(id, at))
   @trains.cars.give_back(car)
 }
 
@@ -91,7 +91,7 @@ fn Yard.empty_oldest_car(edit self) -> Int {
       done += count
     } else {
       reclaimed += @trains.cars.size_of(at)
-      @objects.remove(id)
+      @objects.remove(id, at)
       @trains.count_reclaimed()
       done += 1
     }
@@ -172,7 +172,7 @@ simd fn Yard.move_small(edit self, bin: Bin, first: Size) -> (Size, Size) {
       // Asking for the next car bit by bit hides the wait for it.
       cars.prefetch_small(unfetched, moved)
 
-      @objects.move(id, start + moved, track)
+      @objects.move(id, from, start + moved, track)
       @barrier.set_mark(id, new_mark)
       @barrier.remember_few(track, cars.first_links(object), link_count)
       room[moved..moved + small_size].copy_from(object)
@@ -235,7 +235,7 @@ fn Yard.move(edit self, from: Address) -> Int {
   mark = @barrier.mark(id)
   new_mark = marks.after_move(mark, @trains.newest_track())
   track = marks.track(new_mark)
-  @objects.move(id, @trains.move(from, size, track), track)
+  @objects.move(id, from, @trains.move(from, size, track), track)
   @barrier.set_mark(id, new_mark)
   @barrier.count_moves(mark, new_mark, 1)
   @barrier.remember_links(track, @trains.cars.links(from, link_count))

@@ -19,6 +19,7 @@ const size_bits: u64 = large_size << size_shift
 // Names one object wherever it moves, and finds nothing once that object is reclaimed. It doesn't
 // keep the object alive. Use it only with the yard that it came from.
 pub type Handle { id: ObjectId, generation: u32 }
+  claim @generation % 2 == 1
 
 pub Handle is Equal
 
@@ -35,7 +36,15 @@ pub fn Slot.content_size(self) -> u32 { u32((@place & size_bits) >> size_shift) 
 
 pub fn Slot.track(self) -> Track { Int(@place & track_bits) }
 
+fn Slot.is_taken(self) -> Bool { @generation % 2 == 1 }
+
+spec fn Slot.is_spoken_for(self) -> Bool { @is_taken() or @generation >= last_generation }
+
 fn Slot.move(edit self, address: Address, track: Track) {
+  claim @address() == address and @track() == track by bits
+  claim @content_size() == (old self).content_size() by bits
+  claim @generation == old @generation and @link_count == old @link_count
+
   @place = (u64(address) << address_shift) | (@place & size_bits) | u64(track)
 }
 
@@ -45,13 +54,28 @@ pub type HandleTable {
   slots: List<Slot> = [Slot {}],
   first_vacant: ObjectId = no_object,
   last_id: ObjectId,
+
+  // The chain, ending with its first slot.
+  vacant: ProofOnly<List<ObjectId>> = proof_only([no_object]),
 }
+  claim 0 < @slots.size <= @last_id + 1 and @slots[no_object].generation == 0
+  claim @vacant.size > 0 and @vacant[0] == no_object and @vacant[@vacant.size - 1] == @first_vacant
+  claim every id in @vacant { id < @slots.size and @slots[id].generation % 2 == 0 }
+  claim every id in 1..@slots.size { @slots[id].is_spoken_for() or @vacant.has(u32(id)) }
+  claim every at in 1..@vacant.size { @slots[@vacant[at]].link_count == @vacant[at - 1] }
+  claim every at in 0..@vacant.size {
+    every other in 0..at { @vacant[other] != @vacant[at] }
+  }
 
 // A full table takes 64 GB, so tests give it fewer ids.
 pub fn HandleTable.new(last_id: ObjectId = 0xffff_ffff) -> HandleTable { HandleTable { last_id } }
 
 // The id that `add` will use next, or none if all are taken.
 pub fn HandleTable.next_id(self) -> ObjectId? {
+  claim if result is none {
+    every id in 1..=@last_id { id < @slots.size and @slots[id].is_spoken_for() }
+  }
+
   if @first_vacant != no_object { return @first_vacant }
   if @slots.size <= @last_id { u32(@slots.size) } else { none }
 }
@@ -68,8 +92,18 @@ pub fn HandleTable.add(
     if (old self).has_expired(handle) { @has_expired(handle) }
   }
 
+  // The handle was never given out before, and no object loses its slot to it.
+  claim not (old self).has_expired(result) and not (old self).is_taken(result.id)
+  claim @is_taken(result.id) and @differs_only_at(old self, result.id)
+  claim result.id <= (old self).size() and @size() == max((old self).size(), result.id + 1)
+
+  claim @slot(result.id).address() == address and @slot(result.id).track() == track
+  claim @slot(result.id).link_count == link_count
+  claim @slot(result.id).content_size() == min(content_size, large_size)
+
   id = @next_id() else panic("the caller checks that an id is left")
   if id == @slots.size { @slots.push(Slot {}) }
+  @vacant = proof_only(@vacant[..max(@vacant.size - 1, 1)])
   edit slot = @slots[id]
   @first_vacant = replace(edit slot.link_count, link_count)
   slot.generation += 1
@@ -79,7 +113,12 @@ pub fn HandleTable.add(
   @handle(id)
 }
 
-pub fn HandleTable.remove(edit self, id: ObjectId) {
+// Like `move`, this checks that the object is where the caller found its header.
+pub fn HandleTable.remove(edit self, id: ObjectId, from: Address) {
+  require @is_at(id, from)
+
+  claim (old self).is_at(id, from) and not @is_taken(id)
+  claim @differs_only_at(old self, id) and @size() == (old self).size()
   claim every handle: Handle {
     if (old self).find(handle) == id or (old self).has_expired(handle) { @has_expired(handle) }
   }
@@ -90,32 +129,61 @@ pub fn HandleTable.remove(edit self, id: ObjectId) {
 
   edit slot = @slots[id]
   slot.generation += 1
-  if slot.generation < last_generation { slot.link_count = replace(edit @first_vacant, id) }
+  if slot.generation < last_generation {
+    slot.link_count = replace(edit @first_vacant, id)
+    @vacant = proof_only(@vacant + [id])
+  }
 }
 
 pub fn HandleTable.find(self, handle: Handle) -> ObjectId? {
   claim if @has_expired(handle) { result is none }
+  claim if result is some(id) { @is_taken(id) and @handle(id) == handle }
 
   slot = try @slots.get(handle.id)
   if slot.generation == handle.generation { handle.id } else { none }
 }
 
 pub fn HandleTable.handle(self, id: ObjectId) -> Handle {
+  require @slots[id].is_taken()
+
+  claim @find(result) == id
+
   Handle { id, generation: @slots[id].generation }
 }
 
 pub fn HandleTable.slot(self, id: ObjectId) -> read Slot { @slots[id] }
 
-pub fn HandleTable.move(edit self, id: ObjectId, address: Address, track: Track) {
+pub fn HandleTable.move(edit self, id: ObjectId, from: Address, to: Address, track: Track) {
+  require @is_at(id, from)
+
+  claim (old self).is_at(id, from) and @is_at(id, to) and @slot(id).track() == track
+  claim @slot(id).link_count == (old self).slot(id).link_count
+  claim @slot(id).content_size() == (old self).slot(id).content_size()
+  claim @differs_only_at(old self, id) and @size() == (old self).size()
   claim every handle: Handle {
     @find(handle) == (old self).find(handle)
       and @has_expired(handle) == (old self).has_expired(handle)
   }
 
-  @slots[id].move(address, track)
+  @slots[id].move(to, track)
 }
 
 pub fn HandleTable.prefetch(self, id: ObjectId) { @slots.prefetch(id) }
+
+pub inline fn HandleTable.is_at(self, id: ObjectId, at: Address) -> Bool {
+  id < @slots.size and @slots[id].is_taken() and @slots[id].address() == at
+}
+
+pub spec fn HandleTable.size(self) -> Int { @slots.size }
+
+pub spec fn HandleTable.is_taken(self, id: Int) -> Bool {
+  0 <= id < @slots.size and @slots[id].is_taken()
+}
+
+pub spec fn HandleTable.differs_only_at(self, before: HandleTable, id: Int) -> Bool {
+  @slots.size >= before.slots.size
+    and every other in 0..before.slots.size { other == id or @slots[other] == before.slots[other] }
+}
 
 // Whether the handle's slot has moved on to a later generation.
 pub spec fn HandleTable.has_expired(self, handle: Handle) -> Bool {

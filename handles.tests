@@ -1,5 +1,6 @@
 fn remove(edit handles: HandleTable, handle: Handle) {
-  handles.remove(handles.find(handle) else panic("the handle was already removed"))
+  id = handles.find(handle) else panic("the handle was already removed")
+  handles.remove(id, handles.slot(id).address())
 }
 
 test "a handle doesn't find the object that takes its slot" {
@@ -60,7 +61,7 @@ test "a slot keeps its counts through a move" (
   id = handles.add(first.0, first.1, link_count, content_size).id
   expect (handles.slot(id).address(), handles.slot(id).track()) == first
 
-  handles.move(id, second.0, second.1)
+  handles.move(id, first.0, second.0, second.1)
   slot = handles.slot(id)
   expect (slot.address(), slot.track()) == second and slot.link_count == link_count
   expect slot.content_size() == min(content_size, large_size)

@@ -61,6 +61,8 @@ pub fn Yard.new(car_size: CarSize = default_car_size) -> Yard {
 // Makes an object whose links are empty and whose contents are zero. In its car it takes 12 bytes,
 // 4 more for each link, and its contents. To keep it, link to it or root it before the next step.
 pub fn Yard.create(edit self, links: Size = 0, bytes: Size = 0) -> Handle fails Refusal {
+  claim if fails { identical(self, old self) }
+
   size = object_size(links, bytes)
   if size > @car_size() { fail :too_large(size, @car_size()) }
   id = @objects.next_id() else fail :out_of_handles

@@ -39,10 +39,10 @@ test "a yard with no handles left refuses an object, until it has reclaimed one"
   yard.add_root(rooms[0])
   yard.set_link(rooms[0], 0, rooms[2])
 
-  before = copy yard
+  before = (yard.object_count(), yard.car_count(), yard.debt)
   expect yard.create() fails :out_of_handles
   expect yard.create(bytes: 100) fails :too_large(_, _)
-  expect yard == before
+  expect (yard.object_count(), yard.car_count(), yard.debt) == before
 
   yard.collect_all()
   newest = yard.create()
