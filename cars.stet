@@ -198,3 +198,21 @@ pub inline fn Cars.contents(self, at: Address, link_count: u32, content_size: u3
 }
 
 fn link_at(offset: Size, index: Size) -> Int { offset + header_size + index * link_size }
+
+// The targets of the first `count` links in these bytes.
+pub spec fn targets_in(links: [u8], count: Int) -> [ObjectId] {
+  opaque
+
+  require 0 <= count * link_size <= links.size
+
+  claim result.size == count
+  claim every index in 0..count { result[index] == word(links, index * link_size) }
+
+  range_list(0, count).map(index => word(links, index * link_size))
+}
+
+// The little-endian u32 at an offset.
+pub spec fn word(bytes: [u8], at: Int) -> u32 {
+  if not 0 <= at <= bytes.size - 4 { return 0 }
+  u32(bytes[at] + bytes[at + 1] * 0x100 + bytes[at + 2] * 0x1_0000 + bytes[at + 3] * 0x100_0000)
+}

@@ -90,6 +90,7 @@ pub fn wanted_by(mark: Mark) -> Track {
 pub fn wanted_from(mark: Mark, source: Track) -> Mark {
   claim only_rose(mark, result) and covers(result, source)
   claim lead(result) == max(lead(mark), lead_for(track(mark), source))
+  claim result == mark or wanted_by(result) == source
   claim if mark == unchanging { result == unchanging }
 
   distance = track_after(source, -track(mark))
