@@ -43,7 +43,7 @@ pub type Address = Int where 0 <= it < 1 << 48
 // A car has room for at least a header, and each of its objects' counts fits in 32 bits.
 pub type CarSize = Int where header_size <= it <= 0xffff_ffff
 
-type OffsetBits = Int where 0 <= it <= 32
+pub type OffsetBits = Int where 0 <= it <= 32
 
 // The part of a car that objects have been put in.
 pub data Car { start: Address, end: Address }
@@ -52,17 +52,20 @@ pub const no_car = Car { start: 0, end: 0 }
 
 pub type Cars {
   pub readonly car_size: CarSize,
-  offset_bits: OffsetBits,
+  pub readonly offset_bits: OffsetBits,
   offset_mask: u32,
-  bodies: List<List<u8>> = [],
-  spare: List<Address> = [],
+  pub readonly bodies: List<List<u8>> = [],
+  pub readonly spare: List<Address> = [],
 }
+  claim @offset_mask == (1 << @offset_bits) - 1 and @car_size <= 1 << @offset_bits
 
 pub fn object_size(link_count: Size, content_size: Size) -> Int {
   header_size + link_count * link_size + content_size
 }
 
 pub fn Cars.new(car_size: CarSize) -> Cars {
+  claim result.car_size == car_size and result.bodies == [] and result.spare == []
+
   offset_bits: OffsetBits = u32(car_size - 1).bit_width()
   Cars { car_size, offset_bits, offset_mask: u32((1 << offset_bits) - 1) }
 }
@@ -70,28 +73,71 @@ pub fn Cars.new(car_size: CarSize) -> Cars {
 pub fn Cars.in_use(self) -> Size { @bodies.size - @spare.size }
 
 pub fn Cars.take_empty(edit self) -> Car {
+  claim @keeps_bodies(old self) and result.end == result.start
+  claim if (old self).is_stocked() {
+    @is_stocked()
+      and @offset_of(result.start) == 0
+      and @is_in_use(@number_of(result.start))
+      and not (old self).is_in_use(@number_of(result.start))
+      and @uses_all_of(old self)
+  }
+
   start = @spare.pop() else { @build() }
   Car { start, end: start }
 }
 
-pub fn Cars.give_back(edit self, car: Car) { @spare.push(car.start) }
+pub fn Cars.give_back(edit self, car: Car) {
+  claim @keeps_bodies(old self)
+  claim if (old self).is_stocked()
+      and @offset_of(car.start) == 0
+      and (old self).is_in_use(@number_of(car.start)) {
+    @is_stocked()
+  }
+
+  claim every number: CarNumber {
+    @is_in_use(number) == ((old self).is_in_use(number) and number != @number_of(car.start))
+  }
+
+  @spare.push(car.start)
+}
 
 // Builds cars ahead of need, so that steps seldom have to wait for memory.
 pub fn Cars.stock_spares(edit self) {
+  claim @keeps_bodies(old self) and @uses_all_of(old self)
+  claim if (old self).is_stocked() { @is_stocked() }
+
   while @spare.size < min(@in_use() / cars_per_spare, max_spares) {
+    invariant @keeps_bodies(old self) and @uses_all_of(old self)
+    invariant if (old self).is_stocked() { @is_stocked() }
+
     start = @build()
     @spare.push(start)
   }
 }
 
 fn Cars.build(edit self) -> Address {
+  claim @number_of(result) == (old @bodies).size and @offset_of(result) == 0 by {
+    cases @offset_bits
+  }
+
+  claim @keeps_bodies(old self) and @spare == old @spare
+  claim @bodies.size == (old @bodies).size + 1 and @bodies[@bodies.size - 1].size == @car_size
+
   @bodies.push(List.filled(@car_size, 0))
   (@bodies.size - 1) << @offset_bits
 }
 
-pub fn Cars.number(self, at: Address) -> CarNumber { at >> @offset_bits }
+pub fn Cars.number(self, at: Address) -> CarNumber {
+  claim result == @number_of(at)
 
-pub fn Cars.offset(self, at: Address) -> Size { u32.wrap(at) & @offset_mask }
+  at >> @offset_bits
+}
+
+pub fn Cars.offset(self, at: Address) -> Size {
+  claim result == @offset_of(at) by { cases @offset_bits }
+
+  u32.wrap(at) & @offset_mask
+}
 
 // All the bytes of the car that an address is in.
 pub inline fn Cars.body(self, at: Address) -> edit [u8] { @bodies[@number(at)] }
@@ -105,6 +151,15 @@ pub inline fn Cars.bytes_in(self, car: Car) -> [u8] {
 
 // Writes an object whose links are empty and whose contents are zero.
 pub fn Cars.write_blank(edit self, at: Address, id: ObjectId, link_count: u32, content_size: u32) {
+  spec number = (old self).number_of(at)
+  spec offset = (old self).offset_of(at)
+
+  claim @differs_only_in(old self, at, object_size(link_count, content_size))
+  claim has_header(@bodies[number], offset, id, link_count, content_size)
+  claim every byte in offset + header_size..offset + object_size(link_count, content_size) {
+    @bodies[number][byte] == 0
+  }
+
   edit object = @bytes_from(at)[..object_size(link_count, content_size)]
   object.fill(0)
   object.store_le32(0, id)
@@ -114,6 +169,15 @@ pub fn Cars.write_blank(edit self, at: Address, id: ObjectId, link_count: u32, c
 
 // Copies an object to another car.
 pub fn Cars.copy_object(edit self, from: Address, to: Address, size: Size) {
+  claim @differs_only_in(old self, to, size) and @number_of(from) != @number_of(to)
+  claim is_copy(
+    @bodies[@number_of(to)],
+    @offset_of(to),
+    @bodies[@number_of(from)],
+    @offset_of(from),
+    size,
+  )
+
   (source_at, target_at) = (@offset(from), @offset(to))
   @bodies.edit_two(@number(from), @number(to), (source, target) => {
     target[target_at..target_at + size].copy_from(source[source_at..source_at + size])
@@ -131,7 +195,11 @@ pub inline fn Cars.fill_from(edit self, at: Address, fill: fn(edit [u8], Cars)) 
 
 // Notes that an object has moved out. Its sizes stay behind, so that `each_object` can step over
 // the gap.
-pub fn Cars.vacate(edit self, at: Address) { @bytes_from(at).store_le32(0, no_object) }
+pub fn Cars.vacate(edit self, at: Address) {
+  claim @differs_only_in(old self, at, 4)
+
+  @bytes_from(at).store_le32(0, no_object)
+}
 
 pub inline fn Cars.prefetch_object(self, at: Address) { prefetch_small(@body(at), @offset(at)) }
 
@@ -152,6 +220,9 @@ pub inline fn Cars.header(self, at: Address) -> (ObjectId, u32, Size) {
 }
 
 pub inline fn read_header(object: [u8]) -> (ObjectId, u32, Size) {
+  claim object.size >= header_size
+  claim has_header(object, 0, result.0, result.1, result.2 - header_size - result.1 * link_size)
+
   header = object[..header_size]
   link_count = header.load_le32(link_count_at)
   (header.load_le32(0), link_count, object_size(link_count, header.load_le32(content_size_at)))
@@ -215,4 +286,97 @@ pub spec fn targets_in(links: [u8], count: Int) -> [ObjectId] {
 pub spec fn word(bytes: [u8], at: Int) -> u32 {
   if not 0 <= at <= bytes.size - 4 { return 0 }
   u32(bytes[at] + bytes[at + 1] * 0x100 + bytes[at + 2] * 0x1_0000 + bytes[at + 3] * 0x100_0000)
+}
+
+pub spec fn has_header(body: [u8], at: Int, id: Int, link_count: Int, content_size: Int) -> Bool {
+  word(body, at) == id
+    and word(body, at + link_count_at) == link_count
+    and word(body, at + content_size_at) == content_size
+}
+
+// Whether the `size` bytes from `at` on are the same as those of `source` from `source_at` on.
+pub spec fn is_copy(bytes: [u8], at: Int, source: [u8], source_at: Int, size: Int) -> Bool {
+  0 <= at <= at + size <= bytes.size
+    and 0 <= source_at <= source.size - size
+    and bytes[at..at + size] == source[source_at..source_at + size]
+}
+
+pub spec fn Cars.number_of(self, at: Int) -> CarNumber { high_part(at, @offset_bits) }
+
+pub spec fn Cars.offset_of(self, at: Int) -> Size { low_part(at, @offset_bits) }
+
+spec fn high_part(at: Int, bits: OffsetBits) -> Size {
+  opaque
+  if 0 <= at < 1 << 48 { at >> bits } else { 0 }
+}
+
+spec fn low_part(at: Int, bits: OffsetBits) -> Size {
+  opaque
+  at.floor_mod(1 << bits)
+}
+
+// Adding to a car's first address never carries into its number.
+pub proof fn stays_in_car(cars: Cars, start: Address, at: Address) {
+  require cars.offset_of(start) == 0, 0 <= at - start < cars.car_size
+
+  claim cars.number_of(at) == cars.number_of(start) and cars.offset_of(at) == at - start by {
+    cases cars.offset_bits
+  }
+}
+
+pub spec fn Cars.is_in_use(self, number: CarNumber) -> Bool {
+  number < @bodies.size and every start in @spare { @number_of(start) != number }
+}
+
+// Whether every car has its bytes, and the spares are different cars.
+pub spec fn Cars.is_stocked(self) -> Bool {
+  (every body in @bodies { body.size == @car_size }) and every at, start in @spare {
+    @offset_of(start) == 0
+      and @number_of(start) < @bodies.size
+      and every earlier in 0..at { @number_of(@spare[earlier]) != @number_of(start) }
+  }
+}
+
+pub spec fn Cars.uses_all_of(self, before: Cars) -> Bool {
+  every number: CarNumber { not before.is_in_use(number) or @is_in_use(number) }
+}
+
+// Whether no byte has changed since `before`, though cars may have been built.
+pub spec fn Cars.keeps_bodies(self, before: Cars) -> Bool {
+  @car_size == before.car_size
+    and @offset_bits == before.offset_bits
+    and @bodies.size >= before.bodies.size
+    and every number, body in before.bodies { @bodies[number] == body }
+}
+
+// Whether nothing has changed since `before` but the `size` bytes from `at` on.
+pub spec fn Cars.differs_only_in(self, before: Cars, at: Address, size: Int) -> Bool {
+  @has_shape_of(before)
+    and differ_only_in(@bodies, before.bodies, @number_of(at), @offset_of(at), size)
+}
+
+// Whether nothing has changed since `before` but bytes.
+pub spec fn Cars.has_shape_of(self, before: Cars) -> Bool {
+  @car_size == before.car_size
+    and @offset_bits == before.offset_bits
+    and @spare == before.spare
+    and @bodies.size == before.bodies.size
+    and every number, body in @bodies { body.size == before.bodies[number].size }
+}
+
+pub spec fn differ_only_in(
+  bodies: [List<u8>],
+  before: [List<u8>],
+  number: CarNumber,
+  offset: Int,
+  size: Int,
+) -> Bool {
+  bodies.size >= before.size
+    and number < bodies.size
+    and 0 <= offset <= bodies[number].size - size
+    and every other, body in before {
+      bodies[other].size == body.size and every at, byte in body {
+        (other == number and offset <= at < offset + size) or bodies[other][at] == byte
+      }
+    }
 }
