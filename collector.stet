@@ -62,8 +62,13 @@ pub fn Yard.collect_all(edit self) {
 fn Yard.recycle_scrap(edit self) {
   car = @trains.uncouple_scrap()
   @trains.cars.each_object(car, (id, _) => @objects.prefetch(id))
-  @trains.cars.each_object(car, (id, at) => @objects.remove(id, at))
-  @trains.cars.give_back(car)
+  var removed = 0
+  @trains.cars.each_object(car, (id, at) => {
+    @objects.remove(id, at)
+    removed += @trains.cars.size_of(at)
+  })
+
+  @trains.give_back(car, removed)
 }
 
 // Returns the number of bytes moved.
@@ -98,7 +103,7 @@ fn Yard.empty_oldest_car(edit self) -> Int {
   }
 
   @siding.bins[not_leaving].clear()
-  @trains.cars.give_back(car)
+  @trains.give_back(car, left + stayed + reclaimed)
   @trains.cars.prefetch_all(@siding.unfetched)
   progress = left + reclaimed
   is_stalling = progress * 4 < @car_size()

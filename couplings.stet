@@ -6,7 +6,7 @@ import ./cars { Car, CarNumber, no_car }
 // One train's cars.
 pub type Line {
   pub readonly first: CarNumber? = none,
-  last: CarNumber? = none,
+  pub readonly last: CarNumber? = none,
   pub readonly size: Size = 0,
   pub readonly order: ProofOnly<List<CarNumber>> = proof_only([]),
 }
@@ -50,6 +50,8 @@ pub fn Couplings.couple(edit self, edit line: Line, number: CarNumber, car: Car)
   line.order = proof_only(line.order + [number])
 }
 
+pub fn Couplings.vacated(self, number: CarNumber) -> Size { @by_car[number].vacated }
+
 // Notes that `size` bytes have moved out of a car, and returns how many have in all.
 pub fn Couplings.vacate(edit self, number: CarNumber, size: Size) -> Size {
   claim result == @vacated(number) and result == (old self).vacated(number) + size
@@ -85,8 +87,6 @@ pub fn Couplings.uncouple(edit self, edit line: Line, number: CarNumber) -> Car 
 }
 
 pub spec fn Couplings.size(self) -> Int { @by_car.size }
-
-pub spec fn Couplings.vacated(self, number: Int) -> Int { @by_car.get(number)?.vacated else 0 }
 
 // Whether each car of the line is coupled to its neighbours in the line's order, and to no others.
 pub spec fn Couplings.links(self, line: Line) -> Bool {
