@@ -1,3 +1,5 @@
+import random
+
 test "an object starts blank, and holds what it's given" {
   var yard = Yard.new()
   room = yard.create(links: 2, bytes: 4)
@@ -93,4 +95,66 @@ test "a popular object is remembered once, for the newest train that links to it
   rooms = List.filled_by(5000, _ => yard.create(links: 1))
   for room in rooms + rooms.reversed() { yard.set_link(room, 0, sun) }
   expect yard.leaving_with(sun) == 1 and yard.wanted_by(sun) == yard.track(rooms[4999])
+}
+
+// Some of the objects are too large for `move_small`, or have too many links.
+fn Yard.add_tangle(edit self, edit rng: random.Rng) -> List<Handle> {
+  objects = List.filled_by(100, _ => @create(rng.below(few_links + 3), rng.below(100)))
+  for object in objects {
+    contents = rng.bytes(@contents(object).size)
+    @contents(object).copy_from(contents)
+    if rng.below(8) == 0 { @add_root(object) }
+    for index in 0..@link_count(object) {
+      @set_link(object, index, objects.get(rng.below(2 * objects.size)))
+    }
+  }
+
+  @add_root(objects[0])
+  objects
+}
+
+fn Yard.expect_same_as(edit self, edit other: Yard, objects: [Handle]) {
+  @barrier.flush()
+  other.barrier.flush()
+  expect @barrier.marks == other.barrier.marks
+  for track in 0..marks.track_count {
+    expect @barrier.leaving_count(track) == other.barrier.leaving_count(track)
+    expect @trains.room(track) == other.trains.room(track)
+  }
+
+  for object in objects {
+    id = @find(object) else continue
+    expect @objects.slot(id) == other.objects.slot(id)
+    expect @contents(object) == other.contents(object)
+    for index in 0..@link_count(object) { expect @link(object, index) == other.link(object, index) }
+  }
+}
+
+test "move_small does just what a move of each of its objects would" (seed: u32, steps: u8) {
+  var rng = random.new(seed)
+  var yard = Yard.new(400 + rng.below(2000))
+  objects = yard.add_tangle(edit rng)
+  for _ in 0..steps { yard.step() }
+  loop {
+    yard.barrier.flush()
+    if yard.barrier.is_oldest_wanted() and not yard.trains.has_scrap { break }
+    yard.step()
+  }
+
+  yard.siding.unfetched = no_car
+  yard.sort_car(yard.trains.uncouple_oldest_car())
+  var plain = copy yard
+  for bin in reverse 0..bin_count {
+    addresses = copy yard.siding.bins[bin]
+    var done = 0
+    while done < addresses.size {
+      if not marks.is_wanted(yard.barrier.mark(yard.trains.cars.id(addresses[done]))) { break }
+      (count, size) = yard.move_some(bin, done)
+      var plain_size = 0
+      for at in addresses[done..done + count] { plain_size += plain.move(at) }
+      expect size == plain_size
+      yard.expect_same_as(edit plain, objects)
+      done += count
+    }
+  }
 }
