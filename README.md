@@ -114,9 +114,11 @@ heap, unless they leave gaps in many cars, as with a long chain that was linked 
 - **A growing heap copies no objects.** Each car is an allocation of its own (cars.stet).
 
 ## What's proved, and what's tested
-It's proved that once an entry is removed from the handle table, its handle finds nothing there,
-whatever is added, moved or removed later, and that a move or a removal leaves other entries' handles
-finding their slots. That a slot has its object's right address is only tested.
+These are proved, for every call that returns:
+- A call that's refused changes nothing.
+- A mark only rises and keeps its root, tracks wrap round safely, and a slot gives back its address,
+  size and track. A handle whose slot was freed never finds anything there again.
+- The barrier forgets no reference, and the trains keep their cars in order.
 
 The collector itself is only tested:
 - That reachable objects keep their contents and links, that no link dangles, and that all garbage
@@ -128,5 +130,7 @@ The collector itself is only tested:
 - That no step, new link or new object asks for memory in proportion to the bytes that the world
   holds (tests/growth.tests), and that no step takes over 0.5 ms in rings of up to 3,000,000 objects
   after the program has let memory go, taking each step's best of five runs (test/stalls.sh).
+- That the steps which gather, drop and recycle a dead city do no more work for 200,000 rooms than
+  for 2,000, give or take a half (test/work.sh).
 
 Indexes and arithmetic that the compiler can't prove safe are checked at run time.

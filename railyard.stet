@@ -52,6 +52,10 @@ pub type Yard {
   // The collection that new objects have called for, in bytes. A step pays off one car's size.
   debt: Int = 0,
 }
+  // A call that's refused changes nothing.
+  claim every pub method except [contents] {
+    if fails { identical(self, old self) }
+  }
 
 // Smaller cars make shorter steps, but each object has to fit in one car.
 pub fn Yard.new(car_size: CarSize = default_car_size) -> Yard {
@@ -61,7 +65,8 @@ pub fn Yard.new(car_size: CarSize = default_car_size) -> Yard {
 // Makes an object whose links are empty and whose contents are zero. In its car it takes 12 bytes,
 // 4 more for each link, and its contents. To keep it, link to it or root it before the next step.
 pub fn Yard.create(edit self, links: Size = 0, bytes: Size = 0) -> Handle fails Refusal {
-  claim if fails { identical(self, old self) }
+  claim fails
+    == (12 + 4 * links + bytes > (old self).car_size() or (old @objects).next_id() is none)
 
   size = object_size(links, bytes)
   if size > @car_size() { fail :too_large(size, @car_size()) }
@@ -87,17 +92,23 @@ pub inline fn Yard.contents(self, handle: Handle) -> edit [u8] fails Refusal {
 }
 
 pub fn Yard.link_count(self, handle: Handle) -> Size fails Refusal {
+  claim fails == not @has(handle)
+
   @objects.slot(@resolve(handle)).link_count
 }
 
 // Follows a link, or returns none if it's empty.
 pub inline fn Yard.link(self, source: Handle, index: Int) -> Handle? fails Refusal {
+  claim succeeds == @has_link(source, index)
+
   target = @trains.cars.link(@slot_with_link(source, index).address(), index)
   if target == no_object { none } else { @objects.handle(target) }
 }
 
 // Points a link at `target`, or empties it if that's none.
 pub inline fn Yard.set_link(edit self, source: Handle, index: Int, target: Handle?) fails Refusal {
+  claim succeeds == ((old self).has_link(source, index) and (old self).has(target else source))
+
   slot = @slot_with_link(source, index)
   (at, track) = (slot.address(), slot.track())
   id = if target is some(handle) { @resolve(handle) } else { no_object }
@@ -108,11 +119,15 @@ pub inline fn Yard.set_link(edit self, source: Handle, index: Int, target: Handl
 // Keeps an object alive, along with all that its links lead to. Roots are counted, so an object
 // that was added twice has to be removed twice.
 pub fn Yard.add_root(edit self, handle: Handle) fails Refusal {
+  claim succeeds == (old self).has(handle)
+
   id = @resolve(handle)
   if marks.is_root(@barrier.mark(id)) { @extra_roots.increment(id) } else { @barrier.add_root(id) }
 }
 
 pub fn Yard.remove_root(edit self, handle: Handle) fails Refusal {
+  claim succeeds == (old self).is_root(handle)
+
   id = @resolve(handle)
   if not marks.is_root(@barrier.mark(id)) { fail :not_a_root }
   match @extra_roots.get(id) {
@@ -146,4 +161,12 @@ inline fn Yard.slot_with_link(self, handle: Handle, index: Int) -> read Slot fai
   slot = @objects.slot(@resolve(handle))
   if not 0 <= index < slot.link_count { fail :no_such_link(index, slot.link_count) }
   slot
+}
+
+spec fn Yard.has_link(self, source: Handle, index: Int) -> Bool {
+  @find(source) is some(id) and 0 <= index < @objects.slot(id).link_count
+}
+
+spec fn Yard.is_root(self, handle: Handle) -> Bool {
+  @find(handle) is some(id) and @barrier.marks.get(id) is some(mark) and marks.is_root(mark)
 }
