@@ -305,12 +305,12 @@ pub spec fn Cars.number_of(self, at: Int) -> CarNumber { high_part(at, @offset_b
 
 pub spec fn Cars.offset_of(self, at: Int) -> Size { low_part(at, @offset_bits) }
 
-spec fn high_part(at: Int, bits: OffsetBits) -> Size {
+pub spec fn high_part(at: Int, bits: OffsetBits) -> Size {
   opaque
   if 0 <= at < 1 << 48 { at >> bits } else { 0 }
 }
 
-spec fn low_part(at: Int, bits: OffsetBits) -> Size {
+pub spec fn low_part(at: Int, bits: OffsetBits) -> Size {
   opaque
   at.floor_mod(1 << bits)
 }

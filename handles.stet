@@ -117,8 +117,7 @@ pub fn HandleTable.add(
 pub fn HandleTable.remove(edit self, id: ObjectId, from: Address) {
   require @is_at(id, from)
 
-  claim (old self).is_at(id, from) and not @is_taken(id)
-  claim @differs_only_at(old self, id) and @size() == (old self).size()
+  claim (old self).is_at(id, from) and @has_removed(old self, id)
   claim every handle: Handle {
     if (old self).find(handle) == id or (old self).has_expired(handle) { @has_expired(handle) }
   }
@@ -157,13 +156,7 @@ pub fn HandleTable.move(edit self, id: ObjectId, from: Address, to: Address, tra
   require @is_at(id, from)
 
   claim (old self).is_at(id, from) and @is_at(id, to) and @slot(id).track() == track
-  claim @slot(id).link_count == (old self).slot(id).link_count
-  claim @slot(id).content_size() == (old self).slot(id).content_size()
-  claim @differs_only_at(old self, id) and @size() == (old self).size()
-  claim every handle: Handle {
-    @find(handle) == (old self).find(handle)
-      and @has_expired(handle) == (old self).has_expired(handle)
-  }
+  claim @has_moved(old self, id)
 
   @slots[id].move(to, track)
 }
@@ -188,4 +181,27 @@ pub spec fn HandleTable.differs_only_at(self, before: HandleTable, id: Int) -> B
 // Whether the handle's slot has moved on to a later generation.
 pub spec fn HandleTable.has_expired(self, handle: Handle) -> Bool {
   handle.id < @slots.size and handle.generation < @slots[handle.id].generation
+}
+
+// Whether only one slot's address and track have changed, so that every handle is as it was.
+pub spec fn HandleTable.has_moved(self, before: HandleTable, id: ObjectId) -> Bool {
+  @is_taken(id)
+    and @size() == before.size()
+    and @differs_only_at(before, id)
+    and @slot(id).link_count == before.slot(id).link_count
+    and @slot(id).content_size() == before.slot(id).content_size()
+    and every handle: Handle {
+      @find(handle) == before.find(handle) and @has_expired(handle) == before.has_expired(handle)
+    }
+}
+
+// Whether only one slot has changed, so that its handle has expired and every other is as it was.
+pub spec fn HandleTable.has_removed(self, before: HandleTable, id: ObjectId) -> Bool {
+  not @is_taken(id)
+    and @size() == before.size()
+    and @differs_only_at(before, id)
+    and every handle: Handle {
+      @has_expired(handle)
+        or (not before.has_expired(handle) and @find(handle) == before.find(handle))
+    }
 }

@@ -10,6 +10,7 @@ import ./cars {
 }
 import ./handles { HandleTable, Slot, large_size }
 import ./marks { Bin, Mark, Track, bin_count, not_leaving }
+import ./plan
 import ./trains { Trains }
 
 pub type Handle = handles.Handle
