@@ -173,6 +173,15 @@ pub spec fn Plan.is_address_of(self, at: Int, seat: Seat) -> Bool {
 
 pub spec fn Seat.content_size(self) -> Int { @size - header_size - @links.size * link_size }
 
+// Whether the two seats are for the same size of object, with the same links.
+pub spec fn Seat.is_like(self, other: Seat) -> Bool {
+  @is_taken and other.is_taken and @size == other.size and @links == other.links
+}
+
+pub spec fn Seat.misses(self, car: CarNumber, offset: Int, size: Int) -> Bool {
+  @car != car or @offset + @size <= offset or offset + size <= @offset
+}
+
 // The bytes of the objects that are in a car.
 pub spec fn load(seats: [Seat], car: CarNumber) -> Int {
   opaque

@@ -9,6 +9,7 @@ import ./cars {
   Address, Car, ObjectId, few_links, header_size, no_car, no_object, object_size, small_size,
 }
 import ./handles { HandleTable, Slot, large_size }
+import ./images
 import ./marks { Bin, Mark, Track, bin_count, not_leaving }
 import ./plan
 import ./trains { Trains }

@@ -1,0 +1,180 @@
+// Ties the plan's seats to the bytes in the cars. None of this is compiled.
+
+import ./cars { CarNumber, differ_only_in, has_header, header_size, link_size, word }
+import ./plan { Seat }
+
+// All of an object's bytes: its header, its links and its contents.
+pub spec fn image(bodies: [List<u8>], seat: Seat) -> [u8] {
+  if is_inside(bodies, seat) { bodies[seat.car][seat.offset..seat.offset + seat.size] } else { [] }
+}
+
+pub spec fn is_inside(bodies: [List<u8>], seat: Seat) -> Bool {
+  seat.car < bodies.size and 0 <= seat.offset <= seat.offset + seat.size <= bodies[seat.car].size
+}
+
+// Whether the bytes from `at` on have the header and the links of this object.
+pub spec fn spells(bytes: [u8], at: Int, id: Int, seat: Seat) -> Bool {
+  seat.content_size() >= 0
+    and 0 <= at <= bytes.size - seat.size
+    and has_header(bytes, at, id, seat.links.size, seat.content_size())
+    and every index, target in seat.links {
+      word(bytes, at + header_size + index * link_size) == target
+    }
+}
+
+// Whether each object is written at its seat.
+pub spec fn hold(bodies: [List<u8>], seats: [Seat]) -> Bool {
+  opaque
+  every id, seat in seats {
+    not seat.is_taken or spells(image(bodies, seat), 0, id, seat)
+  }
+}
+
+// Whether each object has the bytes that it had before, wherever it was then.
+pub spec fn are_intact(
+  bodies: [List<u8>],
+  seats: [Seat],
+  old_bodies: [List<u8>],
+  old_seats: [Seat],
+) -> Bool {
+  opaque
+  seats.size == old_seats.size and every id, seat in seats {
+    not seat.is_taken
+      or (seat.is_like(old_seats[id]) and image(bodies, seat) == image(old_bodies, old_seats[id]))
+  }
+}
+
+// Whether each object that has changed its seat has its bytes in `copies`, which will be at
+// `start`.
+pub spec fn are_copied(
+  copies: [u8],
+  car: CarNumber,
+  start: Int,
+  seats: [Seat],
+  old_bodies: [List<u8>],
+  old_seats: [Seat],
+) -> Bool {
+  opaque
+  seats.size == old_seats.size and every id, seat in seats {
+    seat == old_seats[id]
+      or (seat.is_like(old_seats[id])
+        and seat.car == car
+        and start <= seat.offset <= seat.offset + seat.size <= start + copies.size
+        and copies[seat.offset - start..seat.offset - start + seat.size]
+          == image(old_bodies, old_seats[id]))
+  }
+}
+
+// Whether no object has any of these bytes.
+pub spec fn are_free(seats: [Seat], car: CarNumber, offset: Int, size: Int) -> Bool {
+  every seat in seats { not seat.is_taken or seat.misses(car, offset, size) }
+}
+
+pub proof fn object_is_written(bodies: [List<u8>], seats: [Seat], id: Int) {
+  require hold(bodies, seats), 0 <= id < seats.size, seats[id].is_taken
+
+  spec seat = seats[id]
+
+  claim is_inside(bodies, seat) and spells(bodies[seat.car], seat.offset, id, seat)
+
+  prove spells(image(bodies, seat), 0, id, seat)
+  slice_spells(bodies[seat.car], seat.offset, seat.size, id, seat)
+}
+
+pub proof fn slice_spells(bytes: [u8], at: Int, size: Int, id: Int, seat: Seat) {
+  require 0 <= at <= at + size <= bytes.size, seat.size <= size
+
+  claim spells(bytes[at..at + size], 0, id, seat) == spells(bytes, at, id, seat)
+}
+
+// An object's links can be read from its bytes, whatever is read along with them.
+pub proof fn links_are_written(bytes: [u8], at: Int, end: Int, id: Int, seat: Seat) {
+  require spells(bytes, at, id, seat),
+    at + header_size + seat.links.size * link_size <= end <= bytes.size
+
+  claim cars.targets_in(bytes[at + header_size..end], seat.links.size) == seat.links
+}
+
+pub proof fn write_misses(
+  bodies: [List<u8>],
+  before: [List<u8>],
+  car: CarNumber,
+  offset: Int,
+  size: Int,
+  seat: Seat,
+) {
+  require differ_only_in(bodies, before, car, offset, size),
+    is_inside(before, seat),
+    seat.misses(car, offset, size)
+
+  claim image(bodies, seat) == image(before, seat)
+}
+
+pub proof fn one_more_is_copied(
+  copies: [u8],
+  more: [u8],
+  car: CarNumber,
+  start: Int,
+  seats: [Seat],
+  old_bodies: [List<u8>],
+  old_seats: [Seat],
+  id: Int,
+  seat: Seat,
+) {
+  require are_copied(copies, car, start, seats, old_bodies, old_seats),
+    0 <= id < seats.size,
+    id < old_seats.size
+  require seat.is_like(old_seats[id]), seat.car == car, seat.offset == start + copies.size
+  require more == copies + image(old_bodies, old_seats[id]), more.size == copies.size + seat.size
+
+  claim are_copied(more, car, start, seats.with_item_at(id, seat), old_bodies, old_seats)
+
+  unfold are_copied(copies, car, start, seats, old_bodies, old_seats)
+  unfold are_copied(more, car, start, seats.with_item_at(id, seat), old_bodies, old_seats)
+}
+
+// Copies may be followed by any bytes at all, so long as all that's written was free.
+pub proof fn copying_keeps_objects(
+  bodies: [List<u8>],
+  seats: [Seat],
+  old_bodies: [List<u8>],
+  old_seats: [Seat],
+  car: CarNumber,
+  start: Int,
+  copied: Int,
+  written: Int,
+) {
+  require hold(old_bodies, old_seats),
+    differ_only_in(bodies, old_bodies, car, start, written),
+    0 <= copied <= written
+  require are_free(old_seats, car, start, written)
+  require are_copied(bodies[car][start..start + copied], car, start, seats, old_bodies, old_seats)
+
+  claim are_intact(bodies, seats, old_bodies, old_seats) and hold(bodies, seats)
+
+  unfold are_copied(bodies[car][start..start + copied], car, start, seats, old_bodies, old_seats)
+  prove every id, seat in seats {
+    not seat.is_taken or image(bodies, seat) == image(old_bodies, old_seats[id])
+  } by {
+    object_is_written(old_bodies, old_seats, id)
+    write_misses(bodies, old_bodies, car, start, written, old_seats[id])
+  }
+
+  prove are_intact(bodies, seats, old_bodies, old_seats)
+  intact_objects_are_held(bodies, seats, old_bodies, old_seats)
+}
+
+pub proof fn intact_objects_are_held(
+  bodies: [List<u8>],
+  seats: [Seat],
+  old_bodies: [List<u8>],
+  old_seats: [Seat],
+) {
+  require hold(old_bodies, old_seats), are_intact(bodies, seats, old_bodies, old_seats)
+
+  claim hold(bodies, seats)
+
+  unfold hold(old_bodies, old_seats)
+  unfold are_intact(bodies, seats, old_bodies, old_seats)
+  unfold hold(bodies, seats)
+}
