@@ -123,7 +123,7 @@ pub fn Barrier.set_mark(edit self, id: ObjectId, mark: Mark) {
 
 // Notes that some objects of the oldest train have moved, and had their marks changed like this.
 pub fn Barrier.count_moves(edit self, before: Mark, after: Mark, count: Size) {
-  claim identical(self, Barrier { ..old self, leaving_counts: @leaving_counts })
+  claim @has_only_recounted(old self)
   claim every track: Track {
     @miscount(track)
       == (old self).miscount(track)
@@ -417,4 +417,13 @@ pub proof fn notes_add_up(
   require second.has_noted(first, source, earlier), third.has_noted(second, source, later)
 
   claim third.has_noted(first, source, earlier + later)
+}
+
+// Whether nothing has changed since `before` but the stack of leaving objects.
+pub spec fn Barrier.has_only_restacked(self, before: Barrier) -> Bool {
+  identical(self, Barrier { ..before, known_leaving: @known_leaving })
+}
+
+pub spec fn Barrier.has_only_recounted(self, before: Barrier) -> Bool {
+  identical(self, Barrier { ..before, leaving_counts: @leaving_counts })
 }

@@ -25,6 +25,7 @@ pub spec fn Trains.is_running(self, track: Track) -> Bool { rank(track, @front()
 
 // Whether the lines, the couplings, the open cars and the spares all agree with the berths.
 pub spec fn Trains.is_valid(self) -> Bool {
+  opaque
   @cars.is_stocked()
     and @has_valid_tracks()
     and (every track: Track { @has_valid_line(track) and @has_valid_open_car(track) })
@@ -136,6 +137,7 @@ spec fn Trains.berth(self, number: CarNumber) -> Berth {
 
 pub spec fn filled_by(berths: Berths, number: CarNumber, size: Int) -> Berths {
   berth = berths.get(number) else return berths
+  if size == 0 { return berths }
   berths.with_entry(number, Berth { ..berth, filled: berth.filled + size })
 }
 
@@ -161,4 +163,48 @@ pub proof fn room_is_free(trains: Trains, track: Track) {
   if start < limit {
     cars.stays_in_car(trains.cars, trains.tracks[track].open_car.start, start)
   }
+}
+
+// What the other modules' proofs need of valid trains.
+pub proof fn trains_are_in_order(trains: Trains) {
+  require trains.is_valid()
+
+  claim trains.has_valid_tracks() and trains.cars.is_stocked()
+  claim every number, berth in trains.berths {
+    number < trains.cars.bodies.size
+      and 0 <= berth.filled <= trains.cars.car_size
+      and (not berth.is_coupled
+        or trains.is_running(berth.track)
+        or (trains.has_scrap and berth.track == trains.scrap_track))
+  } by {
+    prove trains.has_valid_berth(number, berth) and trains.has_valid_line(berth.track)
+  }
+}
+
+pub proof fn room_fills_in_turn(
+  berths: Berths,
+  track: Track,
+  car: CarNumber,
+  start: Int,
+  first: Size,
+  size: Size,
+) {
+  require has_boarded(berths, berths, track, car, start, 0)
+
+  claim has_boarded(
+    filled_by(berths, car, first + size),
+    filled_by(berths, car, first),
+    track,
+    car,
+    start + first,
+    size,
+  )
+}
+
+pub proof fn bytes_dont_matter(before: Trains, after: Trains) {
+  require before.is_valid(),
+    after.cars.has_shape_of(before.cars),
+    identical(after, Trains { ..before, cars: after.cars })
+
+  claim after.is_valid()
 }

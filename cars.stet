@@ -240,11 +240,17 @@ pub fn Cars.each_object(self, car: Car, visit: fn(ObjectId, Address)) {
   bytes = @bytes_in(car)
   var offset = 0
   while offset < bytes.size {
-    bytes.prefetch(offset + lookahead)
-    (id, _, size) = read_header(bytes[offset..])
+    (id, size) = walk_to(bytes, offset)
     if id != no_object { visit(id, car.start + offset) }
     offset += size
   }
+}
+
+// The id and the size of the object, or the gap, that a walk through a car has reached.
+pub inline fn walk_to(bytes: [u8], offset: Size) -> (ObjectId, Size) {
+  bytes.prefetch(offset + lookahead)
+  (id, _, size) = read_header(bytes[offset..])
+  (id, size)
 }
 
 pub fn Cars.size_of(self, at: Address) -> Int { object_size(@link_count(at), @content_size(at)) }
@@ -315,11 +321,13 @@ pub spec fn low_part(at: Int, bits: OffsetBits) -> Size {
   at.floor_mod(1 << bits)
 }
 
-// Adding to a car's first address never carries into its number.
+// Moving along a car never carries into its number.
 pub proof fn stays_in_car(cars: Cars, start: Address, at: Address) {
-  require cars.offset_of(start) == 0, 0 <= at - start < cars.car_size
+  spec offset = cars.offset_of(start) + at - start
 
-  claim cars.number_of(at) == cars.number_of(start) and cars.offset_of(at) == at - start by {
+  require start <= at, offset < cars.car_size
+
+  claim cars.number_of(at) == cars.number_of(start) and cars.offset_of(at) == offset by {
     cases cars.offset_bits
   }
 }

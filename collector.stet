@@ -31,8 +31,13 @@ pub data Step { action: Action, moved_bytes: Size, reclaimed_objects: Size }
 
 // Does one small piece of collection. Any object that no root leads to may be reclaimed by it.
 pub fn Yard.step(edit self) -> ignorable Step {
+  claim if (old self).is_sound() {
+    @is_sound() and @follows(old self) and result.moved_bytes < 3 * @car_size()
+  }
+
   @debt = max(@debt - @car_size(), 0)
-  @barrier.flush()
+  @flush()
+  spec flushed = self
   count_before = @object_count()
   (action, moved_bytes) = if @trains.has_scrap {
     @recycle_scrap()
@@ -40,11 +45,11 @@ pub fn Yard.step(edit self) -> ignorable Step {
   } else if @barrier.is_oldest_wanted() {
     (Action.emptied_car, @empty_oldest_car())
   } else {
-    @trains.drop_oldest()
-    @barrier.set_oldest(@trains.oldest_track())
+    @drop_oldest_train()
     (Action.dropped_train, 0)
   }
 
+  proof if (old self).is_sound() { following_adds_up(old self, flushed, self) }
   Step { action, moved_bytes, reclaimed_objects: count_before - @object_count() }
 }
 
@@ -55,55 +60,102 @@ pub fn Yard.steps_due(self) -> Int { max(@debt / @car_size(), 1) }
 // Steps until all that's unreachable has been reclaimed. This stops the world, so it's for tests,
 // loading screens and the like.
 pub fn Yard.collect_all(edit self) {
+  claim if (old self).is_sound() { @is_sound() and @follows(old self) }
+
   last = @trains.newest() + 1
-  while @trains.oldest <= last or @trains.has_scrap { @step() }
+  while @trains.oldest <= last or @trains.has_scrap {
+    invariant if (old self).is_sound() { @is_sound() and @follows(old self) }
+
+    @step()
+  }
 }
 
 fn Yard.recycle_scrap(edit self) {
-  car = @trains.uncouple_scrap()
-  @trains.cars.each_object(car, (id, _) => @objects.prefetch(id))
-  var removed = 0
+  spec is_ready = (old self).is_between_cars() and old @trains.has_scrap
+
+  claim if is_ready { @is_between_cars() and @follows(old self) }
+
+  car = @uncouple()
+  proof if is_ready { trains.trains_are_in_order(@trains) }
+  @siding.unsorted.clear()
   @trains.cars.each_object(car, (id, at) => {
-    @objects.remove(id, at)
-    removed += @trains.cars.size_of(at)
+    invariant every listed in @siding.unsorted { car.start <= listed < car.end }
+
+    @objects.prefetch(id)
+    @siding.unsorted.push(at)
   })
 
-  @trains.give_back(car, removed)
+  spec number = @trains.cars.number_of(car.start)
+  var removed = 0
+  for index in 0..@siding.unsorted.size {
+    invariant if is_ready {
+      @is_emptying(car, removed)
+        and @follows(old self)
+        and not @trains.is_running(@plan().berth(number).track)
+    }
+
+    at = @siding.unsorted[index]
+    proof if is_ready { addresses_are_in_car(self, car) }
+    removed += @remove(@trains.cars.id(at), at)
+  }
+
+  @give_back(car, removed)
 }
 
 // Returns the number of bytes moved.
 fn Yard.empty_oldest_car(edit self) -> Int {
-  car = @trains.uncouple_oldest_car()
+  spec is_ready = (old self).is_sound() and not old @trains.has_scrap
+
+  claim if is_ready {
+    @is_sound() and @follows(old self) and result < 3 * @car_size()
+  }
+
+  car = @uncouple()
+  spec number = @trains.cars.number_of(car.start)
+  proof if is_ready { addresses_are_in_car(self, car) }
   @siding.unfetched = @trains.next_car()
   @sort_car(car)
-  var left = @move_leaving(), stayed = 0, reclaimed = 0
+  var left = @move_leaving(proof_only(number)), stayed = 0, reclaimed = 0
 
   // Those objects' links call for more, and that's nearly all that will leave.
   @sort_again()
-  left += @move_leaving()
+  left += @move_leaving(proof_only(number))
 
   // A link to an object is remembered unless it comes from in front. So taken in order, an object
   // that's still unwanted when its turn comes has no link to it from any that remains.
   var done = 0, have_some_left = false
+  spec bins = @siding.bins
   while done < @siding.bins[not_leaving].size {
+    invariant if is_ready {
+      @is_emptying(car, left + stayed + reclaimed) and @follows(old self)
+    }
+
+    invariant if is_ready {
+      @awaits_bin(not_leaving, done, number)
+        and @plan().berth(number).track == @trains.front()
+        and reclaimed >= 0
+        and left >= 0
+    }
+
+    invariant @siding.bins == bins
+
     at = @siding.bins[not_leaving][done]
     id = @trains.cars.id(at)
-    if have_some_left or not marks.is_wanted(@barrier.mark(id)) { @barrier.flush() }
+    if have_some_left or not marks.is_wanted(@barrier.mark(id)) { @flush() }
     have_some_left = marks.is_leaving(@barrier.mark(id))
     if marks.is_wanted(@barrier.mark(id)) {
       (count, size) = @move_some(not_leaving, done)
       if have_some_left { left += size } else { stayed += size }
       done += count
     } else {
-      reclaimed += @trains.cars.size_of(at)
-      @objects.remove(id, at)
+      reclaimed += @remove(id, at)
       @trains.count_reclaimed()
       done += 1
     }
   }
 
   @siding.bins[not_leaving].clear()
-  @trains.give_back(car, left + stayed + reclaimed)
+  @give_back(car, left + stayed + reclaimed)
   @trains.cars.prefetch_all(@siding.unfetched)
   progress = left + reclaimed
   is_stalling = progress * 4 < @car_size()
@@ -112,26 +164,72 @@ fn Yard.empty_oldest_car(edit self) -> Int {
 
 // Puts each of the car's objects in the bin for its mark, and asks for the slots that will change.
 fn Yard.sort_car(edit self, car: Car) {
-  @trains.cars.each_object(car, (id, at) => {
-    @objects.prefetch(id)
-    @siding.bins[marks.bin(@barrier.mark(id))].push(at)
-  })
+  claim if (old @siding).is_empty() { @siding.sorts(car) }
+
+  bytes = @trains.cars.bytes_in(car)
+  var offset = 0
+  while offset < bytes.size {
+    invariant if (old @siding).is_empty() {
+      @siding.sorts(car) and every at in @siding.bins[not_leaving] { at < car.start + offset }
+    }
+
+    (id, size) = cars.walk_to(bytes, offset)
+    if id != no_object {
+      @objects.prefetch(id)
+      @siding.bins[marks.bin(@barrier.mark(id))].push(car.start + offset)
+    }
+
+    offset += size
+  }
 }
 
 fn Yard.sort_again(edit self) {
+  claim every car: Car {
+    if (old @siding).sorts(car) { @siding.sorts(car) }
+  }
+
   swap(edit @siding.unsorted, edit @siding.bins[not_leaving])
   @siding.bins[not_leaving].clear()
-  for at in @siding.unsorted {
+  for index, at in @siding.unsorted {
+    invariant every car: Car {
+      if (old @siding).sorts(car) { @siding.sorts(car) }
+    }
+
+    invariant if is_rising(@siding.unsorted) {
+      every sorted in @siding.bins[not_leaving] {
+        every later in index..@siding.unsorted.size { sorted < @siding.unsorted[later] }
+      }
+    }
+
     @siding.bins[marks.bin(@barrier.mark(@trains.cars.id(at)))].push(at)
   }
 }
 
 // Empties the bins of the objects that are leaving, and returns the bytes moved.
-fn Yard.move_leaving(edit self) -> Int {
+fn Yard.move_leaving(edit self, car: ProofOnly<CarNumber>) -> Size {
+  spec is_ready = (old self).is_consistent()
+    and every bin: Bin { (old self).awaits_bin(bin, 0, car) }
+
+  claim if is_ready { @has_taken(old self, car, result) }
+  claim every bin: Bin {
+    @siding.bins[bin] == if bin > not_leaving { [] } else { (old @siding).bins[bin] }
+  }
+
   var moved = 0
   for bin in not_leaving + 1..bin_count {
+    invariant if is_ready { @has_taken(old self, car, moved) }
+    invariant every other: Bin {
+      @siding.bins[other] == if not_leaving < other < bin { [] } else { (old @siding).bins[other] }
+    }
+
     var done = 0
     while done < @siding.bins[bin].size {
+      invariant if is_ready { @has_taken(old self, car, moved) }
+
+      proof if is_ready {
+        prove (old self).awaits_bin(bin, 0, car) and @car_at(bin, done) == car
+      }
+
       (count, size) = @move_some(bin, done)
       done += count
       moved += size
@@ -140,12 +238,17 @@ fn Yard.move_leaving(edit self) -> Int {
     @siding.bins[bin].clear()
   }
 
-  @barrier.flush()
+  @flush()
   moved
 }
 
 // Moves at least one object from a bin, starting at `first`. Returns their number and their size.
-fn Yard.move_some(edit self, bin: Bin, first: Size) -> (Int, Int) {
+fn Yard.move_some(edit self, bin: Bin, first: Size) -> (Size, Size) {
+  spec car = (old self).car_at(bin, first)
+  spec is_ready = (old self).is_consistent() and (old self).awaits_bin(bin, first, car)
+
+  claim if is_ready { @has_taken(old self, car, result.1) }
+
   (count, size) = @move_small(bin, first)
   if count > 0 { (count, size) } else { (1, @move(@siding.bins[bin][first])) }
 }
@@ -153,18 +256,55 @@ fn Yard.move_some(edit self, bin: Bin, first: Size) -> (Int, Int) {
 // Does what `move` would for each object from `first` on, for as long as they're small, have the
 // same mark and fit in the same car. Returns their number and their size.
 simd fn Yard.move_small(edit self, bin: Bin, first: Size) -> (Size, Size) {
+  spec car = (old self).car_at(bin, first)
+  spec is_ready = (old self).is_consistent() and (old self).awaits_bin(bin, first, car)
+
+  claim if is_ready { @has_taken(old self, car, result.1) }
+  claim if result.0 == 0 { result.1 == 0 }
+
   addresses = @siding.bins[bin][first..]
   mark = @barrier.mark(@trains.cars.id(addresses[0]))
-  new_mark = marks.after_move(mark, @trains.newest_track())
+  new_mark = @mark_after_move(mark)
   track = marks.track(new_mark)
   (start, limit) = @trains.room(track)
   if limit - start < small_size { return (0, 0) }
 
+  spec run = Run {
+    before: @plan(),
+    bodies: @trains.cars.bodies,
+    source: car,
+    track,
+    car: @trains.cars.number_of(start),
+    start: @trains.cars.offset_of(start),
+  }
+
+  proof if is_ready {
+    trains.trains_are_in_order(@trains)
+    trains.room_is_free(@trains, track)
+    prove @awaits(addresses[0], car) and run.can_start() and run.car != car
+    prove run.has_reached(run.before, [])
+    prove every from in addresses { @awaits(from, car) }
+  }
+
+  spec all_cars = @trains.cars
   var moved = 0, count = 0
   @trains.cars.fill_from(start, (edit room, others) => {
     source = others.body(addresses[0])
     unfetched = others.bytes_in(@siding.unfetched)
     for from in addresses {
+      invariant 0 <= moved <= room.size and count >= 0 and (count > 0 or moved == 0)
+      invariant if is_ready {
+        run.has_reached(run.plan(@seats, @objects, @barrier, moved), room[..moved])
+      }
+
+      invariant if is_ready {
+        every any_track: Track {
+          @barrier.miscount(any_track)
+            == (if barrier.leaves(mark, any_track) { count } else { 0 })
+              - (if barrier.leaves(new_mark, any_track) { count } else { 0 })
+        }
+      }
+
       offset = others.offset(from)
       if moved > room.size - small_size or offset > source.size - small_size { break }
       object = source[offset..offset + small_size]
@@ -177,18 +317,59 @@ simd fn Yard.move_small(edit self, bin: Bin, first: Size) -> (Size, Size) {
       // Asking for the next car bit by bit hides the wait for it.
       cars.prefetch_small(unfetched, moved)
 
+      spec now = run.plan(@seats, @objects, @barrier, moved)
+      spec copies = room[..moved]
       @objects.move(id, from, start + moved, track)
       @barrier.set_mark(id, new_mark)
+      spec marked = @barrier
       @barrier.remember_few(track, cars.first_links(object), link_count)
       room[moved..moved + small_size].copy_from(object)
+      reseat(edit @seats, others, id, start + moved, track)
+      proof if is_ready {
+        next = run.plan(@seats, @objects, @barrier, moved + size)
+        plan.seat_is_sound(now, id)
+        prove now.seats[id].car == car and now.seats[id].offset == offset and offset >= now.passed
+        prove source == run.bodies[car]
+        small_object_is_read(run, now, copies, id, object)
+        prove size == now.seats[id].size and link_count == now.seats[id].links.size
+        prove @barrier.has_noted(marked, track, now.seats[id].links)
+        cars.stays_in_car(all_cars, start, start + moved)
+        trains.room_fills_in_turn(run.before.berths, track, run.car, run.start, moved, size)
+        prove room[..moved + size] == copies + object[..size]
+        run_goes_on(run, now, copies, marked, next, room[..moved + size], id)
+      }
+
       moved += size
       count += 1
     }
   })
 
+  proof if is_ready {
+    bodies = @trains.cars.bodies
+    prove cars.differ_only_in(bodies, run.bodies, run.car, run.start, limit - start)
+    plan.unfilled_bytes_are_free(run.before, run.car, limit - start)
+    images.copying_keeps_objects(
+      bodies,
+      @seats,
+      run.bodies,
+      run.before.seats,
+      run.car,
+      run.start,
+      moved,
+      limit - start,
+    )
+    trains.bytes_dont_matter(old @trains, @trains)
+  }
+
   @siding.unfetched.start += moved
   @trains.count_moved(track, count, moved)
+  spec uncounted = @plan()
   @barrier.count_moves(mark, new_mark, count)
+  proof if is_ready {
+    prove identical(uncounted, run.plan(@seats, @objects, uncounted.barrier, moved))
+    plan.recounting_is_sound(uncounted, @barrier)
+  }
+
   (count, moved)
 }
 
@@ -199,14 +380,27 @@ simd fn Yard.move_small(edit self, bin: Bin, first: Size) -> (Size, Size) {
 // It only knows of objects that started leaving after their train became the oldest. The first lap
 // finds all the others.
 fn Yard.leave_early(edit self, bytes: Int) -> Int {
+  spec is_ready = (old self).is_between_cars() and bytes > 0
+
+  claim if is_ready {
+    @is_between_cars() and @follows(old self) and result < bytes + @car_size()
+  }
+
   var moved = 0, budget = bytes, looks = @car_size() / header_size
   while moved < budget and looks > 0 {
-    @barrier.flush()
+    invariant if is_ready {
+      @is_between_cars() and @follows(old self) and budget <= bytes and moved < bytes + @car_size()
+    }
+
+    @flush()
     if not (@barrier.is_oldest_wanted() and @barrier.knows_any_leaving()) { break }
 
     // They're scattered, so a few are fetched at once.
     var ids = [no_object; early_batch], count = 0
+    spec flushed = self
     while count < early_batch and looks > 0 and @barrier.pop_known_leaving() is some(id) {
+      invariant @barrier.has_only_restacked(flushed.barrier)
+
       looks -= 1
       if not @barrier.is_leaving_oldest(id) { continue }
       @objects.prefetch(id)
@@ -214,20 +408,27 @@ fn Yard.leave_early(edit self, bytes: Int) -> Int {
       count += 1
     }
 
+    proof restacking_is_sound(flushed, self)
     for id in ids[..count] { @trains.cars.prefetch_object(@objects.slot(id).address()) }
 
     // With this many it's no chain, so the lap will make headway too, and the step can be short.
     if count == early_batch { budget = bytes.ceil_div(4) }
     for id in ids[..count] {
+      invariant if is_ready {
+        @is_between_cars()
+          and @follows(old self)
+          and budget <= bytes
+          and moved < bytes + @car_size()
+      }
+
       if moved >= budget {
+        spec before = self
         @barrier.push_known_leaving(id)
+        proof restacking_is_sound(before, self)
         continue
       }
 
-      at = @objects.slot(id).address()
-      size = @move(at)
-      @trains.vacate(at, size)
-      moved += size
+      moved += @move_early(@objects.slot(id).address())
     }
   }
 
@@ -235,14 +436,191 @@ fn Yard.leave_early(edit self, bytes: Int) -> Int {
 }
 
 // Moves a survivor to the back of the train that wants it, and returns its size.
-fn Yard.move(edit self, from: Address) -> Int {
+fn Yard.move(edit self, from: Address) -> Size {
+  spec car = (old @trains).cars.number_of(from)
+  spec is_ready = (old self).is_consistent()
+    and (not (old self).plan().is_loose(car) or (old self).awaits(from, car))
+
+  claim if is_ready { @has_taken(old self, car, result) }
+
+  // The object was in the oldest train, and its bytes there are free now.
+  claim if is_ready {
+    @trains.berths.has(car)
+      and @plan().berth(car).track == @trains.front()
+      and images.are_free(@seats, car, @trains.cars.offset_of(from), header_size)
+      and result <= @car_size()
+  }
+
   (id, link_count, size) = @trains.cars.header(from)
   mark = @barrier.mark(id)
-  new_mark = marks.after_move(mark, @trains.newest_track())
+  new_mark = @mark_after_move(mark)
   track = marks.track(new_mark)
-  @objects.move(id, from, @trains.move(from, size, track), track)
-  @barrier.set_mark(id, new_mark)
+  to = @trains.move(from, size, track)
+  @objects.move(id, from, to, track)
   @barrier.count_moves(mark, new_mark, 1)
+  @barrier.set_mark(id, new_mark)
+  spec marked = @barrier
   @barrier.remember_links(track, @trains.cars.links(from, link_count))
+  reseat(edit @seats, @trains.cars, id, to, track)
+  proof if is_ready {
+    (was, seat, bodies, old_bodies) =
+      ((old @seats)[id], @seats[id], @trains.cars.bodies, old @trains.cars.bodies)
+    trains.trains_are_in_order(old @trains)
+    object_is_sound(old self, id)
+    prove size == was.size and link_count == was.links.size
+    plan.destination_exists((old self).plan(), id)
+    prove @trains.is_valid() and seat.offset == (old self).plan().berth(seat.car).filled
+    plan.unfilled_bytes_are_free((old self).plan(), seat.car, size)
+    images.one_copy_keeps_objects(bodies, old_bodies, old @seats, id, seat)
+    images.links_are_written(
+      bodies[car],
+      was.offset,
+      was.offset + header_size + link_count * cars.link_size,
+      id,
+      was,
+    )
+    prove @barrier.has_noted(marked, track, was.links)
+    plan.move_is_sound((old self).plan(), marked, @plan(), id)
+    prove images.are_free(@seats, car, was.offset, header_size) by {
+      unfold plan.are_apart(old @seats)
+    }
+  }
+
   size
+}
+
+// Only a wanted object of the oldest train has anywhere to go.
+inline fn Yard.mark_after_move(self, mark: Mark) -> Mark {
+  require marks.is_wanted(mark), marks.track(mark) == @trains.oldest_track()
+
+  claim result == @plan().mark_after_move(mark)
+    and marks.lead(mark) >= 1
+    and marks.track(mark) == @trains.front()
+
+  marks.after_move(mark, @trains.newest_track())
+}
+
+inline fn Yard.flush(edit self) {
+  claim @barrier.is_flushed() and identical(self, Yard { ..old self, barrier: @barrier })
+  claim if (old self).is_consistent() { @has_taken(old self, 0, 0) }
+
+  @barrier.flush()
+  proof if (old self).is_consistent() {
+    plan.noting_is_sound((old self).plan(), @barrier, @trains.front(), [])
+    nothing_is_taken(old self)
+  }
+}
+
+// Frees the slot of an object in the car that's being emptied, and returns its size.
+inline fn Yard.remove(edit self, id: ObjectId, at: Address) -> Size {
+  spec car = (old @trains).cars.number_of(at)
+  spec track = (old self).plan().berth(car).track
+  spec is_unwanted = track == (old @trains).front()
+    and (old self).awaits(at, car)
+    and (old @barrier).is_flushed()
+    and marks.lead((old @barrier).marks.get(id) else 0) == 0
+  spec is_ready = (old self).is_consistent()
+    and (old self).plan().is_emptying(car)
+    and (is_unwanted or not (old @trains).is_running(track))
+
+  claim if is_ready { @has_taken(old self, car, result) }
+  claim @passed == max(old @passed, @trains.cars.offset_of(at))
+
+  @objects.remove(id, at)
+  @seats = proof_only(plan.with_seat(@seats, id, Seat {}))
+  @passed = proof_only(max(@passed, @trains.cars.offset_of(at)))
+  size = @trains.cars.size_of(at)
+  proof if is_ready {
+    object_is_sound(old self, id)
+    prove size == (old @seats)[id].size
+    plan.removal_is_sound((old self).plan(), @plan(), id)
+    prove images.are_intact(@trains.cars.bodies, @seats, @trains.cars.bodies, old @seats)
+    images.intact_objects_are_held(@trains.cars.bodies, @seats, @trains.cars.bodies, old @seats)
+  }
+
+  size
+}
+
+// Takes the first car off the scrap, or if there's none, off the oldest train.
+inline fn Yard.uncouple(edit self) -> Car {
+  claim if (old self).is_between_cars() {
+    @is_emptying(result, 0)
+      and @follows(old self)
+      and @passed == 0
+      and @plan().berth(@trains.cars.number_of(result.start)).track
+        == (if old @trains.has_scrap { @trains.scrap_track } else { @trains.front() })
+  }
+
+  car = if @trains.has_scrap { @trains.uncouple_scrap() } else { @trains.uncouple_oldest_car() }
+  @passed = proof_only(0)
+  proof if (old self).is_between_cars() {
+    track = if old @trains.has_scrap { @trains.scrap_track } else { @trains.front() }
+    plan.uncoupling_is_sound((old self).plan(), @plan(), track, @trains.cars.number_of(car.start))
+    nothing_is_taken(old self)
+  }
+
+  car
+}
+
+inline fn Yard.give_back(edit self, car: Car, emptied: Size) {
+  claim if (old self).is_emptying(car, emptied) {
+    @is_between_cars() and @follows(old self) and emptied <= @car_size()
+  }
+
+  @trains.give_back(car, emptied)
+  proof if (old self).is_emptying(car, emptied) {
+    number = @trains.cars.number_of(car.start)
+    prove (old self).plan().is_loose(number) and (old self).plan().uncounted(number) == emptied
+    trains.trains_are_in_order(old @trains)
+    plan.vacating_is_sound((old self).plan(), @plan(), number)
+    nothing_is_taken(old self)
+  }
+}
+
+// Moves an object out of a car that stays coupled, unless that was its last.
+inline fn Yard.move_early(edit self, at: Address) -> Size {
+  claim if (old self).is_between_cars() {
+    @is_between_cars() and @follows(old self) and result <= @car_size()
+  }
+
+  size = @move(at)
+  spec moved = self
+  @trains.vacate(at, size)
+  proof if (old self).is_between_cars() {
+    car = @trains.cars.number_of(at)
+    prove not (old self).plan().is_loose(car) and (old self).plan().uncounted(car) == 0
+    prove not moved.plan().is_loose(car) and moved.plan().uncounted(car) == size
+    plan.vacating_is_sound(moved.plan(), @plan(), car)
+    images.free_write_keeps_objects(
+      @trains.cars.bodies,
+      moved.trains.cars.bodies,
+      @seats,
+      car,
+      @trains.cars.offset_of(at),
+      4,
+    )
+    following_adds_up(old self, moved, self)
+  }
+
+  size
+}
+
+fn Yard.drop_oldest_train(edit self) {
+  spec is_dead = (old self).is_between_cars()
+    and (old @barrier).is_flushed()
+    and not (old @barrier).is_oldest_wanted()
+
+  claim if is_dead { @is_between_cars() and @follows(old self) }
+
+  @trains.drop_oldest()
+  @barrier.set_oldest(@trains.oldest_track())
+  proof if is_dead {
+    trains.trains_are_in_order(old @trains)
+    prove (old self).plan().has_no_stray_cars() by {
+      prove every car, berth in old @trains.berths { not (old self).plan().is_loose(car) }
+    }
+
+    plan.dropping_is_sound((old self).plan(), @plan())
+    nothing_is_taken(old self)
+  }
 }

@@ -178,3 +178,78 @@ pub proof fn intact_objects_are_held(
   unfold are_intact(bodies, seats, old_bodies, old_seats)
   unfold hold(bodies, seats)
 }
+
+pub proof fn one_copy_keeps_objects(
+  bodies: [List<u8>],
+  old_bodies: [List<u8>],
+  old_seats: [Seat],
+  id: Int,
+  seat: Seat,
+) {
+  require hold(old_bodies, old_seats), 0 <= id < old_seats.size, seat.is_like(old_seats[id])
+
+  spec was = old_seats[id]
+  spec seats = old_seats.with_item_at(id, seat)
+
+  require differ_only_in(bodies, old_bodies, seat.car, seat.offset, seat.size),
+    are_free(old_seats, seat.car, seat.offset, seat.size)
+  require was.car < bodies.size,
+    cars.is_copy(bodies[seat.car], seat.offset, bodies[was.car], was.offset, seat.size)
+
+  claim are_intact(bodies, seats, old_bodies, old_seats) and hold(bodies, seats)
+  claim spells(bodies[was.car], was.offset, id, was)
+
+  object_is_written(old_bodies, old_seats, id)
+  free_write_keeps_objects(bodies, old_bodies, old_seats, seat.car, seat.offset, seat.size)
+  object_is_written(bodies, old_seats, id)
+  write_misses(bodies, old_bodies, seat.car, seat.offset, seat.size, was)
+  one_more_is_copied(
+    [],
+    image(bodies, seat),
+    seat.car,
+    seat.offset,
+    old_seats,
+    old_bodies,
+    old_seats,
+    id,
+    seat,
+  )
+  copying_keeps_objects(
+    bodies, seats, old_bodies, old_seats, seat.car, seat.offset, seat.size, seat.size,
+  )
+}
+
+pub proof fn free_write_keeps_objects(
+  bodies: [List<u8>],
+  old_bodies: [List<u8>],
+  seats: [Seat],
+  car: CarNumber,
+  offset: Int,
+  size: Int,
+) {
+  require hold(old_bodies, seats),
+    differ_only_in(bodies, old_bodies, car, offset, size),
+    size >= 0,
+    are_free(seats, car, offset, size)
+
+  claim are_intact(bodies, seats, old_bodies, seats) and hold(bodies, seats)
+
+  copying_keeps_objects(bodies, seats, old_bodies, seats, car, offset, 0, size)
+}
+
+pub proof fn staying_intact_adds_up(
+  bodies: [List<u8>],
+  seats: [Seat],
+  old_bodies: [List<u8>],
+  old_seats: [Seat],
+  first_bodies: [List<u8>],
+  first_seats: [Seat],
+) {
+  require are_intact(old_bodies, old_seats, first_bodies, first_seats),
+    are_intact(bodies, seats, old_bodies, old_seats)
+
+  about are_intact(old_bodies, old_seats, first_bodies, first_seats),
+    are_intact(bodies, seats, old_bodies, old_seats)
+
+  claim are_intact(bodies, seats, first_bodies, first_seats)
+}

@@ -49,14 +49,15 @@ pub spec fn Plan.is_sound(self) -> Bool {
 // Each object is in the filled part of one of its train's cars.
 pub spec fn Plan.seats_fit(self) -> Bool {
   opaque
-  every seat in @seats {
-    not seat.is_taken
-      or (@berths.has(seat.car)
-        and @berth(seat.car).track == seat.track
-        and seat.offset >= 0
-        and seat.content_size() >= 0
-        and seat.offset + seat.size <= @berth(seat.car).filled)
-  }
+  every seat in @seats { not seat.is_taken or @fits(seat) }
+}
+
+pub spec fn Plan.fits(self, seat: Seat) -> Bool {
+  @berths.has(seat.car)
+    and @berth(seat.car).track == seat.track
+    and seat.offset >= 0
+    and seat.content_size() >= 0
+    and seat.offset + seat.size <= @berth(seat.car).filled
 }
 
 // No two objects share a byte.
@@ -229,4 +230,27 @@ pub spec fn Plan.follows(self, before: Plan) -> Bool {
         or (not before.objects.has_expired(handle)
           and @objects.find(handle) == before.objects.find(handle))
     }
+}
+
+// Whether `bytes` more have left this car uncounted, and the loose cars are as they were.
+pub spec fn Plan.has_taken(self, before: Plan, car: CarNumber, bytes: Int) -> Bool {
+  every other: CarNumber {
+    @uncounted(other) == before.uncounted(other) + (if other == car { bytes } else { 0 })
+      and @is_loose(other) == before.is_loose(other)
+      and (not @is_loose(other) or @berths.get(other) == before.berths.get(other))
+  }
+}
+
+pub spec fn reseated(
+  seats: [Seat],
+  id: ObjectId,
+  track: Track,
+  car: CarNumber,
+  offset: Int,
+) -> [Seat] {
+  with_seat(seats, id, Seat { ..(seats.get(id) else Seat {}), track, car, offset })
+}
+
+pub spec fn with_seat(seats: [Seat], id: ObjectId, seat: Seat) -> [Seat] {
+  if id < seats.size { seats.with_item_at(id, seat) } else { seats + [seat] }
 }

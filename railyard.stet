@@ -2,16 +2,17 @@
 
 pub module
 
-part collector
+part collector, soundness, proofs/steps
 
 import ./barrier { Barrier }
 import ./cars {
-  Address, Car, ObjectId, few_links, header_size, no_car, no_object, object_size, small_size,
+  Address, Car, CarNumber, ObjectId, few_links, header_size, no_car, no_object, object_size,
+  small_size,
 }
 import ./handles { HandleTable, Slot, large_size }
 import ./images
 import ./marks { Bin, Mark, Track, bin_count, not_leaving }
-import ./plan
+import ./plan { Plan, Seat }
 import ./trains { Trains }
 
 pub type Handle = handles.Handle
@@ -53,6 +54,10 @@ pub type Yard {
 
   // The collection that new objects have called for, in bytes. A step pays off one car's size.
   debt: Int = 0,
+
+  // These are only for proofs, and plan.stet says what they mean.
+  seats: ProofOnly<List<Seat>> = proof_only([Seat {}]),
+  passed: ProofOnly<Size> = proof_only(0),
 }
   // A call that's refused changes nothing.
   claim every pub method except [contents] {

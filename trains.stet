@@ -205,6 +205,7 @@ pub fn Trains.count_moved(edit self, track: Track, count: Size, size: Size) {
   spec start = (old self).room(track).0
   spec limit = (old self).room(track).1
 
+  claim identical(@berths, filled_by(old @berths, @cars.number_of(start), size))
   claim @runs_like(old self) and identical(@cars, old @cars)
   claim if (old self).is_valid() and start < limit and start + size <= limit {
     @is_valid()
@@ -228,6 +229,7 @@ inline fn Trains.fill_room(edit self, track: Track, count: Size, size: Size) {
   spec limit = (old self).room(track).1
   spec fits = (old self).is_valid() and start < limit and start + size <= limit
 
+  claim identical(@berths, filled_by(old @berths, @cars.number_of(start), size))
   claim @runs_like(old self) and identical(@cars, old @cars)
   claim if fits {
     @is_valid()

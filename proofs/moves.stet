@@ -38,10 +38,7 @@ pub proof fn move_is_sound(before: Plan, marked: Barrier, after: Plan, id: Objec
   spec was = before.seats[id]
 
   claim after.is_sound() and after.follows(before)
-  claim every car: CarNumber { after.is_loose(car) == before.is_loose(car) }
-  claim every car: CarNumber {
-    after.uncounted(car) == before.uncounted(car) + if car == was.car { was.size } else { 0 }
-  }
+  claim after.has_taken(before, was.car, was.size)
 
   move_keeps_layout(before, marked, after, id)
   move_keeps_marks(before, marked, after, id)
@@ -215,23 +212,30 @@ pub proof fn seat_is_sound(plan: Plan, id: Int) {
   spec seat = plan.seats[id]
 
   claim plan.objects.is_taken(id) == seat.is_taken
-  claim if seat.is_taken {
-    plan.describes(id, seat)
-      and plan.berths.has(seat.car)
-      and plan.berth(seat.car).track == seat.track
-      and seat.offset >= 0
-      and seat.content_size() >= 0
-      and seat.offset + seat.size <= plan.berth(seat.car).filled
-  }
+  claim if seat.is_taken { plan.describes(id, seat) and plan.fits(seat) }
 
   unfold plan.seats_fit()
   unfold plan.slots_agree()
 }
 
+pub proof fn unfilled_bytes_are_free(plan: Plan, car: CarNumber, size: Int) {
+  require plan.is_sound()
+
+  claim every seat in plan.seats {
+    not seat.is_taken or seat.misses(car, plan.berth(car).filled, size)
+  }
+}
+
 pub proof fn following_adds_up(first: Plan, second: Plan, third: Plan) {
   require second.follows(first), third.follows(second)
 
+  about second.follows(first), third.follows(second)
   claim third.follows(first)
+}
+
+pub proof fn plan_follows_itself(plan: Plan) {
+  about plan.follows(plan)
+  claim plan.follows(plan)
 }
 
 // The barrier may be told of more links from a train that exists, or be flushed, at any time.
@@ -264,6 +268,41 @@ pub proof fn noting_is_sound(plan: Plan, barrier: Barrier, source: Track, target
   prove after.roots_are_remembered() by {
     unfold after.roots_are_remembered()
     unfold plan.roots_are_remembered()
+  }
+
+  prove after.follows(plan) by { unfold after.follows(plan) }
+}
+
+pub proof fn recounting_is_sound(plan: Plan, barrier: Barrier) {
+  require plan.is_sound(), barrier.has_only_recounted(plan.barrier)
+
+  spec after = Plan { ..plan, barrier }
+
+  claim after.is_sound() and after.follows(plan)
+
+  prove after.seats_fit() by {
+    unfold plan.seats_fit()
+    unfold after.seats_fit()
+  }
+
+  prove after.slots_agree() by {
+    unfold plan.slots_agree()
+    unfold after.slots_agree()
+  }
+
+  prove after.wants_can_be_met() by {
+    unfold plan.wants_can_be_met()
+    unfold after.wants_can_be_met()
+  }
+
+  prove after.roots_are_remembered() by {
+    unfold plan.roots_are_remembered()
+    unfold after.roots_are_remembered()
+  }
+
+  prove after.links_are_safe() by {
+    unfold plan.links_are_safe()
+    unfold after.links_are_safe()
   }
 
   prove after.follows(plan) by { unfold after.follows(plan) }

@@ -1,0 +1,144 @@
+// Carries the plan's lemmas over to a whole yard.
+
+part of railyard
+
+proof fn nothing_is_taken(yard: Yard) { claim yard.follows(yard) }
+
+proof fn following_adds_up(first: Yard, second: Yard, third: Yard) {
+  require second.follows(first), third.follows(second)
+
+  claim third.follows(first)
+
+  plan.following_adds_up(first.plan(), second.plan(), third.plan())
+}
+
+proof fn addresses_are_in_car(yard: Yard, car: Car) {
+  require yard.trains.is_valid(), yard.trains.is_whole(car)
+
+  claim every at: Address {
+    not car.start <= at < car.end
+      or (yard.trains.cars.number_of(at) == yard.trains.cars.number_of(car.start)
+        and yard.trains.cars.offset_of(at) == at - car.start)
+  } by {
+    cars.stays_in_car(yard.trains.cars, car.start, at)
+  }
+}
+
+// All that the rules say of one object's place and bytes.
+proof fn object_is_sound(yard: Yard, id: ObjectId) {
+  require yard.is_consistent(), yard.objects.is_taken(id)
+
+  spec seat = yard.seats[id]
+
+  claim seat.is_taken and yard.plan().describes(id, seat) and yard.plan().fits(seat)
+  claim images.is_inside(yard.trains.cars.bodies, seat)
+  claim images.spells(yard.trains.cars.bodies[seat.car], seat.offset, id, seat)
+
+  plan.seat_is_sound(yard.plan(), id)
+  images.object_is_written(yard.trains.cars.bodies, yard.seats, id)
+}
+
+proof fn restacking_is_sound(before: Yard, after: Yard) {
+  require after.barrier.has_only_restacked(before.barrier),
+    identical(after, Yard { ..before, barrier: after.barrier })
+
+  claim if before.is_between_cars() { after.is_between_cars() and after.follows(before) }
+
+  if before.is_between_cars() {
+    plan.noting_is_sound(before.plan(), after.barrier, before.trains.front(), [])
+    nothing_is_taken(before)
+  }
+}
+
+// A run of objects that `move_small` is copying from one car to the room at the back of a train.
+spec data Run {
+  before: Plan,
+  bodies: List<List<u8>>,
+  source: CarNumber,
+  track: Track,
+  car: CarNumber,
+  start: Int,
+}
+
+// The plan as it will be once the trains are told that `moved` bytes were filled.
+spec fn Run.plan(self, seats: [Seat], objects: HandleTable, barrier: Barrier, moved: Int) -> Plan {
+  Plan { ..@before, seats, objects, barrier, berths: trains.filled_by(@before.berths, @car, moved) }
+}
+
+spec fn Run.can_start(self) -> Bool {
+  @before.is_sound()
+    and images.hold(@bodies, @before.seats)
+    and @before.is_loose(@source)
+    and trains.has_boarded(@before.berths, @before.berths, @track, @car, @start, 0)
+}
+
+spec fn Run.has_reached(self, now: Plan, copies: [u8]) -> Bool {
+  now.is_sound()
+    and now.follows(@before)
+    and now.has_taken(@before, @source, copies.size)
+    and images.are_copied(copies, @car, @start, now.seats, @bodies, @before.seats)
+}
+
+// The first `small_size` bytes at an object's seat have its header, and all of it if it's small.
+proof fn small_object_is_read(run: Run, now: Plan, copies: [u8], id: ObjectId, object: [u8]) {
+  require run.can_start(), run.has_reached(now, copies), id < now.seats.size
+
+  spec seat = now.seats[id]
+
+  require seat.is_taken, seat.car == run.source, run.source < run.bodies.size
+  require cars.is_copy(object, 0, run.bodies[run.source], seat.offset, small_size),
+    object.size == small_size
+
+  claim id < run.before.seats.size and seat == run.before.seats[id]
+  claim cars.has_header(object, 0, id, seat.links.size, seat.content_size())
+  claim if seat.size <= small_size and seat.links.size <= few_links {
+    object[..seat.size] == images.image(run.bodies, seat)
+      and cars.targets_in(
+        object[header_size..header_size + few_links * cars.link_size],
+        seat.links.size,
+      ) == seat.links
+  }
+
+  prove seat == run.before.seats[id] by {
+    unfold images.are_copied(copies, run.car, run.start, now.seats, run.bodies, run.before.seats)
+  }
+
+  images.object_is_written(run.bodies, run.before.seats, id)
+  if seat.size <= small_size and seat.links.size <= few_links {
+    images.slice_spells(run.bodies[run.source], seat.offset, small_size, id, seat)
+    images.links_are_written(object, 0, header_size + few_links * cars.link_size, id, seat)
+  }
+}
+
+proof fn run_goes_on(
+  run: Run,
+  now: Plan,
+  copies: [u8],
+  marked: Barrier,
+  next: Plan,
+  more: [u8],
+  id: ObjectId,
+) {
+  require run.can_start(), run.has_reached(now, copies), next.has_moved(now, marked, id)
+  require id < run.before.seats.size,
+    now.seats[id] == run.before.seats[id],
+    now.seats[id].car == run.source
+  require next.seats[id].car == run.car, next.seats[id].offset == run.start + copies.size
+  require more == copies + images.image(run.bodies, now.seats[id]),
+    more.size == copies.size + now.seats[id].size
+
+  claim run.has_reached(next, more)
+
+  plan.move_is_sound(now, marked, next, id)
+  images.one_more_is_copied(
+    copies,
+    more,
+    run.car,
+    run.start,
+    now.seats,
+    run.bodies,
+    run.before.seats,
+    id,
+    next.seats[id],
+  )
+}
