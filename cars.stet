@@ -264,6 +264,12 @@ pub inline fn Cars.link(self, at: Address, index: Size) -> ObjectId {
 }
 
 pub inline fn Cars.set_link(edit self, at: Address, index: Size, target: ObjectId) {
+  spec number = (old self).number_of(at)
+  spec start = (old self).offset_of(at) + header_size + index * link_size
+
+  claim @has_shape_of(old self) and differ_only_in(@bodies, old @bodies, number, start, link_size)
+  claim word(@bodies[number], start) == target
+
   offset = link_at(@offset(at), index)
   @body(at).store_le32(offset, target)
 }

@@ -1,6 +1,6 @@
 // Ties the plan's seats to the bytes in the cars. None of this is compiled.
 
-import ./cars { CarNumber, differ_only_in, has_header, header_size, link_size, word }
+import ./cars { CarNumber, ObjectId, differ_only_in, has_header, header_size, link_size, word }
 import ./plan { Seat }
 
 // All of an object's bytes: its header, its links and its contents.
@@ -252,4 +252,43 @@ pub proof fn staying_intact_adds_up(
     are_intact(bodies, seats, old_bodies, old_seats)
 
   claim are_intact(bodies, seats, first_bodies, first_seats)
+}
+
+// A write inside one object leaves all the others as they were.
+pub proof fn own_write_keeps_objects(
+  bodies: [List<u8>],
+  seats: [Seat],
+  old_bodies: [List<u8>],
+  old_seats: [Seat],
+  id: ObjectId,
+  offset: Int,
+  size: Int,
+) {
+  require hold(old_bodies, old_seats), plan.are_apart(seats), id < seats.size, id <= old_seats.size
+
+  spec seat = seats[id]
+
+  require seat.is_taken,
+    seats == plan.with_seat(old_seats, id, seat),
+    differ_only_in(bodies, old_bodies, seat.car, offset, size)
+  require seat.offset <= offset,
+    offset + size <= seat.offset + seat.size,
+    spells(bodies[seat.car], seat.offset, id, seat)
+
+  claim hold(bodies, seats)
+  claim every other, its in seats {
+    other == id or not its.is_taken or image(bodies, its) == image(old_bodies, its)
+  }
+
+  prove every other, its in seats {
+    other == id or not its.is_taken or image(bodies, its) == image(old_bodies, its)
+  } by {
+    unfold plan.are_apart(seats)
+    object_is_written(old_bodies, old_seats, other)
+    write_misses(bodies, old_bodies, seat.car, offset, size, its)
+  }
+
+  slice_spells(bodies[seat.car], seat.offset, seat.size, id, seat)
+  unfold hold(old_bodies, old_seats)
+  unfold hold(bodies, seats)
 }

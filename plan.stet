@@ -2,7 +2,7 @@
 // it links to, and what the barrier knows of that. None of this is compiled. The lemmas in the
 // parts show that each thing which the game or a step can do keeps the rules.
 
-part proofs/moves, proofs/reclaiming
+part proofs/game, proofs/moves, proofs/reclaiming
 
 import ./barrier { Barrier }
 import ./cars { Address, CarNumber, ObjectId, OffsetBits, header_size, link_size, no_object }
@@ -253,4 +253,10 @@ pub spec fn reseated(
 
 pub spec fn with_seat(seats: [Seat], id: ObjectId, seat: Seat) -> [Seat] {
   if id < seats.size { seats.with_item_at(id, seat) } else { seats + [seat] }
+}
+
+pub spec fn relinked(seats: [Seat], id: ObjectId, index: Int, target: ObjectId) -> [Seat] {
+  seat = seats.get(id) else return seats
+  if not 0 <= index < seat.links.size { return seats }
+  seats.with_item_at(id, Seat { ..seat, links: seat.links.with_item_at(index, target) })
 }

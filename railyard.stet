@@ -63,9 +63,14 @@ pub type Yard {
   claim every pub method except [contents] {
     if fails { identical(self, old self) }
   }
+  claim every pub method except [contents] {
+    if (old self).is_sound() { @is_sound() }
+  }
 
 // Smaller cars make shorter steps, but each object has to fit in one car.
 pub fn Yard.new(car_size: CarSize = default_car_size) -> Yard {
+  claim result.is_sound()
+
   Yard { objects: HandleTable.new(), trains: Trains.new(car_size) }
 }
 
@@ -80,9 +85,38 @@ pub fn Yard.create(edit self, links: Size = 0, bytes: Size = 0) -> Handle fails 
   id = @objects.next_id() else fail :out_of_handles
   @debt += size * steps_per_new_car
   at = @trains.add(size)
+  spec boarded = @trains
   @trains.cars.write_blank(at, id, u32(links), u32(bytes))
   @barrier.add(id, @trains.newest_track())
-  @objects.add(at, @trains.newest_track(), u32(links), u32(bytes))
+  handle = @objects.add(at, @trains.newest_track(), u32(links), u32(bytes))
+  spec seat = Seat {
+    is_taken: true,
+    track: @trains.newest_track(),
+    car: @trains.cars.number_of(at),
+    offset: @trains.cars.offset_of(at),
+    size,
+    links: range_list(0, links).map(_ => no_object),
+  }
+
+  @seats = proof_only(plan.with_seat(@seats, id, seat))
+  proof if (old self).is_sound() {
+    cars_are_in_trains(old self)
+    trains.bytes_dont_matter(boarded, @trains)
+    trains.trains_are_in_order(boarded)
+    plan.adding_is_sound((old self).plan(), @plan(), id, seat)
+    prove images.spells(@trains.cars.bodies[seat.car], seat.offset, id, seat)
+    images.own_write_keeps_objects(
+      @trains.cars.bodies,
+      @seats,
+      old @trains.cars.bodies,
+      old @seats,
+      id,
+      seat.offset,
+      size,
+    )
+  }
+
+  handle
 }
 
 // Whether the object is still there. An unreachable one is until a step reclaims it, and until then
@@ -108,7 +142,8 @@ pub fn Yard.link_count(self, handle: Handle) -> Size fails Refusal {
 pub inline fn Yard.link(self, source: Handle, index: Int) -> Handle? fails Refusal {
   claim succeeds == @has_link(source, index)
 
-  target = @trains.cars.link(@slot_with_link(source, index).address(), index)
+  id = @resolve_with_link(source, index)
+  target = @trains.cars.link(@objects.slot(id).address(), index)
   if target == no_object { none } else { @objects.handle(target) }
 }
 
@@ -116,11 +151,47 @@ pub inline fn Yard.link(self, source: Handle, index: Int) -> Handle? fails Refus
 pub inline fn Yard.set_link(edit self, source: Handle, index: Int, target: Handle?) fails Refusal {
   claim succeeds == ((old self).has_link(source, index) and (old self).has(target else source))
 
-  slot = @slot_with_link(source, index)
-  (at, track) = (slot.address(), slot.track())
+  source_id = @resolve_with_link(source, index)
   id = if target is some(handle) { @resolve(handle) } else { no_object }
+  @write_link(source_id, index, id)
+}
+
+inline fn Yard.write_link(edit self, source_id: ObjectId, index: Size, id: ObjectId) {
+  spec is_ready = (old self).is_sound()
+    and (old self).plan().is_present(source_id)
+    and index < (old @objects).slot(source_id).link_count
+    and (id == no_object or (old self).plan().is_present(id))
+
+  claim if is_ready { @is_sound() }
+
+  slot = @objects.slot(source_id)
+  (at, track) = (slot.address(), slot.track())
   @trains.cars.set_link(at, index, id)
   @barrier.remember_link(track, id)
+  @seats = proof_only(plan.relinked(@seats, source_id, index, id))
+  proof if is_ready {
+    seat = @seats[source_id]
+    object_is_sound(old self, source_id)
+    trains.bytes_dont_matter(old @trains, @trains)
+    plan.noting_is_sound((old self).plan(), @barrier, track, [id])
+    plan.linking_is_sound(
+      Plan { ..(old self).plan(), barrier: @barrier },
+      @plan(),
+      source_id,
+      index,
+      id,
+    )
+    prove images.spells(@trains.cars.bodies[seat.car], seat.offset, source_id, seat)
+    images.own_write_keeps_objects(
+      @trains.cars.bodies,
+      @seats,
+      old @trains.cars.bodies,
+      old @seats,
+      source_id,
+      seat.offset + header_size + index * cars.link_size,
+      cars.link_size,
+    )
+  }
 }
 
 // Keeps an object alive, along with all that its links lead to. Roots are counted, so an object
@@ -130,6 +201,10 @@ pub fn Yard.add_root(edit self, handle: Handle) fails Refusal {
 
   id = @resolve(handle)
   if marks.is_root(@barrier.mark(id)) { @extra_roots.increment(id) } else { @barrier.add_root(id) }
+  proof if (old self).is_sound() and not (old self).is_root(handle) {
+    mark = marks.with_root((old @barrier).marks[id])
+    plan.rooting_is_sound((old self).plan(), (old @barrier).with_mark(id, mark), @plan(), id, mark)
+  }
 }
 
 pub fn Yard.remove_root(edit self, handle: Handle) fails Refusal {
@@ -141,6 +216,10 @@ pub fn Yard.remove_root(edit self, handle: Handle) fails Refusal {
     none => @barrier.remove_root(id)
     some(1) => _ = @extra_roots.swap_remove(id)
     some(count) => @extra_roots[id] = count - 1
+  }
+
+  proof if (old self).is_sound() and not (old @extra_roots).has(id) {
+    plan.rooting_is_sound((old self).plan(), @barrier, @plan(), id, @barrier.marks[id])
   }
 }
 
@@ -155,6 +234,8 @@ fn Yard.car_size(self) -> CarSize { @trains.cars.car_size }
 // A dropped train's objects keep their handles until their cars are recycled. They have to vanish
 // together, or the game could revive one whose neighbours had already gone.
 inline fn Yard.find(self, handle: Handle) -> ObjectId? {
+  claim if @is_sound() { result == @id_of(handle) } by { cars_are_in_trains(self) }
+
   id = try @objects.find(handle)
   if @trains.has_scrap and @objects.slot(id).track() == @trains.scrap_track { none } else { id }
 }
@@ -163,11 +244,12 @@ inline fn Yard.resolve(self, handle: Handle) -> ObjectId fails Refusal {
   @find(handle) else fail :reclaimed
 }
 
-// The slot of an object, which has to have a link with that index.
-inline fn Yard.slot_with_link(self, handle: Handle, index: Int) -> read Slot fails Refusal {
-  slot = @objects.slot(@resolve(handle))
-  if not 0 <= index < slot.link_count { fail :no_such_link(index, slot.link_count) }
-  slot
+// The id of an object, which has to have a link with that index.
+inline fn Yard.resolve_with_link(self, handle: Handle, index: Int) -> ObjectId fails Refusal {
+  id = @resolve(handle)
+  link_count = @objects.slot(id).link_count
+  if not 0 <= index < link_count { fail :no_such_link(index, link_count) }
+  id
 }
 
 spec fn Yard.has_link(self, source: Handle, index: Int) -> Bool {

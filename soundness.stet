@@ -99,3 +99,8 @@ inline fn reseat(
 ) {
   seats = proof_only(plan.reseated(seats, id, track, all.number_of(to), all.offset_of(to)))
 }
+
+// The id of a handle's object, if that's present.
+spec fn Yard.id_of(self, handle: Handle) -> ObjectId? {
+  if @objects.find(handle) is some(id) and @plan().is_present(id) { id } else { none }
+}

@@ -142,3 +142,20 @@ proof fn run_goes_on(
     next.seats[id],
   )
 }
+
+// Between steps, an object that has a slot and isn't present is in the scrap.
+proof fn cars_are_in_trains(yard: Yard) {
+  require yard.is_between_cars()
+
+  claim yard.plan().has_no_stray_cars()
+  claim every id: ObjectId {
+    not yard.objects.is_taken(id)
+      or yard.plan().is_present(id)
+        != (yard.trains.has_scrap and yard.objects.slot(id).track() == yard.trains.scrap_track)
+  } by {
+    plan.seat_is_sound(yard.plan(), id)
+  }
+
+  trains.trains_are_in_order(yard.trains)
+  prove every car, _ in yard.trains.berths { not yard.plan().is_loose(car) }
+}
