@@ -157,6 +157,10 @@ pub fn HandleTable.move(edit self, id: ObjectId, from: Address, to: Address, tra
 
   claim (old self).is_at(id, from) and @is_at(id, to) and @slot(id).track() == track
   claim @has_moved(old self, id)
+  claim every handle: Handle {
+    @find(handle) == (old self).find(handle)
+      and @has_expired(handle) == (old self).has_expired(handle)
+  }
 
   @slots[id].move(to, track)
 }
@@ -186,22 +190,21 @@ pub spec fn HandleTable.has_expired(self, handle: Handle) -> Bool {
 // Whether only one slot's address and track have changed, so that every handle is as it was.
 pub spec fn HandleTable.has_moved(self, before: HandleTable, id: ObjectId) -> Bool {
   @is_taken(id)
-    and @size() == before.size()
     and @differs_only_at(before, id)
+    and @has_only_lost(before)
     and @slot(id).link_count == before.slot(id).link_count
     and @slot(id).content_size() == before.slot(id).content_size()
-    and every handle: Handle {
-      @find(handle) == before.find(handle) and @has_expired(handle) == before.has_expired(handle)
-    }
 }
 
 // Whether only one slot has changed, so that its handle has expired and every other is as it was.
 pub spec fn HandleTable.has_removed(self, before: HandleTable, id: ObjectId) -> Bool {
-  not @is_taken(id)
-    and @size() == before.size()
-    and @differs_only_at(before, id)
-    and every handle: Handle {
-      @has_expired(handle)
-        or (not before.has_expired(handle) and @find(handle) == before.find(handle))
-    }
+  not @is_taken(id) and @differs_only_at(before, id) and @has_only_lost(before)
+}
+
+// Whether each slot has the generation that it had before, unless it has been vacated since.
+pub spec fn HandleTable.has_only_lost(self, before: HandleTable) -> Bool {
+  @size() == before.size() and every id, slot in @slots {
+    slot.generation == before.slots[id].generation
+      or (slot.generation > before.slots[id].generation and not slot.is_taken())
+  }
 }

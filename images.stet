@@ -8,6 +8,12 @@ pub spec fn image(bodies: [List<u8>], seat: Seat) -> [u8] {
   if is_inside(bodies, seat) { bodies[seat.car][seat.offset..seat.offset + seat.size] } else { [] }
 }
 
+// The part of an image that follows its links.
+pub spec fn contents(bytes: [u8], link_count: Int) -> [u8] {
+  start = header_size + link_count * link_size
+  if 0 <= start <= bytes.size { bytes[start..] } else { [] }
+}
+
 pub spec fn is_inside(bodies: [List<u8>], seat: Seat) -> Bool {
   seat.car < bodies.size and 0 <= seat.offset <= seat.offset + seat.size <= bodies[seat.car].size
 }

@@ -225,11 +225,7 @@ pub spec fn Plan.follows(self, before: Plan) -> Bool {
     and (every id in 0..@seats.size {
       (before.is_present(id) or not @is_present(id)) and @is_root(id) == before.is_root(id)
     })
-    and every handle: Handle {
-      @objects.has_expired(handle)
-        or (not before.objects.has_expired(handle)
-          and @objects.find(handle) == before.objects.find(handle))
-    }
+    and @objects.has_only_lost(before.objects)
 }
 
 // Whether `bytes` more have left this car uncounted, and the loose cars are as they were.

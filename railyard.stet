@@ -2,7 +2,7 @@
 
 pub module
 
-part collector, soundness, proofs/steps
+part collector, promises, soundness, proofs/steps
 
 import ./barrier { Barrier }
 import ./cars {
@@ -80,6 +80,25 @@ pub fn Yard.create(edit self, links: Size = 0, bytes: Size = 0) -> Handle fails 
   claim fails
     == (12 + 4 * links + bytes > (old self).car_size() or (old @objects).next_id() is none)
 
+  // The handle is new, its object is blank, and no other object changes or comes back.
+  claim if succeeds and (old self).is_sound() {
+    (old self).id_of(result) is none
+      and not (old self).is_gone(result)
+      and @id_of(result) is not none
+      and not @is_root(result)
+      and @seat_of(result).links.size == links
+      and (every index in 0..links { @leads_to(result, index, none) })
+      and @bytes_of(result).size == bytes
+      and (every byte in @bytes_of(result) { byte == 0 })
+  }
+
+  claim if succeeds and (old self).is_sound() {
+    every other: Handle {
+      other == result
+        or (@leaves_alone(old self, other) and @is_root(other) == (old self).is_root(other))
+    }
+  }
+
   size = object_size(links, bytes)
   if size > @car_size() { fail :too_large(size, @car_size()) }
   id = @objects.next_id() else fail :out_of_handles
@@ -114,6 +133,10 @@ pub fn Yard.create(edit self, links: Size = 0, bytes: Size = 0) -> Handle fails 
       seat.offset,
       size,
     )
+    prove every other: Handle { other == handle or @id_of(other) == (old self).id_of(other) }
+    prove every other: Handle { other == handle or @leaves_alone(old self, other) } by {
+      if (old self).id_of(other) is some(its) { no_link_dangles(old self, its) }
+    }
   }
 
   handle
@@ -121,7 +144,11 @@ pub fn Yard.create(edit self, links: Size = 0, bytes: Size = 0) -> Handle fails 
 
 // Whether the object is still there. An unreachable one is until a step reclaims it, and until then
 // it can be linked or rooted again, with all that it leads to.
-pub fn Yard.has(self, handle: Handle) -> Bool { @find(handle) is not none }
+pub fn Yard.has(self, handle: Handle) -> Bool {
+  claim if @is_sound() { result == (@id_of(handle) is not none) }
+
+  @find(handle) is not none
+}
 
 // The object's own bytes and not a copy, so they can be changed in place.
 pub inline fn Yard.contents(self, handle: Handle) -> edit [u8] fails Refusal {
@@ -134,6 +161,9 @@ pub inline fn Yard.contents(self, handle: Handle) -> edit [u8] fails Refusal {
 
 pub fn Yard.link_count(self, handle: Handle) -> Size fails Refusal {
   claim fails == not @has(handle)
+  claim if succeeds and @is_sound() { result == @seat_of(handle).links.size } by {
+    object_is_sound(self, @id_of(handle) else never)
+  }
 
   @objects.slot(@resolve(handle)).link_count
 }
@@ -141,15 +171,27 @@ pub fn Yard.link_count(self, handle: Handle) -> Size fails Refusal {
 // Follows a link, or returns none if it's empty.
 pub inline fn Yard.link(self, source: Handle, index: Int) -> Handle? fails Refusal {
   claim succeeds == @has_link(source, index)
+  claim if succeeds and @is_sound() { @leads_to(source, index, result) }
 
   id = @resolve_with_link(source, index)
   target = @trains.cars.link(@objects.slot(id).address(), index)
+  proof if @is_sound() {
+    object_is_sound(self, id)
+    prove target == @seats[id].links[index]
+    no_link_dangles(self, id)
+  }
+
   if target == no_object { none } else { @objects.handle(target) }
 }
 
 // Points a link at `target`, or empties it if that's none.
 pub inline fn Yard.set_link(edit self, source: Handle, index: Int, target: Handle?) fails Refusal {
   claim succeeds == ((old self).has_link(source, index) and (old self).has(target else source))
+
+  // That link changes, and nothing else does.
+  claim if succeeds and (old self).is_sound() {
+    @leads_to(source, index, target) and @has_relinked(old self, source, index)
+  }
 
   source_id = @resolve_with_link(source, index)
   id = if target is some(handle) { @resolve(handle) } else { no_object }
@@ -162,7 +204,12 @@ inline fn Yard.write_link(edit self, source_id: ObjectId, index: Size, id: Objec
     and index < (old @objects).slot(source_id).link_count
     and (id == no_object or (old self).plan().is_present(id))
 
-  claim if is_ready { @is_sound() }
+  claim if is_ready { @is_sound() and @seats[source_id].links.get(index) == id }
+  claim if is_ready {
+    every source: Handle {
+      (old self).id_of(source) != source_id or @has_relinked(old self, source, index)
+    }
+  }
 
   slot = @objects.slot(source_id)
   (at, track) = (slot.address(), slot.track())
@@ -191,6 +238,12 @@ inline fn Yard.write_link(edit self, source_id: ObjectId, index: Size, id: Objec
       seat.offset + header_size + index * cars.link_size,
       cars.link_size,
     )
+    prove every other: Handle {
+      @id_of(other) == (old self).id_of(other) and @is_root(other) == (old self).is_root(other)
+    }
+
+    prove images.contents(images.image(@trains.cars.bodies, seat), seat.links.size)
+      == images.contents(images.image(old @trains.cars.bodies, seat), seat.links.size)
   }
 }
 
@@ -198,6 +251,9 @@ inline fn Yard.write_link(edit self, source_id: ObjectId, index: Size, id: Objec
 // that was added twice has to be removed twice.
 pub fn Yard.add_root(edit self, handle: Handle) fails Refusal {
   claim succeeds == (old self).has(handle)
+  claim if succeeds and (old self).is_sound() {
+    @is_root(handle) and @has_rerooted(old self, handle)
+  }
 
   id = @resolve(handle)
   if marks.is_root(@barrier.mark(id)) { @extra_roots.increment(id) } else { @barrier.add_root(id) }
@@ -208,7 +264,9 @@ pub fn Yard.add_root(edit self, handle: Handle) fails Refusal {
 }
 
 pub fn Yard.remove_root(edit self, handle: Handle) fails Refusal {
-  claim succeeds == (old self).is_root(handle)
+  claim if (old self).is_sound() {
+    succeeds == (old self).is_root(handle) and @has_rerooted(old self, handle)
+  }
 
   id = @resolve(handle)
   if not marks.is_root(@barrier.mark(id)) { fail :not_a_root }
@@ -234,6 +292,7 @@ fn Yard.car_size(self) -> CarSize { @trains.cars.car_size }
 // A dropped train's objects keep their handles until their cars are recycled. They have to vanish
 // together, or the game could revive one whose neighbours had already gone.
 inline fn Yard.find(self, handle: Handle) -> ObjectId? {
+  claim if @is_sound() and @is_gone(handle) { result is none } by { cars_are_in_trains(self) }
   claim if @is_sound() { result == @id_of(handle) } by { cars_are_in_trains(self) }
 
   id = try @objects.find(handle)
@@ -254,8 +313,4 @@ inline fn Yard.resolve_with_link(self, handle: Handle, index: Int) -> ObjectId f
 
 spec fn Yard.has_link(self, source: Handle, index: Int) -> Bool {
   @find(source) is some(id) and 0 <= index < @objects.slot(id).link_count
-}
-
-spec fn Yard.is_root(self, handle: Handle) -> Bool {
-  @find(handle) is some(id) and @barrier.marks.get(id) is some(mark) and marks.is_root(mark)
 }

@@ -159,3 +159,55 @@ proof fn cars_are_in_trains(yard: Yard) {
   trains.trains_are_in_order(yard.trains)
   prove every car, _ in yard.trains.berths { not yard.plan().is_loose(car) }
 }
+
+proof fn no_link_dangles(yard: Yard, id: ObjectId) {
+  require yard.is_sound(), yard.plan().is_present(id)
+
+  claim every target in yard.seats[id].links {
+    (target != no_object) == yard.plan().is_present(target)
+  }
+
+  plan.seat_is_sound(yard.plan(), no_object)
+  prove not yard.plan().is_loose(yard.seats[id].car)
+  unfold yard.plan().links_are_safe()
+}
+
+proof fn object_survives(before: Yard, after: Yard, handle: Handle) {
+  require before.is_sound(), after.is_sound(), after.follows(before)
+
+  claim if after.id_of(handle) is not none {
+    after.keeps(before, handle)
+  } else {
+    after.is_gone(handle) or not (before.is_gone(handle) or before.id_of(handle) is not none)
+  }
+
+  unfold after.plan().follows(before.plan())
+  if after.id_of(handle) is some(id) {
+    unfold images.are_intact(
+      after.trains.cars.bodies, after.seats, before.trains.cars.bodies, before.seats,
+    )
+    prove after.keeps_contents(before, handle) and after.seats[id].links == before.seats[id].links
+    no_link_dangles(after, id)
+  }
+}
+
+proof fn path_survives(before: Yard, after: Yard, path: [Handle], at: Int) {
+  require before.is_sound(),
+    after.is_sound(),
+    after.follows(before),
+    before.is_path(path),
+    0 <= at < path.size
+
+  claim after.keeps(before, path[at])
+
+  unfold after.plan().follows(before.plan())
+  if at > 0 {
+    path_survives(before, after, path, at - 1)
+    source = after.id_of(path[at - 1]) else never
+    prove after.seats[source].links == before.seats[source].links
+    no_link_dangles(after, source)
+  }
+
+  prove after.id_of(path[at]) is not none
+  object_survives(before, after, path[at])
+}

@@ -1,0 +1,135 @@
+// What a game can rely on, in terms of its handles. None of this is compiled into a game.
+
+part of railyard
+
+// The object's contents, as `contents` gives them.
+pub spec fn Yard.bytes_of(self, handle: Handle) -> [u8] {
+  seat = @seat_of(handle)
+  images.contents(images.image(@trains.cars.bodies, seat), seat.links.size)
+}
+
+// Whether the object has this link, and `link` gives that target for it.
+pub spec fn Yard.leads_to(self, source: Handle, index: Int, target: Handle?) -> Bool {
+  @seat_of(source).links.get(index) is some(id)
+    and if target is some(handle) { @id_of(handle) == id } else { id == no_object }
+}
+
+// Whether the object is there, with the contents and the links that it had before.
+pub spec fn Yard.keeps(self, before: Yard, handle: Handle) -> Bool {
+  @keeps_contents(before, handle) and every index: Size {
+    every target: Handle? {
+      @leads_to(handle, index, target) == before.leads_to(handle, index, target)
+    }
+  }
+}
+
+pub spec fn Yard.keeps_contents(self, before: Yard, handle: Handle) -> Bool {
+  @id_of(handle) is not none
+    and @id_of(handle) == before.id_of(handle)
+    and @bytes_of(handle) == before.bytes_of(handle)
+    and @seat_of(handle).links.size == before.seat_of(handle).links.size
+}
+
+// Whether the handle's object has been reclaimed, alone or with its train.
+pub spec fn Yard.is_gone(self, handle: Handle) -> Bool {
+  @objects.has_expired(handle) or (@objects.find(handle) is not none and @id_of(handle) is none)
+}
+
+// Whether the handle's object is as it was before, or is still gone.
+pub spec fn Yard.leaves_alone(self, before: Yard, handle: Handle) -> Bool {
+  if before.id_of(handle) is not none { return @keeps(before, handle) }
+  @id_of(handle) is none and (@is_gone(handle) or not before.is_gone(handle))
+}
+
+// Whether nothing has changed but one link.
+pub spec fn Yard.has_relinked(self, before: Yard, source: Handle, index: Int) -> Bool {
+  @keeps_contents(before, source)
+    and (every other: Handle {
+      (other == source or @leaves_alone(before, other)) and @is_root(other) == before.is_root(other)
+    })
+    and every other: Size {
+      every target: Handle? {
+        other == index or @leads_to(source, other, target) == before.leads_to(source, other, target)
+      }
+    }
+}
+
+// Whether nothing has changed but whether this object is a root.
+pub spec fn Yard.has_rerooted(self, before: Yard, handle: Handle) -> Bool {
+  every other: Handle {
+    @leaves_alone(before, other) and (other == handle or @is_root(other) == before.is_root(other))
+  }
+}
+
+pub spec fn Yard.is_root(self, handle: Handle) -> Bool {
+  @id_of(handle) is some(id) and @plan().is_root(id)
+}
+
+// Whether the first object is a root, and each links to the next.
+pub spec fn Yard.is_path(self, path: [Handle]) -> Bool {
+  path.size > 0 and @is_root(path[0]) and every at in 1..path.size {
+    @id_of(path[at]) is some(id) and @seat_of(path[at - 1]).links.has(id)
+  }
+}
+
+spec fn Yard.seat_of(self, handle: Handle) -> Seat {
+  if @id_of(handle) is some(id) { @seats[id] } else { Seat {} }
+}
+
+// `step` and `collect_all` claim that they lead from `before` to such an `after`.
+pub proof fn collection_is_safe(before: Yard, after: Yard) {
+  require before.is_sound(), after.is_sound(), after.follows(before)
+
+  // All that a root leads to is still there.
+  claim every path: List<Handle> {
+    not before.is_path(path) or after.keeps(before, path[path.size - 1])
+  } by {
+    if before.is_path(path) { path_survives(before, after, path, path.size - 1) }
+  }
+
+  // Every object is either just as it was, or gone. Nothing comes back.
+  claim every handle: Handle {
+    if after.id_of(handle) is not none {
+      after.keeps(before, handle)
+    } else {
+      after.is_gone(handle) or not (before.is_gone(handle) or before.id_of(handle) is not none)
+    }
+  } by {
+    object_survives(before, after, handle)
+  }
+}
+
+// This stands for a game's reading of an object's contents.
+fn Yard.read_contents(self, handle: Handle) -> [u8] fails Refusal {
+  claim succeeds == @has(handle)
+  claim if succeeds and @is_sound() { result == @bytes_of(handle) } by {
+    object_is_sound(self, @id_of(handle) else never)
+  }
+
+  @contents(handle)
+}
+
+// A game writes to an object's contents by itself, so this stands for any such write.
+fn Yard.overwrite(edit self, handle: Handle, bytes: [u8]) fails Refusal {
+  claim if succeeds and (old self).is_sound() {
+    @is_sound()
+      and @bytes_of(handle) == bytes
+      and identical(@plan(), (old self).plan())
+      and every other: Handle {
+        other == handle or @bytes_of(other) == (old self).bytes_of(other)
+      }
+  }
+
+  @contents(handle).copy_from(bytes)
+  proof if (old self).is_sound() {
+    id = (old self).id_of(handle) else never
+    (seat, bodies, old_bodies) = (@seats[id], @trains.cars.bodies, old @trains.cars.bodies)
+    object_is_sound(old self, id)
+    trains.bytes_dont_matter(old @trains, @trains)
+    start = seat.offset + seat.size - seat.content_size()
+    prove bytes.size == seat.content_size()
+      and cars.differ_only_in(bodies, old_bodies, seat.car, start, bytes.size)
+    prove images.spells(bodies[seat.car], seat.offset, id, seat)
+    images.own_write_keeps_objects(bodies, @seats, old_bodies, @seats, id, start, bytes.size)
+  }
+}
