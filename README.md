@@ -114,23 +114,42 @@ heap, unless they leave gaps in many cars, as with a long chain that was linked 
 - **A growing heap copies no objects.** Each car is an allocation of its own (cars.stet).
 
 ## What's proved, and what's tested
-These are proved, for every call that returns:
-- A call that's refused changes nothing.
-- A mark only rises and keeps its root, tracks wrap round safely, and a slot gives back its address,
-  size and track. A handle whose slot was freed never finds anything there again.
-- The barrier forgets no reference, and the trains keep their cars in order.
+**Proved,** for every sequence of calls that return, with any size of car and of world:
+- All that a root leads to survives `step` and `collect_all`. Every object that's still there,
+  reachable or not, has the contents and the links that it had, and no link leads to one that's gone.
+- A handle finds its own object or is refused. Once that's reclaimed, alone or with its train, no
+  call brings it back, and `create` never gives out that handle again.
+- A new object is blank. `set_link` changes just that link, a write to `contents` just those bytes,
+  and adding or removing a root changes no object.
+- A call is refused just when its object is gone, has no such link or isn't a root, or when a new
+  one is too large or has no handle left. A call that's refused changes nothing.
+- The `moved_bytes` that a step reports are less than three cars' worth.
 
-The collector itself is only tested:
-- That reachable objects keep their contents and links, that no link dangles, and that all garbage
-  goes even while the game shuffles, by comparing random games with a plain graph (tests/).
-- That its answers and refusals are those of a plain version in which nothing moves, on large random
-  games (tests/plain.tests) and on the benchmark's (test/load.sh).
-- That a step moves less than three cars' worth, that memory levels off, and that cycles of 500,000
-  objects are dropped whole, with and without popular objects (tests/ and test/).
+promises.stet has the words for those claims. They rest on the rules in plan.stet, which every call
+is proved to keep: no two objects share a byte, slots and marks agree with the cars, the barrier
+remembers each link that matters, and the counts of vacated bytes and of leaving objects are exact.
+The packing of marks and slots, the wrapping of tracks and the order of cars are proved for those.
+
+**Checked at run time.** It isn't proved that a call never panics, or that it ends. The proofs above
+rely on these checks, so a slip there would be a panic, and not a lost object:
+- An object that's moved or reclaimed is where its slot says, and one that's moved is a wanted object
+  of the oldest train.
+- A step has accounted for every byte of the car that it emptied or recycled.
+- A new object doesn't overwrite the mark of one that's leaving.
+- Indexes and arithmetic that the compiler can't prove safe are in range.
+
+**Only tested:**
+- That all garbage goes even while the game shuffles, and that none of those checks fails, by
+  comparing random games with a plain graph (tests/).
+- That its answers are those of a plain version in which nothing moves, on large random games
+  (tests/plain.tests) and on the benchmark's (test/load.sh). That covers which `Refusal` a call gives,
+  the counting of repeated roots, `object_count` and `steps_due`.
+- That `move_small` leaves the very same addresses and marks as `move` (railyard.tests). Both are
+  proved to keep the rules.
+- That memory levels off, that a car which is emptied early stops counting at once, and that cycles
+  of 500,000 objects are dropped whole, with and without popular objects (tests/ and test/).
 - That no step, new link or new object asks for memory in proportion to the bytes that the world
   holds (tests/growth.tests), and that no step takes over 0.5 ms in rings of up to 3,000,000 objects
   after the program has let memory go, taking each step's best of five runs (test/stalls.sh).
-- That the steps which gather, drop and recycle a dead city do no more work for 200,000 rooms than
-  for 2,000, give or take a half (test/work.sh).
-
-Indexes and arithmetic that the compiler can't prove safe are checked at run time.
+- That the steps which finish gathering a dead city, drop it, and recycle its first and last cars do
+  at most half as much work again for 200,000 rooms as for 2,000 (test/work.sh).
