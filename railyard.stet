@@ -63,13 +63,15 @@ pub type Yard {
   claim every pub method except [contents] {
     if fails { identical(self, old self) }
   }
+  claim every pub method except [contents] { @car_size() == (old self).car_size() }
+  // promises.stet proves this for a write to `contents` too.
   claim every pub method except [contents] {
     if (old self).is_sound() { @is_sound() }
   }
 
 // Smaller cars make shorter steps, but each object has to fit in one car.
 pub fn Yard.new(car_size: CarSize = default_car_size) -> Yard {
-  claim result.is_sound()
+  claim result.is_sound() and result.car_size() == car_size
 
   Yard { objects: HandleTable.new(), trains: Trains.new(car_size) }
 }
