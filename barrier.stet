@@ -152,14 +152,12 @@ pub fn Barrier.remember_links(edit self, source: Track, links: [u8]) {
   spec var done = 0
   while rest.size >= few_links * link_size {
     invariant 0 <= done <= targets.size and rest == links[done * link_size..]
-    invariant @has_noted(old self, source, targets[..done])
 
     spec before = self
     if not @has_room_for_few() { @mark_targets() }
     proof notes_add_up(old self, before, self, source, targets[..done], [])
     spec with_room = self
     @remember_few(source, rest, few_links)
-    prove targets[..done] + targets_in(rest, few_links) == targets[..done + few_links]
     proof notes_add_up(
       old self,
       with_room,
@@ -173,11 +171,8 @@ pub fn Barrier.remember_links(edit self, source: Track, links: [u8]) {
   }
 
   for index in 0..rest.size / link_size {
-    invariant @has_noted(old self, source, targets[..done + index])
-
     spec before = self
     @enqueue(source, rest.load_le32(index * link_size), queue_capacity)
-    prove rest.load_le32(index * link_size) == targets[done + index]
     proof notes_add_up(old self, before, self, source, targets[..done + index], [
       targets[done + index],
     ])
@@ -198,10 +193,6 @@ pub inline fn Barrier.remember_few(edit self, source: Track, links: [u8], count:
   @queued = at + count
   prove every k in 0..count {
     @targets[at + k] == targets_in(links, count)[k] and @sources[at + k] == source
-  }
-
-  prove every k in 0..at {
-    @targets[k] == (old @targets)[k] and @sources[k] == (old @sources)[k]
   }
 }
 

@@ -176,8 +176,6 @@ pub proof fn trains_are_in_order(trains: Trains) {
       and (not berth.is_coupled
         or trains.is_running(berth.track)
         or (trains.has_scrap and berth.track == trains.scrap_track))
-  } by {
-    prove trains.has_valid_berth(number, berth) and trains.has_valid_line(berth.track)
   }
 }
 

@@ -107,18 +107,13 @@ pub fn Cars.stock_spares(edit self) {
   claim if (old self).is_stocked() { @is_stocked() }
 
   while @spare.size < min(@in_use() / cars_per_spare, max_spares) {
-    invariant @keeps_bodies(old self) and @uses_all_of(old self)
-    invariant if (old self).is_stocked() { @is_stocked() }
-
     start = @build()
     @spare.push(start)
   }
 }
 
 fn Cars.build(edit self) -> Address {
-  claim @number_of(result) == (old @bodies).size and @offset_of(result) == 0 by {
-    cases @offset_bits
-  }
+  claim @number_of(result) == (old @bodies).size and @offset_of(result) == 0
 
   claim @keeps_bodies(old self) and @spare == old @spare
   claim @bodies.size == (old @bodies).size + 1 and @bodies[@bodies.size - 1].size == @car_size
@@ -134,7 +129,7 @@ pub fn Cars.number(self, at: Address) -> CarNumber {
 }
 
 pub fn Cars.offset(self, at: Address) -> Size {
-  claim result == @offset_of(at) by { cases @offset_bits }
+  claim result == @offset_of(at)
 
   u32.wrap(at) & @offset_mask
 }
@@ -333,9 +328,7 @@ pub proof fn stays_in_car(cars: Cars, start: Address, at: Address) {
 
   require start <= at, offset < cars.car_size
 
-  claim cars.number_of(at) == cars.number_of(start) and cars.offset_of(at) == offset by {
-    cases cars.offset_bits
-  }
+  claim cars.number_of(at) == cars.number_of(start) and cars.offset_of(at) == offset
 }
 
 pub spec fn Cars.is_in_use(self, number: CarNumber) -> Bool {

@@ -63,11 +63,7 @@ pub fn Yard.collect_all(edit self) {
   claim if (old self).is_sound() { @is_sound() and @follows(old self) }
 
   last = @trains.newest() + 1
-  while @trains.oldest <= last or @trains.has_scrap {
-    invariant if (old self).is_sound() { @is_sound() and @follows(old self) }
-
-    @step()
-  }
+  while @trains.oldest <= last or @trains.has_scrap { @step() }
 }
 
 fn Yard.recycle_scrap(edit self) {
@@ -76,7 +72,6 @@ fn Yard.recycle_scrap(edit self) {
   claim if is_ready { @is_between_cars() and @follows(old self) }
 
   car = @uncouple()
-  proof if is_ready { trains.trains_are_in_order(@trains) }
   @siding.unsorted.clear()
   @trains.cars.each_object(car, (id, at) => {
     invariant every listed in @siding.unsorted { car.start <= listed < car.end }
@@ -191,10 +186,6 @@ fn Yard.sort_again(edit self) {
   swap(edit @siding.unsorted, edit @siding.bins[not_leaving])
   @siding.bins[not_leaving].clear()
   for index, at in @siding.unsorted {
-    invariant every car: Car {
-      if (old @siding).sorts(car) { @siding.sorts(car) }
-    }
-
     invariant if is_rising(@siding.unsorted) {
       every sorted in @siding.bins[not_leaving] {
         every later in index..@siding.unsorted.size { sorted < @siding.unsorted[later] }
@@ -217,11 +208,6 @@ fn Yard.move_leaving(edit self, car: ProofOnly<CarNumber>) -> Size {
 
   var moved = 0
   for bin in not_leaving + 1..bin_count {
-    invariant if is_ready { @has_taken(old self, car, moved) }
-    invariant every other: Bin {
-      @siding.bins[other] == if not_leaving < other < bin { [] } else { (old @siding).bins[other] }
-    }
-
     var done = 0
     while done < @siding.bins[bin].size {
       invariant if is_ready { @has_taken(old self, car, moved) }
@@ -329,13 +315,9 @@ simd fn Yard.move_small(edit self, bin: Bin, first: Size) -> (Size, Size) {
         next = run.plan(@seats, @objects, @barrier, moved + size)
         plan.seat_is_sound(now, id)
         prove now.seats[id].car == car and now.seats[id].offset == offset and offset >= now.passed
-        prove source == run.bodies[car]
         small_object_is_read(run, now, copies, id, object)
-        prove size == now.seats[id].size and link_count == now.seats[id].links.size
-        prove @barrier.has_noted(marked, track, now.seats[id].links)
         cars.stays_in_car(all_cars, start, start + moved)
         trains.room_fills_in_turn(run.before.berths, track, run.car, run.start, moved, size)
-        prove room[..moved + size] == copies + object[..size]
         run_goes_on(run, now, copies, marked, next, room[..moved + size], id)
       }
 
@@ -346,7 +328,6 @@ simd fn Yard.move_small(edit self, bin: Bin, first: Size) -> (Size, Size) {
 
   proof if is_ready {
     bodies = @trains.cars.bodies
-    prove cars.differ_only_in(bodies, run.bodies, run.car, run.start, limit - start)
     plan.unfilled_bytes_are_free(run.before, run.car, limit - start)
     images.copying_keeps_objects(
       bodies,
@@ -399,8 +380,6 @@ fn Yard.leave_early(edit self, bytes: Int) -> Int {
     var ids = [no_object; early_batch], count = 0
     spec flushed = self
     while count < early_batch and looks > 0 and @barrier.pop_known_leaving() is some(id) {
-      invariant @barrier.has_only_restacked(flushed.barrier)
-
       looks -= 1
       if not @barrier.is_leaving_oldest(id) { continue }
       @objects.prefetch(id)
@@ -479,11 +458,8 @@ fn Yard.move(edit self, from: Address) -> Size {
       id,
       was,
     )
-    prove @barrier.has_noted(marked, track, was.links)
     plan.move_is_sound((old self).plan(), marked, @plan(), id)
-    prove images.are_free(@seats, car, was.offset, header_size) by {
-      unfold plan.are_apart(old @seats)
-    }
+    prove images.are_free(@seats, car, was.offset, header_size)
   }
 
   size
@@ -507,7 +483,6 @@ inline fn Yard.flush(edit self) {
   @barrier.flush()
   proof if (old self).is_consistent() {
     plan.noting_is_sound((old self).plan(), @barrier, @trains.front(), [])
-    nothing_is_taken(old self)
   }
 }
 
@@ -534,7 +509,6 @@ inline fn Yard.remove(edit self, id: ObjectId, at: Address) -> Size {
     object_is_sound(old self, id)
     prove size == (old @seats)[id].size
     plan.removal_is_sound((old self).plan(), @plan(), id)
-    prove images.are_intact(@trains.cars.bodies, @seats, @trains.cars.bodies, old @seats)
     images.intact_objects_are_held(@trains.cars.bodies, @seats, @trains.cars.bodies, old @seats)
   }
 
@@ -556,7 +530,6 @@ inline fn Yard.uncouple(edit self) -> Car {
   proof if (old self).is_between_cars() {
     track = if old @trains.has_scrap { @trains.scrap_track } else { @trains.front() }
     plan.uncoupling_is_sound((old self).plan(), @plan(), track, @trains.cars.number_of(car.start))
-    nothing_is_taken(old self)
   }
 
   car
@@ -588,7 +561,6 @@ inline fn Yard.move_early(edit self, at: Address) -> Size {
   @trains.vacate(at, size)
   proof if (old self).is_between_cars() {
     car = @trains.cars.number_of(at)
-    prove not (old self).plan().is_loose(car) and (old self).plan().uncounted(car) == 0
     prove not moved.plan().is_loose(car) and moved.plan().uncounted(car) == size
     plan.vacating_is_sound(moved.plan(), @plan(), car)
     images.free_write_keeps_objects(
@@ -616,11 +588,7 @@ fn Yard.drop_oldest_train(edit self) {
   @barrier.set_oldest(@trains.oldest_track())
   proof if is_dead {
     trains.trains_are_in_order(old @trains)
-    prove (old self).plan().has_no_stray_cars() by {
-      prove every car, berth in old @trains.berths { not (old self).plan().is_loose(car) }
-    }
 
     plan.dropping_is_sound((old self).plan(), @plan())
-    nothing_is_taken(old self)
   }
 }

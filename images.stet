@@ -82,9 +82,6 @@ pub proof fn object_is_written(bodies: [List<u8>], seats: [Seat], id: Int) {
   spec seat = seats[id]
 
   claim is_inside(bodies, seat) and spells(bodies[seat.car], seat.offset, id, seat)
-
-  prove spells(image(bodies, seat), 0, id, seat)
-  slice_spells(bodies[seat.car], seat.offset, seat.size, id, seat)
 }
 
 pub proof fn slice_spells(bytes: [u8], at: Int, size: Int, id: Int, seat: Seat) {
@@ -134,9 +131,6 @@ pub proof fn one_more_is_copied(
   require more == copies + image(old_bodies, old_seats[id]), more.size == copies.size + seat.size
 
   claim are_copied(more, car, start, seats.with_item_at(id, seat), old_bodies, old_seats)
-
-  unfold are_copied(copies, car, start, seats, old_bodies, old_seats)
-  unfold are_copied(more, car, start, seats.with_item_at(id, seat), old_bodies, old_seats)
 }
 
 // Copies may be followed by any bytes at all, so long as all that's written was free.
@@ -157,17 +151,6 @@ pub proof fn copying_keeps_objects(
   require are_copied(bodies[car][start..start + copied], car, start, seats, old_bodies, old_seats)
 
   claim are_intact(bodies, seats, old_bodies, old_seats) and hold(bodies, seats)
-
-  unfold are_copied(bodies[car][start..start + copied], car, start, seats, old_bodies, old_seats)
-  prove every id, seat in seats {
-    not seat.is_taken or image(bodies, seat) == image(old_bodies, old_seats[id])
-  } by {
-    object_is_written(old_bodies, old_seats, id)
-    write_misses(bodies, old_bodies, car, start, written, old_seats[id])
-  }
-
-  prove are_intact(bodies, seats, old_bodies, old_seats)
-  intact_objects_are_held(bodies, seats, old_bodies, old_seats)
 }
 
 pub proof fn intact_objects_are_held(
@@ -179,10 +162,6 @@ pub proof fn intact_objects_are_held(
   require hold(old_bodies, old_seats), are_intact(bodies, seats, old_bodies, old_seats)
 
   claim hold(bodies, seats)
-
-  unfold hold(old_bodies, old_seats)
-  unfold are_intact(bodies, seats, old_bodies, old_seats)
-  unfold hold(bodies, seats)
 }
 
 pub proof fn one_copy_keeps_objects(
@@ -206,23 +185,6 @@ pub proof fn one_copy_keeps_objects(
   claim spells(bodies[was.car], was.offset, id, was)
 
   object_is_written(old_bodies, old_seats, id)
-  free_write_keeps_objects(bodies, old_bodies, old_seats, seat.car, seat.offset, seat.size)
-  object_is_written(bodies, old_seats, id)
-  write_misses(bodies, old_bodies, seat.car, seat.offset, seat.size, was)
-  one_more_is_copied(
-    [],
-    image(bodies, seat),
-    seat.car,
-    seat.offset,
-    old_seats,
-    old_bodies,
-    old_seats,
-    id,
-    seat,
-  )
-  copying_keeps_objects(
-    bodies, seats, old_bodies, old_seats, seat.car, seat.offset, seat.size, seat.size,
-  )
 }
 
 pub proof fn free_write_keeps_objects(
@@ -239,8 +201,6 @@ pub proof fn free_write_keeps_objects(
     are_free(seats, car, offset, size)
 
   claim are_intact(bodies, seats, old_bodies, seats) and hold(bodies, seats)
-
-  copying_keeps_objects(bodies, seats, old_bodies, seats, car, offset, 0, size)
 }
 
 pub proof fn staying_intact_adds_up(
@@ -285,16 +245,4 @@ pub proof fn own_write_keeps_objects(
   claim every other, its in seats {
     other == id or not its.is_taken or image(bodies, its) == image(old_bodies, its)
   }
-
-  prove every other, its in seats {
-    other == id or not its.is_taken or image(bodies, its) == image(old_bodies, its)
-  } by {
-    unfold plan.are_apart(seats)
-    object_is_written(old_bodies, old_seats, other)
-    write_misses(bodies, old_bodies, seat.car, offset, size, its)
-  }
-
-  slice_spells(bodies[seat.car], seat.offset, seat.size, id, seat)
-  unfold hold(old_bodies, old_seats)
-  unfold hold(bodies, seats)
 }

@@ -230,7 +230,6 @@ inline fn Yard.write_link(edit self, source_id: ObjectId, index: Size, id: Objec
       index,
       id,
     )
-    prove images.spells(@trains.cars.bodies[seat.car], seat.offset, source_id, seat)
     images.own_write_keeps_objects(
       @trains.cars.bodies,
       @seats,
@@ -294,7 +293,7 @@ fn Yard.car_size(self) -> CarSize { @trains.cars.car_size }
 // A dropped train's objects keep their handles until their cars are recycled. They have to vanish
 // together, or the game could revive one whose neighbours had already gone.
 inline fn Yard.find(self, handle: Handle) -> ObjectId? {
-  claim if @is_sound() and @is_gone(handle) { result is none } by { cars_are_in_trains(self) }
+  claim if @is_sound() and @is_gone(handle) { result is none }
   claim if @is_sound() { result == @id_of(handle) } by { cars_are_in_trains(self) }
 
   id = try @objects.find(handle)

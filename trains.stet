@@ -89,19 +89,7 @@ pub fn Trains.add(edit self, size: Size) -> Address {
 
   @object_count += 1
   at = @tracks[@newest_track()].open_car.end
-  proof if (old self).is_valid() and 0 < size <= @cars.car_size {
-    prove @is_valid()
-    prove @has_valid_open_car(@newest_track()) and @tracks[@newest_track()].has_room(size)
-    room_is_free(self, @newest_track())
-    prove has_boarded(
-      @berths,
-      old @berths,
-      @newest_track(),
-      @cars.number_of(at),
-      @cars.offset_of(at),
-      0,
-    )
-  }
+  proof if (old self).is_valid() and 0 < size <= @cars.car_size { prove @is_valid() }
 
   @fill_room(@newest_track(), 1, size)
   at
@@ -249,9 +237,7 @@ inline fn Trains.fill_room(edit self, track: Track, count: Size, size: Size) {
   proof if fits {
     room_is_free(old self, track)
     prove (old self).has_valid_open_car(track)
-    prove every other: Track { @has_valid_line(other) and @has_valid_open_car(other) } by {
-      prove (old self).has_valid_line(other) and (old self).has_valid_open_car(other)
-    }
+    prove every other: Track { @has_valid_line(other) and @has_valid_open_car(other) }
 
     prove every number, berth in @berths { @has_valid_berth(number, berth) } by {
       prove (old self).has_valid_berth(number, (old self).berth(number))

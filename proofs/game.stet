@@ -30,11 +30,7 @@ pub proof fn adding_is_sound(before: Plan, after: Plan, id: ObjectId, seat: Seat
     after.is_present(other) == (other == id or before.is_present(other))
   }
 
-  prove every other, its in before.seats {
-    not its.is_taken or (other != id and before.fits(its))
-  } by {
-    seat_is_sound(before, other)
-  }
+  prove every other, its in before.seats { not its.is_taken or (other != id and before.fits(its)) }
 
   prove every other in 0..after.seats.size {
     after.is_present(other) == (other == id or before.is_present(other))
@@ -42,35 +38,17 @@ pub proof fn adding_is_sound(before: Plan, after: Plan, id: ObjectId, seat: Seat
 
   prove every car: CarNumber {
     load(after.seats, car) == load(before.seats, car) + seat.bytes_in(car)
-  } by {
-    unfold load(after.seats, car)
-    unfold load(before.seats, car)
   }
 
-  prove are_apart(after.seats) by {
-    unfold are_apart(before.seats)
-    unfold are_apart(after.seats)
-  }
+  prove are_apart(after.seats)
 
-  prove after.seats_fit() by {
-    unfold before.seats_fit()
-    unfold after.seats_fit()
-  }
+  prove after.seats_fit()
 
-  prove after.slots_agree() by {
-    unfold before.slots_agree()
-    unfold after.slots_agree()
-  }
+  prove after.slots_agree()
 
-  prove after.wants_can_be_met() by {
-    unfold before.wants_can_be_met()
-    unfold after.wants_can_be_met()
-  }
+  prove after.wants_can_be_met()
 
-  prove after.roots_are_remembered() by {
-    unfold before.roots_are_remembered()
-    unfold after.roots_are_remembered()
-  }
+  prove after.roots_are_remembered()
 
   prove every its in before.seats {
     every target in its.links {
@@ -78,10 +56,7 @@ pub proof fn adding_is_sound(before: Plan, after: Plan, id: ObjectId, seat: Seat
     }
   }
 
-  prove after.links_are_safe() by {
-    unfold before.links_are_safe()
-    unfold after.links_are_safe()
-  }
+  prove after.links_are_safe()
 }
 
 pub proof fn linking_is_sound(
@@ -98,36 +73,13 @@ pub proof fn linking_is_sound(
 
   claim after.is_sound() and after.has_taken(before, 0, 0)
 
-  load_follows_seat(before.seats, id, after.seats[id])
-  prove are_apart(after.seats) by {
-    unfold are_apart(before.seats)
-    unfold are_apart(after.seats)
-  }
+  prove after.slots_agree()
 
-  prove after.seats_fit() by {
-    unfold before.seats_fit()
-    unfold after.seats_fit()
-  }
+  prove after.wants_can_be_met()
 
-  prove after.slots_agree() by {
-    unfold before.slots_agree()
-    unfold after.slots_agree()
-  }
+  prove after.roots_are_remembered()
 
-  prove after.wants_can_be_met() by {
-    unfold before.wants_can_be_met()
-    unfold after.wants_can_be_met()
-  }
-
-  prove after.roots_are_remembered() by {
-    unfold before.roots_are_remembered()
-    unfold after.roots_are_remembered()
-  }
-
-  prove after.links_are_safe() by {
-    unfold before.links_are_safe()
-    unfold after.links_are_safe()
-  }
+  prove after.links_are_safe()
 }
 
 // `marked` is the barrier once the object's mark says whether it's a root. If it is, the barrier
@@ -158,35 +110,17 @@ pub proof fn rooting_is_sound(
 
   seat_is_sound(before, id)
   middle = Plan { ..before, barrier: marked }
-  prove middle.slots_agree() by {
-    unfold before.slots_agree()
-    unfold middle.slots_agree()
-  }
+  prove middle.slots_agree()
 
-  prove middle.wants_can_be_met() by {
-    unfold before.wants_can_be_met()
-    unfold middle.wants_can_be_met()
-  }
+  prove middle.wants_can_be_met()
 
   noting_keeps_wants(middle, after.barrier, source, targets)
   noting_forgets_nothing(marked, after.barrier, source, targets)
-  prove after.seats_fit() by {
-    unfold before.seats_fit()
-    unfold after.seats_fit()
-  }
+  prove after.seats_fit()
 
-  prove after.slots_agree() by {
-    unfold before.slots_agree()
-    unfold after.slots_agree()
-  }
+  prove after.slots_agree()
 
-  prove after.roots_are_remembered() by {
-    unfold before.roots_are_remembered()
-    unfold after.roots_are_remembered()
-  }
+  prove after.roots_are_remembered()
 
-  prove after.links_are_safe() by {
-    unfold before.links_are_safe()
-    unfold after.links_are_safe()
-  }
+  prove after.links_are_safe()
 }

@@ -43,7 +43,6 @@ pub proof fn move_is_sound(before: Plan, marked: Barrier, after: Plan, id: Objec
   move_keeps_layout(before, marked, after, id)
   move_keeps_marks(before, marked, after, id)
   move_keeps_links(before, marked, after, id)
-  load_follows_seat(before.seats, id, after.seats[id])
 }
 
 // An object goes to a train that exists, and that's no older than any which its mark remembers.
@@ -57,38 +56,16 @@ pub proof fn destination_exists(plan: Plan, id: ObjectId) {
     <= plan.rank(marks.track(plan.mark_after_move(mark)))
     < plan.train_count
   claim marks.track(mark) == plan.front
-
-  unfold plan.slots_agree()
-  unfold plan.wants_can_be_met()
-}
-
-proof fn load_follows_seat(seats: [Seat], id: Int, seat: Seat) {
-  require 0 <= id < seats.size
-
-  claim every car: CarNumber {
-    load(seats.with_item_at(id, seat), car)
-      == load(seats, car) - seats[id].bytes_in(car) + seat.bytes_in(car)
-  }
 }
 
 proof fn move_keeps_layout(before: Plan, marked: Barrier, after: Plan, id: ObjectId) {
   require before.is_sound(), after.has_moved(before, marked, id)
 
-  claim after.seats_fit() by {
-    unfold before.seats_fit()
-    unfold after.seats_fit()
-  }
+  claim after.seats_fit()
 
-  claim are_apart(after.seats) by {
-    unfold before.seats_fit()
-    unfold are_apart(before.seats)
-    unfold are_apart(after.seats)
-  }
+  claim are_apart(after.seats) by { unfold are_apart(before.seats) }
 
-  claim after.slots_agree() by {
-    unfold before.slots_agree()
-    unfold after.slots_agree()
-  }
+  claim after.slots_agree()
 }
 
 proof fn move_keeps_marks(before: Plan, marked: Barrier, after: Plan, id: ObjectId) {
@@ -132,23 +109,6 @@ proof fn noting_keeps_wants(plan: Plan, barrier: Barrier, source: Track, targets
   spec after = Plan { ..plan, barrier }
 
   claim after.wants_can_be_met()
-
-  unfold plan.wants_can_be_met()
-  unfold plan.slots_agree()
-  prove every id, mark in barrier.marks { not plan.is_present(id) or plan.can_meet(mark) } by {
-    prove plan.barrier.is_told(marks.wanted_by(mark), id, source, targets)
-    leads_follow_ranks(plan.front, marks.track(mark), marks.wanted_by(mark))
-    prove id < 1 << 32 and plan.may_want(marks.wanted_by(mark), u32(id))
-    prove marks.lead_for(marks.track(mark), marks.wanted_by(mark)) == marks.lead(mark)
-  }
-
-  unfold after.wants_can_be_met()
-}
-
-proof fn leads_follow_ranks(front: Track, own: Track, source: Track) {
-  require rank(own, front) < max_trains, rank(source, front) <= max_trains
-
-  claim marks.lead_for(own, source) <= max(rank(source, front) - rank(own, front) + 1, 0)
 }
 
 proof fn noting_forgets_nothing(
@@ -198,11 +158,8 @@ proof fn move_keeps_link(
   destination_exists(before, id)
   noting_forgets_nothing(marked, after.barrier, after.seats[id].track, after.seats[id].links)
   seat_is_sound(before, source)
-  prove before.is_safe(before.seats[source], target) by { unfold before.links_are_safe() }
-  if target != no_object {
-    seat_is_sound(before, target)
-    prove after.is_safe(seat, target) by { cases source == id, target == id }
-  }
+  prove before.is_safe(before.seats[source], target)
+  if target != no_object { seat_is_sound(before, target) }
 }
 
 // All that the rules say of one object's place.
@@ -213,9 +170,6 @@ pub proof fn seat_is_sound(plan: Plan, id: Int) {
 
   claim plan.objects.is_taken(id) == seat.is_taken
   claim if seat.is_taken { plan.describes(id, seat) and plan.fits(seat) }
-
-  unfold plan.seats_fit()
-  unfold plan.slots_agree()
 }
 
 pub proof fn unfilled_bytes_are_free(plan: Plan, car: CarNumber, size: Int) {
@@ -250,27 +204,9 @@ pub proof fn noting_is_sound(plan: Plan, barrier: Barrier, source: Track, target
 
   noting_keeps_wants(plan, barrier, source, targets)
   noting_forgets_nothing(plan.barrier, barrier, source, targets)
-  prove after.seats_fit() by {
-    unfold plan.seats_fit()
-    unfold after.seats_fit()
-  }
+  prove after.seats_fit()
 
-  prove after.slots_agree() by {
-    unfold plan.slots_agree()
-    unfold after.slots_agree()
-  }
-
-  prove after.links_are_safe() by {
-    unfold plan.links_are_safe()
-    unfold after.links_are_safe()
-  }
-
-  prove after.roots_are_remembered() by {
-    unfold after.roots_are_remembered()
-    unfold plan.roots_are_remembered()
-  }
-
-  prove after.follows(plan) by { unfold after.follows(plan) }
+  prove after.links_are_safe() by { unfold plan.links_are_safe() }
 }
 
 pub proof fn recounting_is_sound(plan: Plan, barrier: Barrier) {
@@ -280,30 +216,7 @@ pub proof fn recounting_is_sound(plan: Plan, barrier: Barrier) {
 
   claim after.is_sound() and after.follows(plan)
 
-  prove after.seats_fit() by {
-    unfold plan.seats_fit()
-    unfold after.seats_fit()
-  }
+  prove after.seats_fit()
 
-  prove after.slots_agree() by {
-    unfold plan.slots_agree()
-    unfold after.slots_agree()
-  }
-
-  prove after.wants_can_be_met() by {
-    unfold plan.wants_can_be_met()
-    unfold after.wants_can_be_met()
-  }
-
-  prove after.roots_are_remembered() by {
-    unfold plan.roots_are_remembered()
-    unfold after.roots_are_remembered()
-  }
-
-  prove after.links_are_safe() by {
-    unfold plan.links_are_safe()
-    unfold after.links_are_safe()
-  }
-
-  prove after.follows(plan) by { unfold after.follows(plan) }
+  prove after.slots_agree()
 }

@@ -16,19 +16,13 @@ pub proof fn uncoupling_is_sound(before: Plan, after: Plan, track: Track, car: C
     unfold after.seats_fit()
   }
 
-  prove after.slots_agree() by {
-    unfold before.slots_agree()
-    unfold after.slots_agree()
-  }
+  prove after.slots_agree() by { unfold after.slots_agree() }
 
   prove after.wants_can_be_met() and after.roots_are_remembered()
   prove after.links_are_safe() by {
-    unfold before.seats_fit()
     unfold before.links_are_safe()
     unfold after.links_are_safe()
   }
-
-  prove after.follows(before) by { unfold after.follows(before) }
 }
 
 // An object can be removed if its train was dropped, or if it's unwanted when its turn comes.
@@ -59,18 +53,10 @@ pub proof fn removal_is_sound(before: Plan, after: Plan, id: ObjectId) {
   }
 
   seat_is_sound(before, id)
-  load_follows_seat(before.seats, id, Seat {})
-  prove not before.is_root(id) by { unfold before.roots_are_remembered() }
-  prove after.seats_fit() by {
-    unfold before.seats_fit()
-    unfold after.seats_fit()
-  }
+  prove not before.is_root(id)
+  prove after.seats_fit()
 
-  prove are_apart(after.seats)
-  prove after.slots_agree() by {
-    unfold before.slots_agree()
-    unfold after.slots_agree()
-  }
+  prove after.slots_agree()
 
   prove after.wants_can_be_met() and after.roots_are_remembered()
   prove every source, seat in before.seats {
@@ -78,17 +64,9 @@ pub proof fn removal_is_sound(before: Plan, after: Plan, id: ObjectId) {
       or not before.is_present(source)
       or not before.is_safe(seat, id)
       or after.is_passed_over(seat)
-  } by {
-    seat_is_sound(before, source)
-    unfold are_apart(before.seats)
   }
 
-  prove after.links_are_safe() by {
-    unfold before.links_are_safe()
-    unfold after.links_are_safe()
-  }
-
-  prove after.follows(before) by { unfold after.follows(before) }
+  prove after.links_are_safe()
 }
 
 // A car's count of vacated bytes may change, and it can be given back once no object is in it.
@@ -103,37 +81,9 @@ pub proof fn vacating_is_sound(before: Plan, after: Plan, car: CarNumber) {
 
   claim after.is_sound() and after.follows(before)
 
-  prove every seat in before.seats { not seat.is_taken or seat.size > 0 } by {
-    unfold before.seats_fit()
-  }
+  prove after.seats_fit()
 
-  load_is_positive(before.seats, car)
-  prove after.seats_fit() by {
-    unfold before.seats_fit()
-    unfold after.seats_fit()
-  }
-
-  prove after.slots_agree() by {
-    unfold before.slots_agree()
-    unfold after.slots_agree()
-  }
-
-  prove after.wants_can_be_met() and after.roots_are_remembered()
-  prove after.links_are_safe() by {
-    unfold before.links_are_safe()
-    unfold after.links_are_safe()
-  }
-
-  prove after.follows(before) by { unfold after.follows(before) }
-}
-
-proof fn load_is_positive(seats: [Seat], car: CarNumber) {
-  require every seat in seats { not seat.is_taken or seat.size > 0 }
-
-  claim load(seats, car) >= 0
-  claim every seat in seats { not seat.is_taken or seat.car != car or load(seats, car) > 0 }
-
-  if seats.size > 0 { load_is_positive(seats[..seats.size - 1], car) }
+  prove after.links_are_safe()
 }
 
 // If nothing is leaving the oldest train, then it has no root, and no later train links to it.
@@ -166,38 +116,16 @@ pub proof fn dropping_is_sound(before: Plan, after: Plan) {
     not seat.is_taken
       or (marks.track(before.barrier.marks[id]) == seat.track
         and (seat.track != before.front or marks.lead(before.barrier.marks[id]) < 2))
-  } by {
-    seat_is_sound(before, id)
   }
 
-  prove after.seats_fit() by {
-    unfold before.seats_fit()
-    unfold after.seats_fit()
-  }
+  prove after.seats_fit()
 
-  prove after.slots_agree() by {
-    unfold before.slots_agree()
-    unfold after.slots_agree()
-  }
+  prove after.slots_agree()
 
-  prove after.wants_can_be_met() by {
-    unfold before.wants_can_be_met()
-    unfold after.wants_can_be_met()
-  }
-
-  prove after.roots_are_remembered() by {
-    unfold before.roots_are_remembered()
-    unfold after.roots_are_remembered()
-  }
+  prove after.roots_are_remembered()
 
   prove after.links_are_safe() by {
-    unfold before.seats_fit()
     unfold before.links_are_safe()
     unfold after.links_are_safe()
-  }
-
-  prove after.follows(before) by {
-    unfold before.roots_are_remembered()
-    unfold after.follows(before)
   }
 }

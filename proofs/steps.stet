@@ -19,8 +19,6 @@ proof fn addresses_are_in_car(yard: Yard, car: Car) {
     not car.start <= at < car.end
       or (yard.trains.cars.number_of(at) == yard.trains.cars.number_of(car.start)
         and yard.trains.cars.offset_of(at) == at - car.start)
-  } by {
-    cars.stays_in_car(yard.trains.cars, car.start, at)
   }
 }
 
@@ -34,7 +32,6 @@ proof fn object_is_sound(yard: Yard, id: ObjectId) {
   claim images.is_inside(yard.trains.cars.bodies, seat)
   claim images.spells(yard.trains.cars.bodies[seat.car], seat.offset, id, seat)
 
-  plan.seat_is_sound(yard.plan(), id)
   images.object_is_written(yard.trains.cars.bodies, yard.seats, id)
 }
 
@@ -99,15 +96,7 @@ proof fn small_object_is_read(run: Run, now: Plan, copies: [u8], id: ObjectId, o
       ) == seat.links
   }
 
-  prove seat == run.before.seats[id] by {
-    unfold images.are_copied(copies, run.car, run.start, now.seats, run.bodies, run.before.seats)
-  }
-
   images.object_is_written(run.bodies, run.before.seats, id)
-  if seat.size <= small_size and seat.links.size <= few_links {
-    images.slice_spells(run.bodies[run.source], seat.offset, small_size, id, seat)
-    images.links_are_written(object, 0, header_size + few_links * cars.link_size, id, seat)
-  }
 }
 
 proof fn run_goes_on(
@@ -130,17 +119,6 @@ proof fn run_goes_on(
   claim run.has_reached(next, more)
 
   plan.move_is_sound(now, marked, next, id)
-  images.one_more_is_copied(
-    copies,
-    more,
-    run.car,
-    run.start,
-    now.seats,
-    run.bodies,
-    run.before.seats,
-    id,
-    next.seats[id],
-  )
 }
 
 // Between steps, an object that has a slot and isn't present is in the scrap.
@@ -168,8 +146,6 @@ proof fn no_link_dangles(yard: Yard, id: ObjectId) {
   }
 
   plan.seat_is_sound(yard.plan(), no_object)
-  prove not yard.plan().is_loose(yard.seats[id].car)
-  unfold yard.plan().links_are_safe()
 }
 
 proof fn object_survives(before: Yard, after: Yard, handle: Handle) {
