@@ -206,3 +206,22 @@ pub proof fn bytes_dont_matter(before: Trains, after: Trains) {
 
   claim after.is_valid()
 }
+
+proof fn first_car_is_in_front(trains: Trains, track: Track) {
+  require trains.is_valid()
+
+  claim if trains.tracks[track].line.first is some(first) {
+    trains.berths.has(first)
+      and trains.berth(first).is_coupled
+      and trains.berth(first).track == track
+      and every number, berth in trains.berths {
+        number == first
+          or not berth.is_coupled
+          or berth.track != track
+          or trains.berth(first).ticket < berth.ticket
+      }
+  }
+
+  // Tickets rise along a line, which has all of its train's coupled cars.
+  prove trains.has_valid_line(track)
+}

@@ -318,6 +318,9 @@ simd fn Yard.move_small(edit self, bin: Bin, first: Size) -> (Size, Size) {
         small_object_is_read(run, now, copies, id, object)
         cars.stays_in_car(all_cars, start, start + moved)
         trains.room_fills_in_turn(run.before.berths, track, run.car, run.start, moved, size)
+
+        // What was copied past the object's end isn't counted, and the next copy overwrites it.
+        prove room[..moved + size] == copies + object[..size]
         run_goes_on(run, now, copies, marked, next, room[..moved + size], id)
       }
 

@@ -1,4 +1,4 @@
-// The words that a yard's claims use. None of this is compiled.
+// The words that a yard's claims use. None of this does any work at run time.
 
 part of railyard
 

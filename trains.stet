@@ -334,6 +334,7 @@ pub fn Trains.uncouple_oldest_car(edit self) -> Car {
   track = @oldest_track()
   if @tracks[track].line.size == 1 { @close(track) }
   first = @tracks[track].line.first else panic("a train that's wanted has a car")
+  proof if (old self).is_valid() { first_car_is_in_front(self, track) }
   @uncouple(track, first)
 }
 
@@ -366,6 +367,22 @@ fn Trains.uncouple(edit self, track: Track, number: CarNumber) -> Car {
       prove (old self).has_valid_berth(other, (old self).berth(other))
       prove @couplings.has_same_car(old @couplings, other)
       cases other == number, berth.track == track
+    }
+
+    // The other trains share no car with this one.
+    prove every other: Track {
+      other == track or @tracks[other].line.is_apart_from(train.line)
+    } by {
+      prove (old self).has_valid_line(other)
+    }
+
+    prove every other: Track { @has_valid_line(other) } by {
+      prove (old self).has_valid_line(other)
+      cases other == track
+    }
+
+    prove every other: Track { @has_valid_open_car(other) } by {
+      prove (old self).has_valid_open_car(other)
     }
   }
 

@@ -62,9 +62,7 @@ proof fn move_keeps_layout(before: Plan, marked: Barrier, after: Plan, id: Objec
   require before.is_sound(), after.has_moved(before, marked, id)
 
   claim after.seats_fit()
-
   claim are_apart(after.seats) by { unfold are_apart(before.seats) }
-
   claim after.slots_agree()
 }
 
