@@ -2,6 +2,7 @@
 // Those steps move all of it, and the options choose what memory was let go beforehand.
 import cli
 import railyard { Handle, Yard }
+import random
 import ./game { Count }
 
 const popular_count = 8
@@ -13,23 +14,28 @@ data Options {
   objects: Count = 300_000,  // the number of objects in the ring
   saved_game: Size = 0,      // the bytes in a buffer that's first filled, read and let go
   earlier_yards: Size = 0,   // how many yards are first built, run and dropped
+  scattered: Bool = false,   // link them in a random order, with one link and no contents each
 }
 
 Options is cli.Cli
 
 // The first object is the only root.
-type Ring { yard: Yard, objects: List<Handle> }
+type Ring { yard: Yard, objects: List<Handle>, links: Size, bytes: Size }
 
-fn Ring.new(size: Count) -> Ring {
-  var yard = Yard.new()
-  objects = List.filled_by(size, _ => yard.create(links: 3, bytes: 16))
+fn Ring.new(size: Count, is_scattered: Bool) -> Ring {
+  (links, bytes) = if is_scattered { (1, 0) } else { (3, 16) }
+  var yard = Yard.new(), rng = random.new(1)
+  var objects = List.filled_by(size, _ => yard.create(links, bytes))
+  if is_scattered { rng.shuffle(edit objects) }
   for number, object in objects {
-    yard.contents(object).store_le64(0, u64(number))
-    for index, target in targets(number, size) { yard.set_link(object, index, objects[target]) }
+    if bytes > 0 { yard.contents(object).store_le64(0, u64(number)) }
+    for index, target in targets(number, size)[..links] {
+      yard.set_link(object, index, objects[target])
+    }
   }
 
   yard.add_root(objects[0])
-  Ring { yard, objects }
+  Ring { yard, objects, links, bytes }
 }
 
 fn targets(number: Size, size: Count) -> [Int; 3] {
@@ -46,8 +52,8 @@ fn Ring.time_steps(edit self) -> List<Duration> {
 
 fn Ring.is_intact(self) -> Bool {
   for number, object in @objects {
-    if @yard.contents(object).load_le64(0) != number { return false }
-    for index, target in targets(number, @objects.size) {
+    if @bytes > 0 and @yard.contents(object).load_le64(0) != number { return false }
+    for index, target in targets(number, @objects.size)[..@links] {
       if @yard.link(object, index) != @objects[target] { return false }
     }
   }
@@ -55,8 +61,8 @@ fn Ring.is_intact(self) -> Bool {
   true
 }
 
-fn run(size: Count) -> List<Duration> {
-  var ring = Ring.new(size)
+fn run(size: Count, is_scattered: Bool = false) -> List<Duration> {
+  var ring = Ring.new(size, is_scattered)
   times = ring.time_steps()
   if not ring.is_intact() { panic("a live object was damaged") }
 
@@ -77,6 +83,6 @@ fn main() -> u8 {
   options = cli.read<Options>("ring") catch e { return cli.report(e) }
   load_saved_game(options.saved_game)
   for _ in 0..options.earlier_yards { _ = run(earlier_ring_size) }
-  for time in run(options.objects) { Console.print("{time.micros()}") }
+  for time in run(options.objects, options.scattered) { Console.print("{time.micros()}") }
   0
 }
