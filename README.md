@@ -107,7 +107,8 @@ heap, unless they leave gaps in many cars, as with a long chain that was linked 
   the oldest train shrinks on every lap, however the game shifts its references about.
 - **Long chains can't stall it.** When a car does little to shorten its train, the step also moves up
   to about a car of wanted objects out of that train's other cars (collector.stet), and gives back
-  any that it empties (couplings.stet). In all, a step moves less than three cars' worth.
+  any that it empties (couplings.stet). In all, a step moves less than three cars' worth. Each link
+  of a chain can be a wait for memory, so with the default car it follows at most 256 in turn.
 - **A dead train is dropped in constant time.** Later steps recycle its cars, one each (trains.stet).
 - **It's laid out for the cache.** An object's slot has all that's needed to reach its links and
   contents, and the barrier and the steps work in batches.
@@ -149,7 +150,11 @@ rely on these checks, so a slip there would be a panic, and not a lost object:
 - That memory levels off, that a car which is emptied early stops counting at once, and that cycles
   of 500,000 objects are dropped whole, with and without popular objects (tests/ and test/).
 - That no step, new link or new object asks for memory in proportion to the bytes that the world
-  holds (tests/growth.tests), and that no step takes over 0.5 ms in rings of up to 3,000,000 objects
-  after the program has let memory go, taking each step's best of five runs (test/stalls.sh).
+  holds (tests/growth.tests).
+- That no step takes over 0.5 ms in rings of up to 3,000,000 objects, linked in order, after the
+  program has let memory go. Linked in a random order, at most one in 1,000 takes over 0.25 ms. Both
+  take each step's best of five runs (test/stalls.sh).
+- That a step follows only a few hundred links in turn, and that chains still move on at a steady
+  pace (tests/chains.tests).
 - That the steps which finish gathering a dead city, drop it, and recycle its first and last cars do
   at most half as much work again for 200,000 rooms as for 2,000 (test/work.sh).

@@ -12,6 +12,12 @@ const steps_per_new_car = 12
 // How many objects `leave_early` fetches at once.
 const early_batch = 32
 
+// A chain only shows one object at a time, and in a large world each is a wait for memory. So
+// `leave_early` fetches at most once for every 64 bytes of a car. An object with a link takes 16 or
+// more, so that still moves a quarter of a car. A few fetches are quick, however small a car is.
+const bytes_per_fetch = 64
+const min_fetches = 32
+
 // Where a step sorts its car's objects. It's only kept between steps so that they needn't allocate.
 data Siding {
   bins: [List<Address>; bin_count] = [List<Address>(); bin_count],
@@ -357,9 +363,9 @@ simd fn Yard.move_small(edit self, bin: Bin, first: Size) -> (Size, Size) {
   (count, moved)
 }
 
-// Makes up for a car that did little to shorten the oldest train, by moving about `bytes` out of it
-// from other cars. Otherwise a chain that points towards the front would give up one car for each
-// lap of its train, and a train of n cars would take n * n / 2 steps. Returns the bytes moved.
+// Makes up for a car that did little to shorten the oldest train, by moving up to about `bytes` out
+// of it from other cars. Otherwise a chain that points towards the front would give up one car for
+// each lap of its train, and a train of n cars would take n * n / 2 steps. Returns the bytes moved.
 //
 // It only knows of objects that started leaving after their train became the oldest. The first lap
 // finds all the others.
@@ -371,7 +377,8 @@ fn Yard.leave_early(edit self, bytes: Int) -> Int {
   }
 
   var moved = 0, budget = bytes, looks = @car_size() / header_size
-  while moved < budget and looks > 0 {
+  var fetches = max(@car_size() / bytes_per_fetch, min_fetches)
+  while moved < budget and looks > 0 and fetches > 0 {
     invariant if is_ready {
       @is_between_cars() and @follows(old self) and budget <= bytes and moved < bytes + @car_size()
     }
@@ -380,6 +387,7 @@ fn Yard.leave_early(edit self, bytes: Int) -> Int {
     if not (@barrier.is_oldest_wanted() and @barrier.knows_any_leaving()) { break }
 
     // They're scattered, so a few are fetched at once.
+    fetches -= 1
     var ids = [no_object; early_batch], count = 0
     spec flushed = self
     while count < early_batch and looks > 0 and @barrier.pop_known_leaving() is some(id) {
