@@ -105,10 +105,10 @@ fn Yard.recycle_scrap(edit self) {
 
 // Returns the number of bytes moved.
 fn Yard.empty_oldest_car(edit self) -> Int {
-  spec is_ready = (old self).is_sound() and not old @trains.has_scrap
+  spec is_ready = (old self).is_at_rest() and not old @trains.has_scrap
 
   claim if is_ready {
-    @is_sound() and @follows(old self) and result < 3 * @car_size()
+    @is_at_rest() and @follows(old self) and result < 3 * @car_size()
   }
 
   car = @uncouple()

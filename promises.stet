@@ -45,7 +45,7 @@ pub spec fn Yard.leaves_alone(self, before: Yard, handle: Handle) -> Bool {
 pub spec fn Yard.has_relinked(self, before: Yard, source: Handle, index: Int) -> Bool {
   @keeps_contents(before, source)
     and (every other: Handle {
-      (other == source or @leaves_alone(before, other)) and @is_root(other) == before.is_root(other)
+      (other == source or @leaves_alone(before, other)) and @keeps_roots(before, other)
     })
     and every other: Size {
       every target: Handle? {
@@ -54,15 +54,23 @@ pub spec fn Yard.has_relinked(self, before: Yard, source: Handle, index: Int) ->
     }
 }
 
-// Whether nothing has changed but whether this object is a root.
+// Whether nothing has changed but this object's count of roots.
 pub spec fn Yard.has_rerooted(self, before: Yard, handle: Handle) -> Bool {
   every other: Handle {
-    @leaves_alone(before, other) and (other == handle or @is_root(other) == before.is_root(other))
+    @leaves_alone(before, other) and (other == handle or @keeps_roots(before, other))
   }
 }
 
-pub spec fn Yard.is_root(self, handle: Handle) -> Bool {
-  @id_of(handle) is some(id) and @plan().is_root(id)
+pub spec fn Yard.is_root(self, handle: Handle) -> Bool { @root_count(handle) > 0 }
+
+// How many more times the object has been added as a root than it has been removed.
+pub spec fn Yard.root_count(self, handle: Handle) -> Int {
+  id = @id_of(handle) else return 0
+  Int(@plan().is_root(id)) + (@extra_roots.get(id) else 0)
+}
+
+pub spec fn Yard.keeps_roots(self, before: Yard, handle: Handle) -> Bool {
+  @root_count(handle) == before.root_count(handle)
 }
 
 // Whether the first object is a root, and each links to the next.
@@ -97,6 +105,9 @@ pub proof fn collection_is_safe(before: Yard, after: Yard) {
   } by {
     object_survives(before, after, handle)
   }
+
+  // No root is lost or made up.
+  claim every handle: Handle { after.keeps_roots(before, handle) }
 }
 
 // This stands for a game's reading of an object's contents.
@@ -115,6 +126,7 @@ fn Yard.overwrite(edit self, handle: Handle, bytes: [u8]) fails Refusal {
     @is_sound()
       and @bytes_of(handle) == bytes
       and identical(@plan(), (old self).plan())
+      and identical(@extra_roots, old @extra_roots)
       and every other: Handle {
         other == handle or @bytes_of(other) == (old self).bytes_of(other)
       }

@@ -87,7 +87,7 @@ pub fn Yard.create(edit self, links: Size = 0, bytes: Size = 0) -> Handle fails 
     (old self).id_of(result) is none
       and not (old self).is_gone(result)
       and @id_of(result) is not none
-      and not @is_root(result)
+      and @root_count(result) == 0
       and @seat_of(result).links.size == links
       and (every index in 0..links { @leads_to(result, index, none) })
       and @bytes_of(result).size == bytes
@@ -96,8 +96,7 @@ pub fn Yard.create(edit self, links: Size = 0, bytes: Size = 0) -> Handle fails 
 
   claim if succeeds and (old self).is_sound() {
     every other: Handle {
-      other == result
-        or (@leaves_alone(old self, other) and @is_root(other) == (old self).is_root(other))
+      other == result or (@leaves_alone(old self, other) and @keeps_roots(old self, other))
     }
   }
 
@@ -240,7 +239,7 @@ inline fn Yard.write_link(edit self, source_id: ObjectId, index: Size, id: Objec
       cars.link_size,
     )
     prove every other: Handle {
-      @id_of(other) == (old self).id_of(other) and @is_root(other) == (old self).is_root(other)
+      @id_of(other) == (old self).id_of(other) and @keeps_roots(old self, other)
     }
 
     prove images.contents(images.image(@trains.cars.bodies, seat), seat.links.size)
@@ -253,11 +252,18 @@ inline fn Yard.write_link(edit self, source_id: ObjectId, index: Size, id: Objec
 pub fn Yard.add_root(edit self, handle: Handle) fails Refusal {
   claim succeeds == (old self).has(handle)
   claim if succeeds and (old self).is_sound() {
-    @is_root(handle) and @has_rerooted(old self, handle)
+    @root_count(handle) == (old self).root_count(handle) + 1
+      and @is_root(handle)
+      and @has_rerooted(old self, handle)
   }
 
   id = @resolve(handle)
-  if marks.is_root(@barrier.mark(id)) { @extra_roots.increment(id) } else { @barrier.add_root(id) }
+  if marks.is_root(@barrier.mark(id)) {
+    @extra_roots[id] = (@extra_roots.get(id) else 0) + 1
+  } else {
+    @barrier.add_root(id)
+  }
+
   proof if (old self).is_sound() and not (old self).is_root(handle) {
     mark = marks.with_root((old @barrier).marks[id])
     plan.rooting_is_sound((old self).plan(), (old @barrier).with_mark(id, mark), @plan(), id, mark)
@@ -267,6 +273,10 @@ pub fn Yard.add_root(edit self, handle: Handle) fails Refusal {
 pub fn Yard.remove_root(edit self, handle: Handle) fails Refusal {
   claim if (old self).is_sound() {
     succeeds == (old self).is_root(handle) and @has_rerooted(old self, handle)
+  }
+
+  claim if succeeds and (old self).is_sound() {
+    @root_count(handle) == (old self).root_count(handle) - 1
   }
 
   id = @resolve(handle)

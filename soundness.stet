@@ -3,7 +3,14 @@
 part of railyard
 
 // Whether all of the rules hold. They do in a new yard, and every call keeps them.
-pub spec fn Yard.is_sound(self) -> Bool { @is_between_cars() and @siding.is_empty() }
+pub spec fn Yard.is_sound(self) -> Bool { @is_at_rest() and @has_counted_roots() }
+
+spec fn Yard.is_at_rest(self) -> Bool { @is_between_cars() and @siding.is_empty() }
+
+// Only a root has extra roots, so none is left behind for the next object with its id.
+spec fn Yard.has_counted_roots(self) -> Bool {
+  every id, count in @extra_roots { count > 0 and @plan().is_root(id) }
+}
 
 spec fn Yard.is_between_cars(self) -> Bool {
   @is_consistent() and @plan().is_emptying(none) and @plan().counts_all_but(0, 0)
@@ -33,6 +40,7 @@ spec fn Yard.plan(self) -> Plan {
 // Whether the only change is that objects have moved, or have been reclaimed and weren't roots.
 spec fn Yard.follows(self, before: Yard) -> Bool {
   @plan().follows(before.plan())
+    and identical(@extra_roots, before.extra_roots)
     and @trains.has_cars_like(before.trains)
     and images.are_intact(@trains.cars.bodies, @seats, before.trains.cars.bodies, before.seats)
 }
