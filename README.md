@@ -120,12 +120,13 @@ heap, unless they leave gaps in many cars, as with a long chain that was linked 
   reachable or not, has the contents and the links that it had, and no link leads to one that's gone.
 - A handle finds its own object or is refused. Once that's reclaimed, alone or with its train, no
   call brings it back, and `create` never gives out that handle again.
-- A new object is blank. `set_link` changes just that link, a write to `contents` just those bytes,
-  and adding or removing a root changes no object.
+- A new yard is empty, and a new object is blank. `set_link` changes just that link, a write to
+  `contents` just those bytes, and adding or removing a root changes no object.
 - An object is a root for just as long as it has been added more often than removed. No other call
   changes that count.
 - A call is refused just when its object is gone, has no such link or isn't a root, or when a new
-  one is too large or has no handle left. A call that's refused changes nothing.
+  one is too large or has no handle left, and its `Refusal` says which. A call that's refused changes
+  nothing.
 - The `moved_bytes` that a step reports are less than three cars' worth.
 
 promises.stet has the words for those claims. They rest on the rules in plan.stet, which every call
@@ -145,7 +146,7 @@ rely on these checks, so a slip there would be a panic, and not a lost object:
 - That all garbage goes even while the game shuffles, and that none of those checks fails, by
   comparing random games with a plain graph (tests/).
 - That its answers are those of a plain version in which nothing moves, on large random games
-  (tests/plain.tests) and on the benchmark's (test/load.sh). That covers which `Refusal` a call gives,
+  (tests/plain.tests) and on the benchmark's (test/load.sh). That covers the numbers in a `Refusal`,
   `object_count` and `steps_due`.
 - That `move_small` leaves the very same addresses and marks as `move` (railyard.tests). Both are
   proved to keep the rules.

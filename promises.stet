@@ -112,7 +112,7 @@ pub proof fn collection_is_safe(before: Yard, after: Yard) {
 
 // This stands for a game's reading of an object's contents.
 fn Yard.read_contents(self, handle: Handle) -> [u8] fails Refusal {
-  claim succeeds == @has(handle)
+  claim if @has(handle) { succeeds } else { fails :reclaimed }
   claim if succeeds and @is_sound() { result == @bytes_of(handle) } by {
     object_is_sound(self, @id_of(handle) else never)
   }

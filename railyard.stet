@@ -72,6 +72,7 @@ pub type Yard {
 // Smaller cars make shorter steps, but each object has to fit in one car.
 pub fn Yard.new(car_size: CarSize = default_car_size) -> Yard {
   claim result.is_sound() and result.car_size() == car_size
+  claim every handle: Handle { not result.has(handle) }
 
   Yard { objects: HandleTable.new(), trains: Trains.new(car_size) }
 }
@@ -79,8 +80,15 @@ pub fn Yard.new(car_size: CarSize = default_car_size) -> Yard {
 // Makes an object whose links are empty and whose contents are zero. In its car it takes 12 bytes,
 // 4 more for each link, and its contents. To keep it, link to it or root it before the next step.
 pub fn Yard.create(edit self, links: Size = 0, bytes: Size = 0) -> Handle fails Refusal {
-  claim fails
-    == (12 + 4 * links + bytes > (old self).car_size() or (old @objects).next_id() is none)
+  spec needed = 12 + 4 * links + bytes
+
+  claim if needed > (old self).car_size() {
+    fails :too_large(_, _)
+  } else if (old @objects).next_id() is none {
+    fails :out_of_handles
+  } else {
+    succeeds
+  }
 
   // The handle is new, its object is blank, and no other object changes or comes back.
   claim if succeeds and (old self).is_sound() {
@@ -161,7 +169,7 @@ pub inline fn Yard.contents(self, handle: Handle) -> edit [u8] fails Refusal {
 }
 
 pub fn Yard.link_count(self, handle: Handle) -> Size fails Refusal {
-  claim fails == not @has(handle)
+  claim if @has(handle) { succeeds } else { fails :reclaimed }
   claim if succeeds and @is_sound() { result == @seat_of(handle).links.size } by {
     object_is_sound(self, @id_of(handle) else never)
   }
@@ -171,7 +179,14 @@ pub fn Yard.link_count(self, handle: Handle) -> Size fails Refusal {
 
 // Follows a link, or returns none if it's empty.
 pub inline fn Yard.link(self, source: Handle, index: Int) -> Handle? fails Refusal {
-  claim succeeds == @has_link(source, index)
+  claim if not @has(source) {
+    fails :reclaimed
+  } else if not @has_link(source, index) {
+    fails :no_such_link(_, _)
+  } else {
+    succeeds
+  }
+
   claim if succeeds and @is_sound() { @leads_to(source, index, result) }
 
   id = @resolve_with_link(source, index)
@@ -187,7 +202,13 @@ pub inline fn Yard.link(self, source: Handle, index: Int) -> Handle? fails Refus
 
 // Points a link at `target`, or empties it if that's none.
 pub inline fn Yard.set_link(edit self, source: Handle, index: Int, target: Handle?) fails Refusal {
-  claim succeeds == ((old self).has_link(source, index) and (old self).has(target else source))
+  claim if (old self).has(source) and not (old self).has_link(source, index) {
+    fails :no_such_link(_, _)
+  } else if (old self).has(source) and (old self).has(target else source) {
+    succeeds
+  } else {
+    fails :reclaimed
+  }
 
   // That link changes, and nothing else does.
   claim if succeeds and (old self).is_sound() {
@@ -250,7 +271,7 @@ inline fn Yard.write_link(edit self, source_id: ObjectId, index: Size, id: Objec
 // Keeps an object alive, along with all that its links lead to. Roots are counted, so an object
 // that was added twice has to be removed twice.
 pub fn Yard.add_root(edit self, handle: Handle) fails Refusal {
-  claim succeeds == (old self).has(handle)
+  claim if (old self).has(handle) { succeeds } else { fails :reclaimed }
   claim if succeeds and (old self).is_sound() {
     @root_count(handle) == (old self).root_count(handle) + 1
       and @is_root(handle)
@@ -271,6 +292,7 @@ pub fn Yard.add_root(edit self, handle: Handle) fails Refusal {
 }
 
 pub fn Yard.remove_root(edit self, handle: Handle) fails Refusal {
+  claim if (old self).has(handle) { succeeds or fails :not_a_root } else { fails :reclaimed }
   claim if (old self).is_sound() {
     succeeds == (old self).is_root(handle) and @has_rerooted(old self, handle)
   }
