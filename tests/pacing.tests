@@ -86,3 +86,27 @@ test "a car that's emptied early stops counting at once, even the last of its tr
   expect yard.step().moved_bytes == 3 * room_size
   expect yard.object_count() == 4 and yard.car_count() == 3
 }
+
+// Small entries make the chain that moves slowest, and those over half a car waste the most room.
+test "a queue whose dead entries all lead to its live ones stays within twice its own memory" {
+  car_size = 4096
+  entry_size = each(16, 100, car_size / 2 + 1)
+  live_cars = 40
+  var yard = Yard.new(car_size), entries = Deque<Handle>()
+  queue = yard.create(links: 1)
+  yard.add_root(queue)
+  for _ in 0..20 * live_cars {
+    for _ in 0..car_size / entry_size {
+      entry = yard.create(links: 1, bytes: entry_size - 16)
+      if entries.last() is some(last) { yard.set_link(last, next, entry) }
+      entries.push_back(entry)
+      if entries.size > live_cars * (car_size / entry_size) { _ = entries.pop_front() }
+      yard.set_link(queue, next, entries[0])
+    }
+
+    expect yard.car_count() <= 2 * live_cars
+    for _ in 0..yard.steps_due() { yard.step() }
+  }
+
+  expect entries.all(entry => yard.has(entry))
+}
