@@ -1,7 +1,12 @@
 # Notes
 
 ## Open questions about the spec
-None.
+- **Must garbage go even while the game keeps linking to it?** The spec says that everything
+  unreachable goes. Here an abandoned city stays for as long as the game, using a handle that it kept,
+  links a new object to it on each tick, though no root leads to either. If each new object links to
+  the one before, none of them goes, and memory grows without limit. It all goes once that stops, or
+  with `collect_all`. The barrier can't tell that a link's source is dead, so the alternative is to
+  trace the whole world as well, a little in each step.
 
 ## Rules that must always hold
 1. Anything that I can reach from a root keeps its contents and its links, however often it moves.
@@ -23,7 +28,8 @@ None.
 - A dead cycle inside one car may last until its train is dropped.
 - An object's number of links and of bytes is fixed when it's created.
 - An unreachable object can be used, linked to or rooted until it's reclaimed, and all that it leads
-  to is still there. Linking to it or rooting it, even briefly, can put off its reclamation.
+  to is still there. Linking to it or rooting it, even briefly, can put off its reclamation,
+  and doing so again and again can put it off for good.
 - Each car's worth of new objects makes 12 steps due. At least one is always due, those that aren't
   taken stay due, and extra steps earn no credit.
 - Empty cars and handle slots are kept for reuse, so a yard's memory doesn't shrink until it's dropped.

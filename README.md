@@ -38,7 +38,8 @@ fn main() {
 
 **Only roots and links keep an object alive.** A handle is a small value that you can copy, compare
 and use as a key. It follows its object through every move, and is refused once that's reclaimed. So
-link to a new object, or root it, before the next step.
+link to a new object, or root it, before the next step. And stop linking to what you've abandoned:
+each new link can put off its reclamation, even a link from an object that's garbage too.
 
 | Call | What it does |
 |-|-|

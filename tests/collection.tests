@@ -1,4 +1,5 @@
 import railyard { Yard }
+import random
 import ./shapes { add_ring, add_room, expect_intact, next, room_size, spare }
 
 test "an empty yard can be stepped" {
@@ -101,4 +102,35 @@ test "a popular object keeps its admirers, and dies with them" {
   yard.remove_root(ring[500])
   yard.collect_all()
   expect yard.object_count() == 0 and yard.car_count() == 0
+}
+
+test "a dead city goes even if the game keeps changing its links" (seed: u32) {
+  var yard = Yard.new(4 * room_size), rng = random.new(seed)
+  city = add_ring(edit yard, 200)
+  player = add_room(edit yard, 0)
+  yard.add_root(player)
+  for _ in 0..20 * yard.car_count() {
+    if not yard.has(city[0]) { break }
+    for _ in 0..10 {
+      yard.set_link(city[rng.below(200)], spare, city.get(rng.below(220)) else player)
+    }
+
+    yard.step()
+  }
+
+  expect yard.object_count() == 1
+}
+
+// NOTES.md asks whether it should go sooner.
+test "a dead city that new litter keeps linking to goes once that stops" {
+  var yard = Yard.new(4 * room_size)
+  city = add_ring(edit yard, 200)
+  for _ in 0..2000 {
+    litter = add_room(edit yard, 0)
+    if yard.has(city[0]) { yard.set_link(litter, spare, city[0]) }
+    yard.step()
+  }
+
+  for _ in 0..20 * yard.car_count() { yard.step() }
+  expect yard.object_count() == 0
 }
