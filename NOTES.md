@@ -7,6 +7,16 @@
   the one before, none of them goes, and memory grows without limit. It all goes once that stops, or
   with `collect_all`. The barrier can't tell that a link's source is dead, so the alternative is to
   trace the whole world as well, a little in each step.
+- **May a step wait for new memory?** Moving a chain that's linked in a random order grows the heap by
+  up to a half, and past 32 MB a few of those steps wait for a huge page. The longest took 0.35 ms for
+  3,000,000 objects of 16 bytes, and 0.6 ms for 6,000,000. The alternative is for `create` to keep half
+  as many cars again spare, in every world, in place of 16.
+- **Should `collect_all` clear the steps that are due?** It only counts those that it takes. After
+  loading 300,000 objects and collecting, 6,580 are still due, which is 0.1 s for a game that takes
+  them in one tick.
+- **Should another yard's handle be refused?** Here it can name an unrelated object: the first handles
+  of any two yards are equal. The alternative is a larger handle, with a number for each yard that the
+  game would have to supply.
 
 ## Rules that must always hold
 1. Anything that I can reach from a root keeps its contents and its links, however often it moves.

@@ -89,6 +89,7 @@ These were measured on Linux, with objects of 40 bytes, in a program that had le
 | `create` | The number of objects first reaches a power of two, and it doubles the handle table and the marks: 17 bytes for each object, whatever its size | 2 ms | 5 ms |
 | `add_root` on an object that's already a root | The table of such objects is full, and it doubles that. Here every object is rooted twice | 2.5 ms | 30 ms |
 | `collect_all` | Always | 9 to 14 ms | 90 to 180 ms |
+| `collect_all` | It's slower if the world is one long chain, linked in a random order | 40 ms | 420 ms |
 | Dropping a yard | Always, as it frees each car | 0.5 ms | 9 ms |
 | `step` or `create` | It builds a car, and has to double a list that has a small record for each: about 20 ns a car | under 0.1 ms | 0.2 ms |
 
