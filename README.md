@@ -51,8 +51,8 @@ each new link can put off its reclamation, even a link from an object that's gar
 | `add_root(object)`, `remove_root(object)` | Hold and release an object. Roots are counted. |
 | `has(object)` | Says whether it's still there. |
 | `step()` | Does one piece of collection, and says what it moved and reclaimed. |
-| `steps_due()` | Says how many steps would keep pace with what you've created. |
-| `collect_all()` | Stops the world until all garbage is gone. |
+| `steps_due()` | Says how many steps would keep pace with what you've created. It's at least 1. |
+| `collect_all()` | Stops the world until all garbage is gone. No steps are then owed for earlier objects, and `steps_due` starts again as in a new yard. |
 | `object_count()`, `car_count()` | Say how large the heap is. |
 
 A call that's refused fails with a `Refusal`, and changes nothing.

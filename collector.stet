@@ -63,13 +63,14 @@ pub fn Yard.step(edit self) -> ignorable Step {
 // game can abandon things without creating any. Steps that a tick has no time for stay due.
 pub fn Yard.steps_due(self) -> Int { max(@debt / @car_size(), 1) }
 
-// Steps until all that's unreachable has been reclaimed. This stops the world, so it's for tests,
-// loading screens and the like.
+// Steps until all that's unreachable has been reclaimed, which settles the steps that were due.
+// This stops the world, so it's for tests, loading screens and the like.
 pub fn Yard.collect_all(edit self) {
   claim if (old self).is_sound() { @is_sound() and @follows(old self) }
 
   last = @trains.newest() + 1
   while @trains.oldest <= last or @trains.has_scrap { @step() }
+  @debt = 0
 }
 
 fn Yard.recycle_scrap(edit self) {

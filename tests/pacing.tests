@@ -1,5 +1,5 @@
 import railyard { Handle, Yard }
-import ./shapes { add_ring, add_room, expect_intact, next, previous, room_size }
+import ./shapes { add_city, add_ring, add_room, expect_intact, next, previous, room_size }
 
 test "steps stay due until they're taken, and idle steps earn no credit" {
   var yard = Yard.new(10 * room_size)
@@ -10,6 +10,44 @@ test "steps stay due until they're taken, and idle steps earn no credit" {
   expect yard.steps_due() == 24
   for _ in 0..4 { yard.step() }
   expect yard.steps_due() == 20
+}
+
+test "a city's steps are due if there's been no full collection" {
+  var yard = Yard.new()
+  _ = add_city(edit yard, 3000)
+  expect yard.steps_due() == 87
+  for _ in 0..4 { yard.step() }
+  expect yard.steps_due() == 83
+}
+
+test "a full collection settles the steps that are due, whether the city lives or dies" {
+  var yard = Yard.new()
+  city = add_city(edit yard, 300_000)
+  is_abandoned = each(false, true)
+  if is_abandoned { yard.remove_root(city[0]) }
+  expect yard.steps_due() == 8789
+
+  yard.collect_all()
+  expect yard.steps_due() == 1
+  expect yard.object_count() == if is_abandoned { 0 } else { 300_000 }
+  expect city.all(room => yard.has(room) != is_abandoned)
+}
+
+test "it leaves no part of a step owed, and earns no credit however often it's called" {
+  var yard = Yard.new(), new_yard = Yard.new()
+  _ = add_city(edit yard, 3000)
+  (collections, idle_steps) = each((1, 0), (3, 100))
+  for _ in 0..collections { yard.collect_all() }
+  for _ in 0..idle_steps { yard.step() }
+
+  (rooms, due) = each((68, 1), (69, 2), (4096, 120))
+  for _ in 0..rooms {
+    _ = yard.create(links: 3, bytes: 16)
+    _ = new_yard.create(links: 3, bytes: 16)
+    expect yard.steps_due() == new_yard.steps_due()
+  }
+
+  expect yard.steps_due() == due
 }
 
 test "a world that stays the same size stays within a few times its own memory" {

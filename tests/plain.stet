@@ -57,6 +57,8 @@ pub fn Yard.collect_all(edit self) {
   for handle, is_reachable in @reachable() {
     if not is_reachable { @objects[handle] = none }
   }
+
+  @debt = 0
 }
 
 pub fn Yard.object_count(self) -> Size { @objects.count(object => object is not none) }

@@ -72,6 +72,7 @@ fn Pair.collect_all(edit self) {
 
 fn Pair.expect_all_same(self) {
   expect @real.object_count() == @plain.object_count()
+  expect @real.steps_due() == @plain.steps_due()
   for handle in 0..@handles.size { @expect_same(handle) }
 }
 
@@ -115,6 +116,16 @@ test "a yard gives the plain one's answers in a large game" (seed: u32, scale: u
   }
 
   pair.collect_all()
+}
+
+test "they agree on a game that goes on after full collections" (seed: u32, extra_room: u8) {
+  var pair = Pair.new(48 + Int(extra_room), seed)
+  pair.create(4, 0)
+  for _ in 0..12 {
+    for _ in 0..pair.rng.below(300) { pair.play() }
+    pair.take_steps(pair.rng.below(pair.real.steps_due() + 3))
+    for _ in 0..pair.rng.below(3) { pair.collect_all() }
+  }
 }
 
 test "they agree on cars that have more links than the barrier can queue" (seed: u32) {

@@ -26,6 +26,14 @@ pub fn add_ring(edit yard: Yard, size: Size) -> List<Handle> {
   rooms
 }
 
+// Builds a ring of rooms of 40 bytes, each linked only to the next. The first is a root.
+pub fn add_city(edit yard: Yard, size: Size) -> List<Handle> {
+  rooms = List.filled_by(size, _ => yard.create(links: 3, bytes: 16))
+  for number, room in rooms { yard.set_link(room, next, rooms[(number + 1) % size]) }
+  yard.add_root(rooms[0])
+  rooms
+}
+
 pub fn expect_intact(yard: Yard, ring: [Handle]) {
   for number, room in ring {
     expect yard.contents(room).load_le32(0) == number
