@@ -121,7 +121,6 @@ test "a dead city goes even if the game keeps changing its links" (seed: u32) {
   expect yard.object_count() == 1
 }
 
-// NOTES.md asks whether it should go sooner.
 test "a dead city that new litter keeps linking to goes once that stops" {
   var yard = Yard.new(4 * room_size)
   city = add_ring(edit yard, 200)
