@@ -26,6 +26,10 @@ None.
 - A popular object needs no special car, and no threshold makes it popular. It mustn't lengthen a step.
 - Besides the oldest car, a step may move about a car's worth of wanted objects from elsewhere in the
   oldest train. A car that this empties stops counting in `car_count` at once.
+- Using another piece of garbage before each step doesn't keep a dead train: other garbage waits for a
+  number of steps that goes by the cars ahead of it, and not by the objects. So a step that moves the
+  last wanted object out of a train which the game had revived also drops it. It reports
+  `dropped_train`, with the bytes that it moved.
 - A dead cycle inside one car may last until its train is dropped.
 - An object's number of links and of bytes is fixed when it's created.
 - An unreachable object can be used, linked to or rooted until it's reclaimed, and all that it leads

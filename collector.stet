@@ -32,7 +32,7 @@ pub type Action =
   | dropped_train  // Nothing outside the oldest train wanted it, so all of it was reclaimed.
   | recycled_car   // One car of a dropped train, and its handles, were made ready for reuse.
 
-// What one step did.
+// What one step did. One that drops a train which the game had revived may also have emptied a car.
 pub data Step { action: Action, moved_bytes: Size, reclaimed_objects: Size }
 
 // Does one small piece of collection. Any object that no root leads to may be reclaimed by it.
@@ -49,7 +49,7 @@ pub fn Yard.step(edit self) -> ignorable Step {
     @recycle_scrap()
     (Action.recycled_car, 0)
   } else if @barrier.is_oldest_wanted() {
-    (Action.emptied_car, @empty_oldest_car())
+    @shorten_oldest_train()
   } else {
     @drop_oldest_train()
     (Action.dropped_train, 0)
@@ -102,6 +102,30 @@ fn Yard.recycle_scrap(edit self) {
   }
 
   @give_back(car, removed)
+}
+
+// Empties the oldest car, and returns what came of that and the bytes moved.
+//
+// If that leaves the train dead, the next step drops it, unless the game has revived it by linking
+// to one of its objects. Doing so before every step would hold up all the garbage in the yard, for
+// a step for each object in the train. So a train that dies for a second time is dropped at once.
+fn Yard.shorten_oldest_train(edit self) -> (Action, Int) {
+  spec is_ready = (old self).is_at_rest() and not old @trains.has_scrap
+
+  claim if is_ready {
+    @is_at_rest() and @follows(old self) and result.1 < 3 * @car_size()
+  }
+
+  moved = @empty_oldest_car()
+  @flush()
+  if @barrier.is_oldest_wanted() { return (:emptied_car, moved) }
+  if not @has_oldest_died {
+    @has_oldest_died = true
+    return (:emptied_car, moved)
+  }
+
+  @drop_oldest_train()
+  (:dropped_train, moved)
 }
 
 // Returns the number of bytes moved.
@@ -598,6 +622,7 @@ fn Yard.drop_oldest_train(edit self) {
 
   @trains.drop_oldest()
   @barrier.set_oldest(@trains.oldest_track())
+  @has_oldest_died = false
   proof if is_dead {
     trains.trains_are_in_order(old @trains)
 

@@ -55,6 +55,9 @@ pub type Yard {
   // The collection that new objects have called for, in bytes. A step pays off one car's size.
   debt: Int = 0,
 
+  // Whether a step has left the oldest train with nothing that's wanted from outside it.
+  has_oldest_died: Bool = false,
+
   // These are only for proofs, and plan.stet says what they mean.
   seats: ProofOnly<List<Seat>> = proof_only([Seat {}]),
   passed: ProofOnly<Size> = proof_only(0),

@@ -32,3 +32,27 @@ fn add_litter(edit yard: Yard, target: Handle) -> ignorable Handle {
   if yard.has(target) { yard.set_link(litter, 0, target) }
   litter
 }
+
+// An item leads nowhere, so each link takes just one object out of the city's train.
+test "a dead city goes while the game links to, or roots, another of its items on each tick" {
+  var yard = Yard.new()
+  city = add_city(edit yard, 20_000)
+  items = city.map(_ => yard.create(links: 3, bytes: 16))
+  for at, room in city { yard.set_link(room, 1, items[at]) }
+  yard.collect_all()
+  yard.remove_root(city[0])
+
+  is_rooting = each(false, true)
+  for item in items[..2000] {
+    if is_rooting and yard.has(item) {
+      yard.add_root(item)
+      yard.remove_root(item)
+    } else {
+      add_litter(edit yard, item)
+    }
+
+    yard.step()
+  }
+
+  expect not city.any(room => yard.has(room))
+}
