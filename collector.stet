@@ -41,6 +41,8 @@ pub fn Yard.step(edit self) -> ignorable Step {
     @is_sound() and @follows(old self) and result.moved_bytes < 3 * @car_size()
   }
 
+  claim @debt == max(old @debt - @car_size(), 0)
+
   @debt = max(@debt - @car_size(), 0)
   @flush()
   spec flushed = self
@@ -61,12 +63,22 @@ pub fn Yard.step(edit self) -> ignorable Step {
 
 // How many steps would keep pace with the objects that have been created. It's at least 1, since a
 // game can abandon things without creating any. Steps that a tick has no time for stay due.
-pub fn Yard.steps_due(self) -> Int { max(@debt / @car_size(), 1) }
+pub fn Yard.steps_due(self) -> Int {
+  claim result >= 1
+
+  // Nothing else in a yard's past makes a difference.
+  claim if @debt < 2 * @car_size() { result == 1 } else { result == @debt / @car_size() }
+
+  max(@debt / @car_size(), 1)
+}
 
 // Steps until all that's unreachable has been reclaimed, which settles the steps that were due.
 // This stops the world, so it's for tests, loading screens and the like.
 pub fn Yard.collect_all(edit self) {
   claim if (old self).is_sound() { @is_sound() and @follows(old self) }
+
+  // As in a new yard, nothing is owed, and there's no credit.
+  claim @debt == 0 and @steps_due() == 1
 
   last = @trains.newest() + 1
   while @trains.oldest <= last or @trains.has_scrap { @step() }

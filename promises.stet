@@ -127,6 +127,7 @@ fn Yard.overwrite(edit self, handle: Handle, bytes: [u8]) fails Refusal {
       and @bytes_of(handle) == bytes
       and identical(@plan(), (old self).plan())
       and identical(@extra_roots, old @extra_roots)
+      and @debt == old @debt
       and every other: Handle {
         other == handle or @bytes_of(other) == (old self).bytes_of(other)
       }

@@ -67,6 +67,8 @@ pub type Yard {
     if fails { identical(self, old self) }
   }
   claim every pub method except [contents] { @car_size() == (old self).car_size() }
+  // Only creating and collecting change what's owed.
+  claim every pub method except [contents, create, step, collect_all] { @debt == old @debt }
   // promises.stet proves this for a write to `contents` too.
   claim every pub method except [contents] {
     if (old self).is_sound() { @is_sound() }
@@ -74,7 +76,7 @@ pub type Yard {
 
 // Smaller cars make shorter steps, but each object has to fit in one car.
 pub fn Yard.new(car_size: CarSize = default_car_size) -> Yard {
-  claim result.is_sound() and result.car_size() == car_size
+  claim result.is_sound() and result.car_size() == car_size and result.debt == 0
   claim every handle: Handle { not result.has(handle) }
 
   Yard { objects: HandleTable.new(), trains: Trains.new(car_size) }
@@ -92,6 +94,8 @@ pub fn Yard.create(edit self, links: Size = 0, bytes: Size = 0) -> Handle fails 
   } else {
     succeeds
   }
+
+  claim if succeeds { @debt == old @debt + 12 * needed }
 
   // The handle is new, its object is blank, and no other object changes or comes back.
   claim if succeeds and (old self).is_sound() {
