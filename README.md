@@ -38,8 +38,12 @@ fn main() {
 
 **Only roots and links keep an object alive.** A handle is a small value that you can copy, compare
 and use as a key. It follows its object through every move, and is refused once that's reclaimed. So
-link to a new object, or root it, before the next step. And stop linking to what you've abandoned:
-each new link can put off its reclamation, even a link from an object that's garbage too.
+link to a new object, or root it, before the next step. **A handle is only good in the yard that made
+it.** Another yard needn't refuse it, and there it may name an unrelated object.
+
+**Stop using what you've abandoned.** Garbage may last for as long as you keep rooting it or making new
+links to it, even from other garbage, and so may all that it leads to. All other garbage still goes in
+the meantime, even if it links to the garbage that lasts.
 
 | Call | What it does |
 |-|-|
@@ -100,6 +104,8 @@ Any call that needs new memory also waits for the system to clear it, which does
 world. Once a program's heap is past 32 MB, Stet's runtime takes huge pages, one or two at a time,
 and that's 0.2 to 0.8 ms for every 2 to 4 MB. It's usually `create` that waits. Steps seldom grow the
 heap, unless they leave gaps in many cars, as with a long chain that was linked in a random order.
+Then a few steps wait too. With objects of 16 bytes, the longest took 0.4 ms in a chain of 3,000,000,
+and about 0.7 ms in chains of both 6,000,000 and 12,000,000.
 
 ## How it works
 - **Popular objects** cost a step no more than others. Links go through a handle table, so a move
@@ -107,6 +113,8 @@ heap, unless they leave gaps in many cars, as with a long chain that was linked 
   into one byte, which names the newest train that wants it (marks.stet, barrier.stet).
 - **Shuffling can't stall it.** The barrier doesn't forget a reference until its target has moved, so
   the oldest train shrinks on every lap, however the game shifts its references about.
+- **Nor can reviving a dead train.** If the game links into a train that was about to be dropped, the
+  step that moves the last wanted object out drops it too, before the game can do so again.
 - **Long chains can't stall it.** When a car does little to shorten its train, the step also moves up
   to about a car of wanted objects out of that train's other cars (collector.stet), and gives back
   any that it empties (couplings.stet). In all, a step moves less than three cars' worth. Each link
@@ -120,8 +128,8 @@ heap, unless they leave gaps in many cars, as with a long chain that was linked 
 **Proved,** for every sequence of calls that return, with any size of car and of world:
 - All that a root leads to survives `step` and `collect_all`. Every object that's still there,
   reachable or not, has the contents and the links that it had, and no link leads to one that's gone.
-- A handle finds its own object or is refused. Once that's reclaimed, alone or with its train, no
-  call brings it back, and `create` never gives out that handle again.
+- In the yard that made it, a handle finds its own object or is refused. Once that's reclaimed, alone
+  or with its train, no call brings it back, and `create` never gives out that handle again.
 - A new yard is empty, and a new object is blank. `set_link` changes just that link, a write to
   `contents` just those bytes, and adding or removing a root changes no object.
 - An object is a root for just as long as it has been added more often than removed. No other call
@@ -130,6 +138,9 @@ heap, unless they leave gaps in many cars, as with a long chain that was linked 
   one is too large or has no handle left, and its `Refusal` says which. A call that's refused changes
   nothing.
 - The `moved_bytes` that a step reports are less than three cars' worth.
+- After `collect_all`, as in a new yard, nothing is owed and there's no credit. Each car's worth of new
+  objects makes 12 steps owed, a step pays off one or the part that's left, and no other call changes
+  that. `steps_due` gives the whole steps that are owed, or 1 if there are none.
 
 promises.stet has the words for those claims. They rest on the rules in plan.stet, which every call
 is proved to keep: no two objects share a byte, slots and marks agree with the cars, the barrier
@@ -147,9 +158,12 @@ rely on these checks, so a slip there would be a panic, and not a lost object:
 **Only tested:**
 - That all garbage goes even while the game shuffles, and that none of those checks fails, by
   comparing random games with a plain graph (tests/).
+- That garbage which the game keeps rooting or linking to holds up only itself and what it leads to
+  (tests/lasting.tests). In random worlds of many shapes, the rest goes within 12 steps for each car
+  in the yard (tests/lasting_worlds.tests).
 - That its answers are those of a plain version in which nothing moves, on large random games
-  (tests/plain.tests) and on the benchmark's (test/load.sh). That covers the numbers in a `Refusal`,
-  `object_count` and `steps_due`.
+  (tests/plain.tests) and on the benchmark's (test/load.sh). That covers the numbers in a `Refusal`
+  and `object_count`.
 - That `move_small` leaves the very same addresses and marks as `move` (railyard.tests). Both are
   proved to keep the rules.
 - That memory levels off, that a car which is emptied early stops counting at once, and that cycles
