@@ -11,15 +11,21 @@ None.
    to. It holds up nothing else. All other garbage still goes in the meantime, even if it links to the
    garbage that lasts.
 3. A step does a few cars' work at most, however large the world, the dead city or the crowd of
-   references to one object, and even while the heap grows. Its time doesn't depend on how many bytes
-   the world holds, on any system, whatever memory I've used and let go before. It may wait for the
-   system to supply new memory, so long as that wait doesn't grow with the world and README.md gives it.
+   references to one object, weak or not, however many objects are watched or notices are waiting, and
+   even while the heap grows. Its time doesn't depend on how many bytes the world holds, on any system,
+   whatever memory I've used and let go before. It may wait for the system to supply new memory, so
+   long as that wait doesn't grow with the world and README.md gives it.
 4. In the yard that made it, a handle finds its own object or is refused. It never finds another, and
    no link leads to an object that was reclaimed.
 5. A call that's refused changes nothing.
 6. A world that stays the same size doesn't need more and more memory. The garbage that rule 2 lets
-   last counts as part of the world.
+   last counts as part of the world, and so do the notices that I haven't taken.
 7. After a full collection, I owe no steps for anything that I created before it, not even part of one.
+8. A weak link gives the very object that I set it to, or nothing once that's reclaimed. It never gives
+   another.
+9. Weak links and watching keep nothing alive.
+10. Each object that's watched when it's reclaimed gives me exactly one notice, with its last tag, and
+    no other object gives any.
 
 ## Other rules
 - The game adds and removes its roots. A handle alone keeps nothing alive.
@@ -31,19 +37,34 @@ None.
   last wanted object out of a train which the game had revived also drops it. It reports
   `dropped_train`, with the bytes that it moved.
 - A dead cycle inside one car may last until its train is dropped.
-- An object's number of links and of bytes is fixed when it's created.
+- An object's number of links, of weak links and of bytes is fixed when it's created.
 - An unreachable object can be used, linked to or rooted until it's reclaimed, and all that it leads
   to is still there. Linking to it or rooting it, even briefly, counts as using it, and can put off
   its reclamation. Steps don't trace the whole world to find out that it's garbage.
+- Setting or reading a weak link doesn't count as using its target, and nor does watching an object.
+  Neither ever puts off a reclamation.
+- Weak links are numbered from 0, apart from the ordinary links, and are refused as those are. One gives
+  its target for just as long as `has` finds that, reachable or not.
+- Weak links count in an object's size, both for fitting in a car and for the steps due. An object
+  with none pays nothing for them.
+- Watching an object again replaces its tag, so one `unwatch` cancels any number of `watch` calls. Once
+  the object is gone both calls are refused as `reclaimed`, watched or not, and its notice still comes.
+- A notice is never ready while `has` finds its object. It may lag behind the step that reclaimed the
+  object, by no more steps than `car_count` gives just after that step. After `collect_all`, all are ready.
+- The notices of an earlier step come first, and those of one step come in any order. They wait until
+  they're taken, however many there are, and hold up no collection and no handle slot.
+- The time to take a notice, or to set or read a weak link, doesn't grow with the world.
 - Each car's worth of new objects makes 12 steps due. At least one is always due, those that aren't
   taken stay due, and extra steps earn no credit. Nor does `collect_all`, however often it's called:
   after it, `steps_due` answers as a new yard would, given the same new objects and steps.
-- Empty cars and handle slots are kept for reuse, so a yard's memory doesn't shrink until it's dropped.
+- Empty cars, handle slots and the room for notices are kept for reuse, so a yard's memory doesn't
+  shrink until it's dropped.
 - `create` keeps a few cars spare, and a step that runs out of them allocates another. No more are
   kept spare to avoid that wait. Now and then a step doubles one of the lists of cars, and that copy,
   of a small record for each car, is the only work in a step that grows with the world.
-- No other call takes over a wait that a step is spared. README.md names each call that has a wait
-  that grows with the world, and says how long it is.
+- No other call takes over a wait that a step is spared, except that `watch` may wait to grow its
+  tables, which also hold the notices. README.md names each call that has a wait that grows with the
+  world, and says how long it is.
 - Where a short step conflicts with speed or memory, the short step wins.
 - A yard has 2^32 - 1 handle slots, and each serves 2^31 - 1 objects in turn. When none is left,
   `create` is refused.
