@@ -2,7 +2,8 @@
 //
 //     | id: u32 | link count: u32 | content size: u32 | links: u32 each | contents |
 //
-// A link holds its target's id, which stays the same when the target moves.
+// A link holds its target's id, which stays the same when the target moves. To a car, any weak
+// links are just the end of the contents (weak.stet).
 //
 // Each car has a list of its own, which never grows. One list for them all would be quicker to
 // read, but whichever call outgrew it might have to copy the whole world.

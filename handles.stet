@@ -9,12 +9,15 @@ import ./marks { Track }
 const last_generation: u32 = 0xffff_fffe
 
 // A slot has this for a content size that's too large for it, which only the object's header has.
-pub const large_size = 0xfff
+pub const large_size = 0xffe
+
+// It has this in place of any size if the object has weak links, which the header counts in too.
+const size_with_weak_links = 0xfff
 
 const size_shift = 4
 const address_shift = 16
 const track_bits: u64 = 0xf
-const size_bits: u64 = large_size << size_shift
+const size_bits: u64 = 0xfff << size_shift
 
 // Names one object wherever it moves, and finds nothing once that object is reclaimed. It doesn't
 // keep the object alive. Use it only with the yard that it came from.
@@ -22,6 +25,20 @@ pub type Handle { id: ObjectId, generation: u32 }
   claim @generation % 2 == 1
 
 pub Handle is Equal
+
+// The bytes that `store` writes. They're all zero for none.
+pub const stored_size = 8
+
+// These two aren't methods, since a game could then forge a handle.
+pub fn store(edit bytes: [u8], at: Int, handle: Handle?) {
+  bytes.store_le32(at, handle?.id else 0)
+  bytes.store_le32(at + 4, handle?.generation else 0)
+}
+
+pub fn load(bytes: [u8], at: Int) -> Handle? {
+  (id, generation) = (bytes.load_le32(at), bytes.load_le32(at + 4))
+  if generation % 2 == 1 { Handle { id, generation } } else { none }
+}
 
 // The generation is odd while the slot holds an object, so no handle matches a vacant slot, even a
 // handle from another table. The rest is all that a game's call needs to know about the object, so
@@ -34,9 +51,15 @@ pub fn Slot.address(self) -> Address { Int(@place >> address_shift) }
 
 pub fn Slot.content_size(self) -> u32 { u32((@place & size_bits) >> size_shift) }
 
+pub fn Slot.has_weak_links(self) -> Bool { @content_size() == size_with_weak_links }
+
 pub fn Slot.track(self) -> Track { Int(@place & track_bits) }
 
 fn Slot.is_taken(self) -> Bool { @generation % 2 == 1 }
+
+pub spec fn Slot.has_size(self, content_size: Int, has_weak_links: Bool) -> Bool {
+  if has_weak_links { @has_weak_links() } else { @content_size() == min(content_size, large_size) }
+}
 
 spec fn Slot.is_spoken_for(self) -> Bool { @is_taken() or @generation >= last_generation }
 
@@ -86,6 +109,7 @@ pub fn HandleTable.add(
   track: Track,
   link_count: u32,
   content_size: u32,
+  has_weak_links: Bool = false,
 ) -> Handle {
   claim @find(result) == (old self).next_id() and @find(result) is not none
   claim every handle: Handle {
@@ -99,7 +123,7 @@ pub fn HandleTable.add(
 
   claim @slot(result.id).address() == address and @slot(result.id).track() == track
   claim @slot(result.id).link_count == link_count
-  claim @slot(result.id).content_size() == min(content_size, large_size)
+  claim @slot(result.id).has_size(content_size, has_weak_links)
 
   id = @next_id() else panic("the caller checks that an id is left")
   if id == @slots.size { @slots.push(Slot {}) }
@@ -107,7 +131,8 @@ pub fn HandleTable.add(
   edit slot = @slots[id]
   @first_vacant = replace(edit slot.link_count, link_count)
   slot.generation += 1
-  slot.place = u64(min(content_size, large_size)) << size_shift
+  size = if has_weak_links { size_with_weak_links } else { min(content_size, large_size) }
+  slot.place = u64(size) << size_shift
   slot.move(address, track)
   @prefetch(@first_vacant)
   @handle(id)

@@ -14,6 +14,7 @@ import ./images
 import ./marks { Bin, Mark, Track, bin_count, not_leaving }
 import ./plan { Plan, Seat }
 import ./trains { Trains }
+import ./weak
 
 pub type Handle = handles.Handle
 
@@ -42,7 +43,8 @@ pub Refusal is Shown {
   }
 }
 
-// A heap of objects. Each has a fixed number of links to other objects, and of bytes of contents.
+// A heap of objects. Each has a fixed number of links to other objects, of weak links, and of bytes
+// of contents.
 pub type Yard {
   objects: HandleTable,
   trains: Trains,
@@ -83,9 +85,11 @@ pub fn Yard.new(car_size: CarSize = default_car_size) -> Yard {
 }
 
 // Makes an object whose links are empty and whose contents are zero. In its car it takes 12 bytes,
-// 4 more for each link, and its contents. To keep it, link to it or root it before the next step.
-pub fn Yard.create(edit self, links: Size = 0, bytes: Size = 0) -> Handle fails Refusal {
-  spec needed = 12 + 4 * links + bytes
+// 4 more for each link, and its contents. Any weak links take 8 bytes each, and 4 for their count.
+// To keep it, link to it or root it before the next step.
+pub fn Yard.create(edit self, links: Size = 0, bytes: Size = 0, weak_links: Size = 0) -> Handle
+    fails Refusal {
+  spec needed = 12 + 4 * links + bytes + if weak_links > 0 { 4 + 8 * weak_links } else { 0 }
 
   claim if needed > (old self).car_size() {
     fails :too_large(_, _)
@@ -115,15 +119,20 @@ pub fn Yard.create(edit self, links: Size = 0, bytes: Size = 0) -> Handle fails 
     }
   }
 
-  size = object_size(links, bytes)
+  size = object_size(links, bytes) + weak.size(weak_links)
   if size > @car_size() { fail :too_large(size, @car_size()) }
   id = @objects.next_id() else fail :out_of_handles
   @debt += size * steps_per_new_car
   at = @trains.add(size)
   spec boarded = @trains
-  @trains.cars.write_blank(at, id, u32(links), u32(bytes))
+  cargo_size = u32(bytes + weak.size(weak_links))
+  @trains.cars.write_blank(at, id, u32(links), cargo_size)
+  if weak_links > 0 {
+    weak.set_count(edit @trains.cars.contents(at, u32(links), cargo_size), u32(weak_links))
+  }
+
   @barrier.add(id, @trains.newest_track())
-  handle = @objects.add(at, @trains.newest_track(), u32(links), u32(bytes))
+  handle = @objects.add(at, @trains.newest_track(), u32(links), cargo_size, weak_links > 0)
   spec seat = Seat {
     is_taken: true,
     track: @trains.newest_track(),
@@ -170,7 +179,7 @@ pub fn Yard.has(self, handle: Handle) -> Bool {
 pub inline fn Yard.contents(self, handle: Handle) -> edit [u8] fails Refusal {
   slot = @objects.slot(@resolve(handle))
   var size = slot.content_size()
-  if size == large_size { size = @trains.cars.content_size(slot.address()) }
+  if size >= large_size { size = @read_content_size(slot) }
 
   @trains.cars.contents(slot.address(), slot.link_count, size)
 }
@@ -275,6 +284,25 @@ inline fn Yard.write_link(edit self, source_id: ObjectId, index: Size, id: Objec
   }
 }
 
+pub fn Yard.weak_link_count(self, handle: Handle) -> Size fails Refusal {
+  @count_weak_links(@objects.slot(@resolve(handle)))
+}
+
+// Follows a weak link, or returns none if it's empty or its target has been reclaimed.
+pub fn Yard.weak_link(self, source: Handle, index: Int) -> Handle? fails Refusal {
+  slot = @objects.slot(@resolve_with_weak_link(source, index))
+  target = try weak.target(@cargo(slot), index)
+  if @has(target) { target } else { none }
+}
+
+// Points a weak link at `target`, or empties it if that's none. The barrier isn't told, so this
+// neither keeps the target alive nor puts off its reclamation.
+pub fn Yard.set_weak_link(edit self, source: Handle, index: Int, target: Handle?) fails Refusal {
+  slot = @objects.slot(@resolve_with_weak_link(source, index))
+  if target is some(handle) and not @has(handle) { fail :reclaimed }
+  weak.set_target(edit @cargo(slot), index, target)
+}
+
 // Keeps an object alive, along with all that its links lead to. Roots are counted, so an object
 // that was added twice has to be removed twice.
 pub fn Yard.add_root(edit self, handle: Handle) fails Refusal {
@@ -349,6 +377,27 @@ inline fn Yard.resolve_with_link(self, handle: Handle, index: Int) -> ObjectId f
   link_count = @objects.slot(id).link_count
   if not 0 <= index < link_count { fail :no_such_link(index, link_count) }
   id
+}
+
+inline fn Yard.resolve_with_weak_link(self, handle: Handle, index: Int) -> ObjectId fails Refusal {
+  id = @resolve(handle)
+  link_count = @count_weak_links(@objects.slot(id))
+  if not 0 <= index < link_count { fail :no_such_link(index, link_count) }
+  id
+}
+
+// An object's contents, followed by any weak links.
+inline fn Yard.cargo(self, slot: Slot) -> edit [u8] {
+  @trains.cars.contents(slot.address(), slot.link_count, @trains.cars.content_size(slot.address()))
+}
+
+inline fn Yard.count_weak_links(self, slot: Slot) -> u32 {
+  if slot.has_weak_links() { weak.count(@cargo(slot)) } else { 0 }
+}
+
+// The size of an object's contents, for when its slot doesn't have that.
+fn Yard.read_content_size(self, slot: Slot) -> u32 {
+  u32(@cargo(slot).size - weak.size(@count_weak_links(slot)))
 }
 
 spec fn Yard.has_link(self, source: Handle, index: Int) -> Bool {
