@@ -15,9 +15,9 @@ fn refusal(call: fn() fails Refusal) -> Refusal? {
   none
 }
 
-fn Pair.create(edit self, links: Size, bytes: Size) {
-  expected = refusal(() => { _ = @plain.create(links, bytes) })
-  expect refusal(() => @handles.push(@real.create(links, bytes))) == expected
+fn Pair.create(edit self, links: Size, bytes: Size, weak_links: Size = 0) {
+  expected = refusal(() => { _ = @plain.create(links, bytes, weak_links) })
+  expect refusal(() => @handles.push(@real.create(links, bytes, weak_links))) == expected
   if expected is not none { return }
 
   newest = @handles.size - 1
@@ -31,6 +31,12 @@ fn Pair.set_link(edit self, source: Handle, index: Int, target: Handle?) {
   real_target = target.map(handle => @handles[handle])
   expected = refusal(() => @plain.set_link(source, index, target))
   expect refusal(() => @real.set_link(@handles[source], index, real_target)) == expected
+}
+
+fn Pair.set_weak_link(edit self, source: Handle, index: Int, target: Handle?) {
+  real_target = target.map(handle => @handles[handle])
+  expected = refusal(() => @plain.set_weak_link(source, index, target))
+  expect refusal(() => @real.set_weak_link(@handles[source], index, real_target)) == expected
 }
 
 fn Pair.add_root(edit self, handle: Handle) {
@@ -54,13 +60,9 @@ fn Pair.take_steps(edit self, count: Int) {
     expect step.reclaimed_objects == count_before - @real.object_count()
   }
 
-  for handle, is_reachable in @plain.reachable() {
-    if not @real.has(@handles[handle]) {
-      expect not is_reachable
-      @plain.objects[handle] = none
-    }
-  }
-
+  is_kept = @handles.map(handle => @real.has(handle))
+  for handle, is_reachable in @plain.reachable() { expect is_kept[handle] or not is_reachable }
+  @plain.keep_only(is_kept)
   @expect_all_same()
 }
 
@@ -87,6 +89,11 @@ fn Pair.expect_same(self, handle: Handle) {
     expect @real.link(real, index) == target.map(at => @handles[at])
     if target is some(at) { expect @plain.has(at) }
   }
+
+  expect @real.weak_link_count(real) == @plain.weak_link_count(handle)
+  for index in 0..@plain.weak_link_count(handle) {
+    expect @real.weak_link(real, index) == @plain.weak_link(handle, index).map(at => @handles[at])
+  }
 }
 
 // Any object that was ever created, though usually a recent one.
@@ -104,6 +111,18 @@ fn Pair.play(edit self) {
     25..=27 => @set_link(@any_object(), @rng.below(4), none)
     28..=33 => @set_link(@any_object(), @rng.below(41) - 1, @any_object())
     else => @set_link(@any_object(), @rng.below(4), @any_object())
+  }
+}
+
+// Half of these moves are ordinary ones.
+fn Pair.play_weakly(edit self) {
+  match @rng.below(100) {
+    0 => @create(@rng.below(10), @rng.below(100), @rng.below(20))
+    1..=8 => @create(@rng.below(5), @rng.below(20), 1 + @rng.below(3))
+    9..=11 => @set_weak_link(@any_object(), @rng.below(3), none)
+    12..=15 => @set_weak_link(@any_object(), @rng.below(21) - 1, @any_object())
+    16..=49 => @set_weak_link(@any_object(), @rng.below(3), @any_object())
+    else => @play()
   }
 }
 
@@ -126,6 +145,18 @@ test "they agree on a game that goes on after full collections" (seed: u32, extr
     pair.take_steps(pair.rng.below(pair.real.steps_due() + 3))
     for _ in 0..pair.rng.below(3) { pair.collect_all() }
   }
+}
+
+test "they agree on a game that has weak links" (seed: u32, scale: u8) {
+  var pair = Pair.new((48 + Int(seed) % 48) << (scale % 5), seed)
+  pair.create(4, 0)
+  for _ in 0..12 {
+    for _ in 0..pair.rng.below(600) { pair.play_weakly() }
+    for _ in 0..3 { pair.take_steps(1 + pair.rng.below(pair.real.steps_due())) }
+    if pair.rng.below(8) == 0 { pair.collect_all() }
+  }
+
+  pair.collect_all()
 }
 
 test "they agree on cars that have more links than the barrier can queue" (seed: u32) {
@@ -156,4 +187,15 @@ test "they agree on objects whose counts are near a power of two" {
   for index in [-1, links - 1, links] { pair.set_link(2, index, 3) }
   pair.collect_all()
   expect pair.real.object_count() == 3
+}
+
+test "they agree on weak links beside contents that are too large for a slot" {
+  (bytes, weak_links) = (each(0, 4082, 4083, 4093, 4094, 4095, 4096), each(0, 1, 511, 1 << 16))
+  var pair = Pair.new(1 << 20, 1)
+  for _ in 0..2 { pair.create(2, bytes, weak_links) }
+  pair.create(2, 5)
+  pair.add_root(0)
+  for at, index in [-1, 0, weak_links - 1, weak_links] { pair.set_weak_link(0, index, at % 2) }
+  pair.expect_all_same()
+  pair.collect_all()
 }
