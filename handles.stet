@@ -3,6 +3,7 @@
 
 import ./cars { Address, ObjectId, no_object }
 import ./marks { Track }
+import ./watches { Notice, Watches }
 
 // A slot that reaches this generation is never used again, since starting over at 0 would revive
 // its old handles.
@@ -78,6 +79,9 @@ pub type HandleTable {
   first_vacant: ObjectId = no_object,
   last_id: ObjectId,
 
+  // Every object that goes passes through `remove`, which posts its notice.
+  pub readonly watches: Watches = Watches.new(),
+
   // The chain, ending with its first slot.
   vacant: ProofOnly<List<ObjectId>> = proof_only([no_object]),
 }
@@ -151,6 +155,7 @@ pub fn HandleTable.remove(edit self, id: ObjectId, from: Address) {
     if handle.id != id { @find(handle) == (old self).find(handle) }
   }
 
+  @watches.post(id)
   edit slot = @slots[id]
   slot.generation += 1
   if slot.generation < last_generation {
@@ -158,6 +163,14 @@ pub fn HandleTable.remove(edit self, id: ObjectId, from: Address) {
     @vacant = proof_only(@vacant + [id])
   }
 }
+
+pub fn HandleTable.watch(edit self, id: ObjectId, tag: Int) {
+  @watches.put(id, Notice { handle: @handle(id), tag })
+}
+
+pub fn HandleTable.unwatch(edit self, id: ObjectId) { @watches.cancel(id) }
+
+pub fn HandleTable.take_notice(edit self) -> Notice? { @watches.take_first() }
 
 pub fn HandleTable.find(self, handle: Handle) -> ObjectId? {
   claim if @has_expired(handle) { result is none }

@@ -14,9 +14,13 @@ import ./images
 import ./marks { Bin, Mark, Track, bin_count, not_leaving }
 import ./plan { Plan, Seat }
 import ./trains { Trains }
+import ./watches
 import ./weak
 
 pub type Handle = handles.Handle
+
+// The `handle` of a watched object that has been reclaimed, and its last `tag`.
+pub type Notice = watches.Notice
 
 // The number of bytes in a car, from 12 to 2^32 - 1.
 pub type CarSize = cars.CarSize
@@ -30,6 +34,7 @@ pub type Refusal =
   | too_large(size: Int, car_size: Int)
   | out_of_handles
   | not_a_root
+  | not_watched
 
 pub Refusal is Shown {
   fn text(self) -> Text {
@@ -39,6 +44,7 @@ pub Refusal is Shown {
       :too_large(size, car_size) => "an object of {size} bytes exceeds the car_size of {car_size}"
       :out_of_handles => "the yard has no handles left"
       :not_a_root => "the object isn't a root"
+      :not_watched => "the object isn't watched"
     }
   }
 }
@@ -348,6 +354,23 @@ pub fn Yard.remove_root(edit self, handle: Handle) fails Refusal {
     plan.rooting_is_sound((old self).plan(), @barrier, @plan(), id, @barrier.marks[id])
   }
 }
+
+// Asks for a notice with this tag when the object is reclaimed, in place of any earlier tag. That
+// neither keeps the object alive nor puts off its reclamation.
+pub fn Yard.watch(edit self, handle: Handle, tag: Int) fails Refusal {
+  @objects.watch(@resolve(handle), tag)
+}
+
+// Cancels the notice of an object that's still there.
+pub fn Yard.unwatch(edit self, handle: Handle) fails Refusal {
+  id = @resolve(handle)
+  if not @objects.watches.has(id) { fail :not_watched }
+  @objects.unwatch(id)
+}
+
+// Gives the next notice, or none if none is ready. Those of an earlier step come first. A dropped
+// train's are made ready a car at a time, by the steps that recycle its cars.
+pub fn Yard.take_notice(edit self) -> Notice? { @objects.take_notice() }
 
 // The number of objects that haven't been reclaimed, whether or not they're reachable.
 pub fn Yard.object_count(self) -> Size { @trains.object_count }

@@ -34,6 +34,18 @@ pub fn add_city(edit yard: Yard, size: Size) -> List<Handle> {
   rooms
 }
 
+// Makes a root, which has one weak link unless the test says otherwise.
+pub fn add_player(
+  edit yard: Yard,
+  links: Size = 0,
+  bytes: Size = 0,
+  weak_links: Size = 1,
+) -> Handle {
+  player = yard.create(links, bytes, weak_links)
+  yard.add_root(player)
+  player
+}
+
 pub fn expect_intact(yard: Yard, ring: [Handle]) {
   for number, room in ring {
     expect yard.contents(room).load_le32(0) == number

@@ -1,11 +1,5 @@
-import railyard { Handle, Yard }
-import ./shapes { add_city }
-
-fn add_player(edit yard: Yard, links: Size = 0, bytes: Size = 0, weak_links: Size = 1) -> Handle {
-  player = yard.create(links, bytes, weak_links)
-  yard.add_root(player)
-  player
-}
+import railyard { Yard }
+import ./shapes { add_city, add_player }
 
 test "a weak link empties when its target goes, and doesn't give the next object in that slot" {
   var yard = Yard.new()
