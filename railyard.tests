@@ -52,6 +52,16 @@ test "a yard with no handles left refuses an object, until it has reclaimed one"
   expect yard.create() fails :out_of_handles
 }
 
+test "a notice that hasn't been taken doesn't hold its object's handle slot" {
+  var yard = Yard { objects: HandleTable.new(last_id: 1), trains: Trains.new(64) }
+  for tag in 0..5 {
+    yard.watch(yard.create(), tag)
+    yard.collect_all()
+  }
+
+  for tag in 0..5 { expect yard.take_notice()?.tag == tag }
+}
+
 test "roots are counted" {
   var yard = Yard.new()
   player = yard.create()

@@ -1,4 +1,5 @@
-import railyard { Notice, Refusal, Yard }
+import railyard { Handle, Notice, Refusal, Yard }
+import random
 import ./shapes { add_city, add_player }
 
 fn take_notices(edit yard: Yard) -> List<Notice> {
@@ -102,4 +103,32 @@ test "a dead city goes though the game keeps watching its rooms and linking to t
 
   expect notices.sorted_by(notice => notice.tag)
     == List.filled_by(20_000, number => Notice { handle: city[number], tag: number })
+}
+
+test "a game takes the same steps as its twin that has neither feature" (seed: u32) {
+  var rng = random.new(seed), objects = List<Handle>()
+  var yard = Yard.new(64 + rng.below(500)), twin = copy yard
+  for _ in 0..400 {
+    // The twin's objects have contents where the others have a weak link.
+    objects.push(yard.create(links: 2, weak_links: 1))
+    expect twin.create(links: 2, bytes: 12) == objects[objects.size - 1]
+
+    present = objects.filter(object => yard.has(object))
+    [a, b, c, d] =
+      List.filled_by(4, _ => present[rng.below(present.size)]) else panic("4 are chosen")
+    (index, is_rooted) = (rng.below(2), rng.below(40) == 0)
+    yard.set_link(a, index, b)
+    twin.set_link(a, index, b)
+    if is_rooted {
+      yard.add_root(a)
+      twin.add_root(a)
+    }
+
+    _ = yard.weak_link(c, 0)
+    yard.set_weak_link(c, 0, d)
+    yard.watch(d, 1)
+    for _ in 0..rng.below(2) { expect yard.step() == twin.step() }
+    expect yard.steps_due() == twin.steps_due() and yard.car_count() == twin.car_count()
+    expect present.all(object => yard.has(object) == twin.has(object))
+  }
 }

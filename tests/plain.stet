@@ -14,9 +14,17 @@ data Object {
   weak_links: List<Handle?>,
   contents: List<u8>,
   root_count: Int = 0,
+  tag: Int? = none,
 }
 
-pub type Yard { car_size: CarSize, objects: List<Object?> = [], debt: Int = 0 }
+pub data Notice { handle: Handle, tag: Int }
+
+pub type Yard {
+  car_size: CarSize,
+  objects: List<Object?> = [],
+  debt: Int = 0,
+  notices: Deque<Notice> = Deque(),
+}
 
 pub fn Yard.new(car_size: CarSize = default_car_size) -> Yard { Yard { car_size } }
 
@@ -75,6 +83,15 @@ pub fn Yard.remove_root(edit self, handle: Handle) fails Refusal {
   @object(handle).root_count -= 1
 }
 
+pub fn Yard.watch(edit self, handle: Handle, tag: Int) fails Refusal { @object(handle).tag = tag }
+
+pub fn Yard.unwatch(edit self, handle: Handle) fails Refusal {
+  if @object(handle).tag is none { fail :not_watched }
+  @object(handle).tag = none
+}
+
+pub fn Yard.take_notice(edit self) -> Notice? { @notices.pop_front() }
+
 pub fn Yard.step(edit self) { @debt = max(@debt - @car_size, 0) }
 
 pub fn Yard.steps_due(self) -> Int { max(@debt / @car_size, 1) }
@@ -84,10 +101,13 @@ pub fn Yard.collect_all(edit self) {
   @debt = 0
 }
 
-// Reclaims all the other objects, and empties the weak links to them.
+// Reclaims all the other objects, gives their notices and empties the weak links to them.
 fn Yard.keep_only(edit self, is_kept: [Bool]) {
   for handle in 0..@objects.size {
-    if not is_kept[handle] { @objects[handle] = none }
+    if not is_kept[handle] and @objects[handle].take()?.tag is some(tag) {
+      @notices.push_back(Notice { handle, tag })
+    }
+
     if edit @objects[handle] is some(object) {
       for edit link in object.weak_links {
         if link is some(target) and not is_kept[target] { link = none }

@@ -3,8 +3,20 @@
 import railyard { Refusal }
 import random
 
-// `handles` has the real handle for each plain one.
-type Pair { real: railyard.Yard, plain: Yard, rng: random.Rng, handles: List<railyard.Handle> = [] }
+type Pair {
+  real: railyard.Yard,
+  plain: Yard,
+  rng: random.Rng,
+
+  // The real handle for each plain one.
+  handles: List<railyard.Handle> = [],
+
+  // The notices that the real yard has yet to give, oldest first.
+  awaited: Deque<Batch> = Deque(),
+}
+
+// The notices of objects that went together, and how many more steps they may take to be ready.
+data Batch { notices: List<railyard.Notice>, steps_left: Int }
 
 fn Pair.new(car_size: CarSize, seed: Int) -> Pair {
   Pair { real: railyard.Yard.new(car_size), plain: Yard.new(car_size), rng: random.new(seed) }
@@ -49,6 +61,39 @@ fn Pair.remove_root(edit self, handle: Handle) {
   expect refusal(() => @real.remove_root(@handles[handle])) == expected
 }
 
+fn Pair.watch(edit self, handle: Handle, tag: Int) {
+  expected = refusal(() => @plain.watch(handle, tag))
+  expect refusal(() => @real.watch(@handles[handle], tag)) == expected
+}
+
+fn Pair.unwatch(edit self, handle: Handle) {
+  expected = refusal(() => @plain.unwatch(handle))
+  expect refusal(() => @real.unwatch(@handles[handle])) == expected
+}
+
+// A notice has to be of the oldest batch, and there has to be one if any batch is due.
+fn Pair.take_notice(edit self) {
+  notice = @real.take_notice() else {
+    expect @awaited.all(batch => batch.steps_left > 0)
+    return
+  }
+
+  edit notices = @awaited[0].notices
+  _ = notices.swap_remove(notices.find(notice) else panic("that notice isn't next"))
+  if notices.is_empty() { _ = @awaited.pop_front() }
+}
+
+// Makes a batch of the plain yard's notices, once `steps` have brought the earlier ones nearer.
+fn Pair.await_notices(edit self, steps: Int, steps_left: Int) {
+  for at in 0..@awaited.size { @awaited[at].steps_left -= steps }
+  var notices = List<railyard.Notice>()
+  while @plain.take_notice() is some(notice) {
+    notices.push(railyard.Notice { handle: @handles[notice.handle], tag: notice.tag })
+  }
+
+  if not notices.is_empty() { @awaited.push_back(Batch { notices, steps_left }) }
+}
+
 // The real yard chooses when garbage goes, so the plain one follows it, once that's been checked.
 fn Pair.take_steps(edit self, count: Int) {
   for _ in 0..count {
@@ -63,12 +108,15 @@ fn Pair.take_steps(edit self, count: Int) {
   is_kept = @handles.map(handle => @real.has(handle))
   for handle, is_reachable in @plain.reachable() { expect is_kept[handle] or not is_reachable }
   @plain.keep_only(is_kept)
+  @await_notices(steps: count, steps_left: @real.car_count())
   @expect_all_same()
 }
 
 fn Pair.collect_all(edit self) {
   @real.collect_all()
   @plain.collect_all()
+  @await_notices(steps: 0, steps_left: 0)
+  for at in 0..@awaited.size { @awaited[at].steps_left = 0 }
   @expect_all_same()
 }
 
@@ -157,6 +205,25 @@ test "they agree on a game that has weak links" (seed: u32, scale: u8) {
   }
 
   pair.collect_all()
+}
+
+// Steps are taken singly, so that each has a batch of its own.
+test "they agree on notices, whether those are taken at once or left to pile up" (seed: u32) {
+  var pair = Pair.new(48 + Int(seed) % 400, seed)
+  pair.create(4, 0)
+  most_taken = each(1, 4, 100)
+  for _ in 0..150 {
+    for _ in 0..pair.rng.below(20) { pair.play_weakly() }
+    for _ in 0..pair.rng.below(6) { pair.watch(pair.any_object(), pair.rng.below(5) - 2) }
+    if pair.rng.below(2) == 0 { pair.unwatch(pair.any_object()) }
+    if pair.rng.below(60) == 0 { pair.collect_all() }
+    if pair.rng.below(3) > 0 { pair.take_steps(1) }
+    for _ in 0..pair.rng.below(most_taken) { pair.take_notice() }
+  }
+
+  pair.collect_all()
+  while not pair.awaited.is_empty() { pair.take_notice() }
+  pair.take_notice()
 }
 
 test "they agree on cars that have more links than the barrier can queue" (seed: u32) {
