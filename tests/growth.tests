@@ -4,6 +4,7 @@
 import railyard { Handle, Yard }
 import random
 import sim
+import ./shapes { add_ring, add_room }
 
 // Both allow for lists that have just doubled.
 const record_bytes_per_car = 128
@@ -68,4 +69,55 @@ test "no call asks for memory in proportion to the bytes that the world holds" (
     for _ in 0..world.rng.below(20) { world.link_at_random() }
     for _ in 0..world.rng.below(5 * car_count) { world.step() }
   }
+}
+
+test "no step asks for memory for a notice, and taking one asks for none" {
+  var yard = Yard.new(1024)
+  rooms = if each(false, true) {
+    add_ring(edit yard, 20_000)
+  } else {
+    List.filled_by(20_000, number => add_room(edit yard, number))
+  }
+
+  // A copy's lists have no room to spare, so this is the worst case for a step.
+  var unwatched = copy yard
+  for number, room in rooms { yard.watch(room, number) }
+  var watched = copy yard
+  while watched.car_count() > 0 {
+    expect sim.bytes_allocated(() => { watched.step() })
+      == sim.bytes_allocated(() => { unwatched.step() })
+  }
+
+  var taken = 0
+  expect sim.bytes_allocated(() => {
+    while watched.take_notice() is not none { taken += 1 }
+  }) == 0
+
+  expect taken == rooms.size
+}
+
+// Makes 200 watched rooms that nothing leads to, and then takes the steps and the notices.
+fn play_litter_tick(edit yard: Yard, tick: Int, edit notice_counts: [u8]) {
+  for tag in 200 * tick..200 * (tick + 1) { yard.watch(yard.create(links: 3, bytes: 16), tag) }
+  for _ in 0..yard.steps_due() { yard.step() }
+  while yard.take_notice() is some(notice) { notice_counts[notice.tag] += 1 }
+}
+
+test "a game that watches all of its litter doesn't need more and more memory" {
+  var yard = Yard.new(), notice_counts = List.filled(2_000_000, u8(0))
+  for tick in 0..1000 { play_litter_tick(edit yard, tick, edit notice_counts) }
+
+  // The yard holds at least what a copy of it takes, and can't grow by more than it asks for.
+  var copies = List<Yard>()
+  copies.reserve(1)
+  held = sim.bytes_allocated(() => copies.push(copy yard))
+  asked = sim.bytes_allocated(() => {
+    for tick in 1000..10_000 { play_litter_tick(edit yard, tick, edit notice_counts) }
+  })
+
+  expect asked <= held
+
+  yard.collect_all()
+  while yard.take_notice() is some(notice) { notice_counts[notice.tag] += 1 }
+  expect notice_counts.all(count => count == 1)
 }
