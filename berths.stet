@@ -94,6 +94,11 @@ pub spec fn Trains.has_cars_like(self, before: Trains) -> Bool {
   @cars.car_size == before.cars.car_size and @cars.offset_bits == before.cars.offset_bits
 }
 
+// Whether nothing has changed since `before` but the bytes in the cars.
+pub spec fn Trains.has_only_rewritten(self, before: Trains) -> Bool {
+  @cars.has_shape_of(before.cars) and identical(self, Trains { ..before, cars: @cars })
+}
+
 pub spec fn differ_only_at(berths: Berths, before: Berths, number: CarNumber) -> Bool {
   every other: CarNumber { other == number or berths.get(other) == before.get(other) }
 }
@@ -200,9 +205,7 @@ pub proof fn room_fills_in_turn(
 }
 
 pub proof fn bytes_dont_matter(before: Trains, after: Trains) {
-  require before.is_valid(),
-    after.cars.has_shape_of(before.cars),
-    identical(after, Trains { ..before, cars: after.cars })
+  require before.is_valid(), after.has_only_rewritten(before)
 
   claim after.is_valid()
 }

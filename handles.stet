@@ -32,12 +32,22 @@ pub const stored_size = 8
 
 // These two aren't methods, since a game could then forge a handle.
 pub fn store(edit bytes: [u8], at: Int, handle: Handle?) {
+  claim stored(bytes, at) == handle and bytes.size == (old bytes).size
+  claim every other, byte in old bytes { at <= other < at + stored_size or bytes[other] == byte }
+
   bytes.store_le32(at, handle?.id else 0)
   bytes.store_le32(at + 4, handle?.generation else 0)
 }
 
 pub fn load(bytes: [u8], at: Int) -> Handle? {
+  claim result == stored(bytes, at)
+
   (id, generation) = (bytes.load_le32(at), bytes.load_le32(at + 4))
+  if generation % 2 == 1 { Handle { id, generation } } else { none }
+}
+
+pub spec fn stored(bytes: [u8], at: Int) -> Handle? {
+  (id, generation) = (cars.word(bytes, at), cars.word(bytes, at + 4))
   if generation % 2 == 1 { Handle { id, generation } } else { none }
 }
 

@@ -6,7 +6,7 @@ part proofs/game, proofs/moves, proofs/reclaiming
 
 import ./barrier { Barrier }
 import ./cars { Address, CarNumber, ObjectId, OffsetBits, header_size, link_size, no_object }
-import ./handles { Handle, HandleTable, large_size }
+import ./handles { Handle, HandleTable }
 import ./marks { Mark, Track, max_trains }
 import ./trains { Berth, Berths, rank }
 
@@ -18,6 +18,7 @@ pub spec data Seat {
   offset: Int = 0,
   size: Int = 0,
   links: List<ObjectId> = [],
+  has_weak_links: Bool = false,
 }
 
 pub spec data Plan {
@@ -89,7 +90,7 @@ pub spec fn Plan.describes(self, id: Int, seat: Seat) -> Bool {
   @is_address_of(slot.address(), seat)
     and slot.track() == seat.track
     and slot.link_count == seat.links.size
-    and slot.content_size() == min(seat.content_size(), large_size)
+    and slot.has_size(seat.content_size(), seat.has_weak_links)
     and marks.track(@barrier.marks[id]) == seat.track
 }
 
@@ -176,7 +177,11 @@ pub spec fn Seat.content_size(self) -> Int { @size - header_size - @links.size *
 
 // Whether the two seats are for the same size of object, with the same links.
 pub spec fn Seat.is_like(self, other: Seat) -> Bool {
-  @is_taken and other.is_taken and @size == other.size and @links == other.links
+  @is_taken
+    and other.is_taken
+    and @size == other.size
+    and @links == other.links
+    and @has_weak_links == other.has_weak_links
 }
 
 pub spec fn Seat.misses(self, car: CarNumber, offset: Int, size: Int) -> Bool {

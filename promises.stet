@@ -4,8 +4,12 @@ part of railyard
 
 // The object's contents, as `contents` gives them.
 pub spec fn Yard.bytes_of(self, handle: Handle) -> [u8] {
-  seat = @seat_of(handle)
-  images.contents(images.image(@trains.cars.bodies, seat), seat.links.size)
+  weak.contents(@cargo_of(handle), @seat_of(handle).has_weak_links)
+}
+
+// What each of the object's weak links was last set to, whether or not that's still there.
+pub spec fn Yard.weak_targets(self, handle: Handle) -> [Handle?] {
+  weak.targets(@cargo_of(handle), @seat_of(handle).has_weak_links)
 }
 
 // Whether the object has this link, and `link` gives that target for it.
@@ -14,7 +18,7 @@ pub spec fn Yard.leads_to(self, source: Handle, index: Int, target: Handle?) -> 
     and if target is some(handle) { @id_of(handle) == id } else { id == no_object }
 }
 
-// Whether the object is there, with the contents and the links that it had before.
+// Whether the object is there, with the contents, the links and the weak links that it had before.
 pub spec fn Yard.keeps(self, before: Yard, handle: Handle) -> Bool {
   @keeps_contents(before, handle) and every index: Size {
     every target: Handle? {
@@ -27,6 +31,7 @@ pub spec fn Yard.keeps_contents(self, before: Yard, handle: Handle) -> Bool {
   @id_of(handle) is not none
     and @id_of(handle) == before.id_of(handle)
     and @bytes_of(handle) == before.bytes_of(handle)
+    and @weak_targets(handle) == before.weak_targets(handle)
     and @seat_of(handle).links.size == before.seat_of(handle).links.size
 }
 
@@ -51,6 +56,16 @@ pub spec fn Yard.has_relinked(self, before: Yard, source: Handle, index: Int) ->
       every target: Handle? {
         other == index or @leads_to(source, other, target) == before.leads_to(source, other, target)
       }
+    }
+}
+
+// Whether nothing has changed but this object's weak links. The plan has every link and root, and
+// all that the barrier remembers of them.
+pub spec fn Yard.has_relinked_weakly(self, before: Yard, source: Handle) -> Bool {
+  identical(@plan(), before.plan())
+    and @bytes_of(source) == before.bytes_of(source)
+    and every other: Handle {
+      (other == source or @leaves_alone(before, other)) and @keeps_roots(before, other)
     }
 }
 
@@ -82,6 +97,11 @@ pub spec fn Yard.is_path(self, path: [Handle]) -> Bool {
 
 spec fn Yard.seat_of(self, handle: Handle) -> Seat {
   if @id_of(handle) is some(id) { @seats[id] } else { Seat {} }
+}
+
+spec fn Yard.cargo_of(self, handle: Handle) -> [u8] {
+  seat = @seat_of(handle)
+  images.contents(images.image(@trains.cars.bodies, seat), seat.links.size)
 }
 
 // `step` and `collect_all` claim that they lead from `before` to such an `after`.
@@ -129,20 +149,18 @@ fn Yard.overwrite(edit self, handle: Handle, bytes: [u8]) fails Refusal {
       and identical(@extra_roots, old @extra_roots)
       and @debt == old @debt
       and every other: Handle {
-        other == handle or @bytes_of(other) == (old self).bytes_of(other)
+        (other == handle or @bytes_of(other) == (old self).bytes_of(other))
+          and @weak_targets(other) == (old self).weak_targets(other)
       }
   }
 
   @contents(handle).copy_from(bytes)
   proof if (old self).is_sound() {
-    id = (old self).id_of(handle) else never
-    (seat, bodies, old_bodies) = (@seats[id], @trains.cars.bodies, old @trains.cars.bodies)
-    object_is_sound(old self, id)
-    trains.bytes_dont_matter(old @trains, @trains)
-    start = seat.offset + seat.size - seat.content_size()
-    prove bytes.size == seat.content_size()
-      and cars.differ_only_in(bodies, old_bodies, seat.car, start, bytes.size)
-    prove images.spells(bodies[seat.car], seat.offset, id, seat)
-    images.own_write_keeps_objects(bodies, @seats, old_bodies, @seats, id, start, bytes.size)
+    object_is_sound(old self, (old self).id_of(handle) else never)
+    cargo_write_is_sound(old self, self, handle)
+    (cargo, was) = (@cargo_of(handle), (old self).cargo_of(handle))
+    prove bytes.size == (old self).bytes_of(handle).size
+    prove cargo == bytes + was[bytes.size..]
+    weak.new_contents_keep_targets(cargo, was, bytes, @seat_of(handle).has_weak_links)
   }
 }

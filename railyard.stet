@@ -117,6 +117,8 @@ pub fn Yard.create(edit self, links: Size = 0, bytes: Size = 0, weak_links: Size
       and (every index in 0..links { @leads_to(result, index, none) })
       and @bytes_of(result).size == bytes
       and (every byte in @bytes_of(result) { byte == 0 })
+      and @weak_targets(result).size == weak_links
+      and (every target in @weak_targets(result) { target is none })
   }
 
   claim if succeeds and (old self).is_sound() {
@@ -146,6 +148,7 @@ pub fn Yard.create(edit self, links: Size = 0, bytes: Size = 0, weak_links: Size
     offset: @trains.cars.offset_of(at),
     size,
     links: range_list(0, links).map(_ => no_object),
+    has_weak_links: weak_links > 0,
   }
 
   @seats = proof_only(plan.with_seat(@seats, id, seat))
@@ -164,7 +167,13 @@ pub fn Yard.create(edit self, links: Size = 0, bytes: Size = 0, weak_links: Size
       seat.offset,
       size,
     )
+    prove @id_of(handle) == id and @cargo_of(handle).size == cargo_size
+    weak.new_cargo_is_blank(@cargo_of(handle), bytes, weak_links)
     prove every other: Handle { other == handle or @id_of(other) == (old self).id_of(other) }
+    prove every other: Handle {
+      other == handle or @cargo_of(other) == (old self).cargo_of(other)
+    }
+
     prove every other: Handle { other == handle or @leaves_alone(old self, other) } by {
       if (old self).id_of(other) is some(its) { no_link_dangles(old self, its) }
     }
@@ -291,11 +300,28 @@ inline fn Yard.write_link(edit self, source_id: ObjectId, index: Size, id: Objec
 }
 
 pub fn Yard.weak_link_count(self, handle: Handle) -> Size fails Refusal {
+  claim if @has(handle) { succeeds } else { fails :reclaimed }
+  claim if succeeds and @is_sound() { result == @weak_targets(handle).size } by {
+    object_is_sound(self, @id_of(handle) else never)
+  }
+
   @count_weak_links(@objects.slot(@resolve(handle)))
 }
 
 // Follows a weak link, or returns none if it's empty or its target has been reclaimed.
 pub fn Yard.weak_link(self, source: Handle, index: Int) -> Handle? fails Refusal {
+  claim if not @has(source) {
+    fails :reclaimed
+  } else if @is_sound() {
+    if @has_weak_link(source, index) { succeeds } else { fails :no_such_link(_, _) }
+  }
+
+  // It gives what it was set to for just as long as that's there, and never anything else.
+  claim if succeeds and @is_sound() {
+    result == if @weak_targets(source)[index] is some(set) and @has(set) { set } else { none }
+  }
+
+  proof if @is_sound() and @id_of(source) is some(id) { object_is_sound(self, id) }
   slot = @objects.slot(@resolve_with_weak_link(source, index))
   target = try weak.target(@cargo(slot), index)
   if @has(target) { target } else { none }
@@ -304,9 +330,27 @@ pub fn Yard.weak_link(self, source: Handle, index: Int) -> Handle? fails Refusal
 // Points a weak link at `target`, or empties it if that's none. The barrier isn't told, so this
 // neither keeps the target alive nor puts off its reclamation.
 pub fn Yard.set_weak_link(edit self, source: Handle, index: Int, target: Handle?) fails Refusal {
+  claim if (old self).is_sound() {
+    if (old self).has(source) and not (old self).has_weak_link(source, index) {
+      fails :no_such_link(_, _)
+    } else if (old self).has(source) and (old self).has(target else source) {
+      succeeds
+    } else {
+      fails :reclaimed
+    }
+  }
+
+  // That weak link changes, and nothing else does.
+  claim if succeeds and (old self).is_sound() {
+    @weak_targets(source) == (old self).weak_targets(source).with_item_at(index, target)
+      and @has_relinked_weakly(old self, source)
+  }
+
+  proof if @is_sound() and @id_of(source) is some(id) { object_is_sound(self, id) }
   slot = @objects.slot(@resolve_with_weak_link(source, index))
   if target is some(handle) and not @has(handle) { fail :reclaimed }
   weak.set_target(edit @cargo(slot), index, target)
+  proof if (old self).is_sound() { cargo_write_is_sound(old self, self, source) }
 }
 
 // Keeps an object alive, along with all that its links lead to. Roots are counted, so an object
@@ -420,9 +464,13 @@ inline fn Yard.count_weak_links(self, slot: Slot) -> u32 {
 
 // The size of an object's contents, for when its slot doesn't have that.
 fn Yard.read_content_size(self, slot: Slot) -> u32 {
-  u32(@cargo(slot).size - weak.size(@count_weak_links(slot)))
+  u32(if slot.has_weak_links() { weak.content_size(@cargo(slot)) } else { @cargo(slot).size })
 }
 
 spec fn Yard.has_link(self, source: Handle, index: Int) -> Bool {
   @find(source) is some(id) and 0 <= index < @objects.slot(id).link_count
+}
+
+spec fn Yard.has_weak_link(self, source: Handle, index: Int) -> Bool {
+  0 <= index < @weak_targets(source).size
 }

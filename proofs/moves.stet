@@ -16,9 +16,7 @@ pub spec fn Plan.has_moved(self, before: Plan, marked: Barrier, id: ObjectId) ->
     and @offset_bits == before.offset_bits
     and @passed == before.passed
     and @seats == before.seats.with_item_at(id, seat)
-    and seat.is_taken
-    and seat.size == was.size
-    and seat.links == was.links
+    and seat.is_like(was)
     and trains.has_boarded(@berths, before.berths, seat.track, seat.car, seat.offset, seat.size)
     and @objects.has_moved(before.objects, id)
     and @objects.slot(id).track() == seat.track

@@ -35,6 +35,49 @@ proof fn object_is_sound(yard: Yard, id: ObjectId) {
   images.object_is_written(yard.trains.cars.bodies, yard.seats, id)
 }
 
+// A write to one object's contents or weak links keeps the rules, and changes no other object.
+proof fn cargo_write_is_sound(before: Yard, after: Yard, handle: Handle) {
+  require before.is_sound(), before.id_of(handle) is not none
+
+  spec seat = before.seat_of(handle)
+  spec start = seat.offset + seat.size - seat.content_size()
+  spec bodies = after.trains.cars.bodies
+
+  require identical(after, Yard { ..before, trains: after.trains }),
+    after.trains.has_only_rewritten(before.trains)
+  require cars.differ_only_in(
+    bodies,
+    before.trains.cars.bodies,
+    seat.car,
+    start,
+    seat.content_size(),
+  )
+
+  claim after.is_sound() and identical(after.plan(), before.plan())
+  claim every other: Handle {
+    other == handle
+      or (after.bytes_of(other) == before.bytes_of(other)
+        and after.weak_targets(other) == before.weak_targets(other))
+  }
+
+  id = before.id_of(handle) else never
+  object_is_sound(before, id)
+  trains.bytes_dont_matter(before.trains, after.trains)
+  prove images.spells(bodies[seat.car], seat.offset, id, seat)
+  images.own_write_keeps_objects(
+    bodies,
+    after.seats,
+    before.trains.cars.bodies,
+    before.seats,
+    id,
+    start,
+    seat.content_size(),
+  )
+  prove every other: Handle {
+    other == handle or after.cargo_of(other) == before.cargo_of(other)
+  }
+}
+
 proof fn restacking_is_sound(before: Yard, after: Yard) {
   require after.barrier.has_only_restacked(before.barrier),
     identical(after, Yard { ..before, barrier: after.barrier })
