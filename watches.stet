@@ -24,14 +24,29 @@ pub type Watches {
   first_ready: Position? = none,
   last_ready: Position? = none,
   first_vacant: Position? = none,
+
+  // The two chains, each from its first record on.
+  ready: ProofOnly<List<Position>> = proof_only([]),
+  vacant: ProofOnly<List<Position>> = proof_only([]),
+}
+  claim @is_valid()
+
+pub fn Watches.new() -> Watches {
+  claim result.queue() == [] and every id: ObjectId { result.get(id) is none }
+
+  Watches {}
 }
 
-pub fn Watches.new() -> Watches { Watches {} }
+pub fn Watches.has(self, id: ObjectId) -> Bool {
+  claim result == (@get(id) is not none)
 
-pub fn Watches.has(self, id: ObjectId) -> Bool { @position(id) is not none }
+  @position(id) is not none
+}
 
 // Sets the notice that an object will give, in place of any that it had.
 pub fn Watches.put(edit self, id: ObjectId, notice: Notice) {
+  claim @get(id) == notice and @differs_only_at(old self, id) and @queue() == (old self).queue()
+
   if @position(id) is some(at) {
     @records[at].notice = notice
     return
@@ -40,6 +55,7 @@ pub fn Watches.put(edit self, id: ObjectId, notice: Notice) {
   @by_id.grow_to(id + 1, none)
   if @first_vacant is some(at) {
     @first_vacant = replace(edit @records[at], Record { notice }).next
+    @vacant = proof_only(@vacant[1..])
     @by_id[id] = at
   } else {
     @by_id[id] = @records.size
@@ -48,29 +64,93 @@ pub fn Watches.put(edit self, id: ObjectId, notice: Notice) {
 }
 
 pub fn Watches.cancel(edit self, id: ObjectId) {
+  claim @get(id) is none and @differs_only_at(old self, id) and @queue() == (old self).queue()
+
   at = @position(id) else return
   @by_id[id] = none
   @records[at].next = replace(edit @first_vacant, at)
+  @vacant = proof_only([at] + @vacant)
 }
 
 // Makes an object's notice ready, if it's watched.
 pub inline fn Watches.post(edit self, id: ObjectId) {
+  claim @get(id) is none and @differs_only_at(old self, id)
+  claim @queue()
+    == if (old self).get(id) is some(notice) {
+      (old self).queue() + [notice]
+    } else {
+      (old self).queue()
+    }
+
   at = @position(id) else return
   @by_id[id] = none
   if @last_ready is some(last) { @records[last].next = at } else { @first_ready = at }
   @last_ready = at
+  @ready = proof_only(@ready + [at])
 }
 
 // Takes the notice that has been ready for longest.
 pub fn Watches.take_first(edit self) -> Notice? {
+  claim result == (old self).queue().first()
+  claim @queue() == (old self).queue()[Int(result is not none)..]
+  claim every id: ObjectId { @get(id) == (old self).get(id) }
+
   at = try @first_ready
   edit record = @records[at]
   @first_ready = replace(edit record.next, @first_vacant)
   @first_vacant = at
   if @first_ready is none { @last_ready = none }
+  @vacant = proof_only([at] + @vacant)
+  @ready = proof_only(@ready[1..])
   record.notice
 }
 
 inline fn Watches.position(self, id: ObjectId) -> Position? {
   if id < @by_id.size { @by_id[id] } else { none }
+}
+
+// The notice that an object will give, if it's watched.
+pub spec fn Watches.get(self, id: ObjectId) -> Notice? {
+  opaque
+  if @position(id) is some(at) { @records.get(at)?.notice } else { none }
+}
+
+// The notices that are ready, oldest first.
+pub spec fn Watches.queue(self) -> [Notice] {
+  opaque
+  @ready.map(at => @records[at].notice)
+}
+
+pub spec fn Watches.differs_only_at(self, before: Watches, id: ObjectId) -> Bool {
+  every other: ObjectId { other == id or @get(other) == before.get(other) }
+}
+
+// Whether the real fields agree with the two chains, and no record has two uses.
+spec fn Watches.is_valid(self) -> Bool {
+  opaque
+  is_chain(@records, @ready)
+    and is_chain(@records, @vacant)
+    and @first_ready == @ready.first()
+    and @last_ready == @ready.last()
+    and @first_vacant == @vacant.first()
+    and (every at in @ready {
+      every other in @vacant { at != other }
+    })
+    and every id, position in @by_id {
+      if position is some(at) {
+        at < @records.size
+          and @records[at].next is none
+          and (every other in @ready { at != other })
+          and (every other in @vacant { at != other })
+          and every earlier in 0..id { @by_id[earlier] != at }
+      }
+    }
+}
+
+spec fn is_chain(records: [Record], order: [Position]) -> Bool {
+  every index, at in order {
+    at < records.size
+      and records[at].next == order.get(index + 1)
+      and every earlier in 0..index { order[earlier] != at }
+  }
 }
