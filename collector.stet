@@ -80,6 +80,13 @@ pub fn Yard.collect_all(edit self) {
   // As in a new yard, nothing is owed, and there's no credit.
   claim @debt == 0 and @steps_due() == 1
 
+  // The notices of all the objects that have gone are ready.
+  claim every notice: Notice {
+    @owed(notice) == 0 or @has(notice.handle) or @ready_notices().has(notice)
+  } by {
+    handles.notices_follow_slots(@objects)
+  }
+
   last = @trains.newest() + 1
   while @trains.oldest <= last or @trains.has_scrap { @step() }
   @debt = 0

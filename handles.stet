@@ -46,6 +46,8 @@ pub fn load(bytes: [u8], at: Int) -> Handle? {
   if generation % 2 == 1 { Handle { id, generation } } else { none }
 }
 
+pub spec fn id_in(handle: Handle) -> ObjectId { handle.id }
+
 pub spec fn stored(bytes: [u8], at: Int) -> Handle? {
   (id, generation) = (cars.word(bytes, at), cars.word(bytes, at + 4))
   if generation % 2 == 1 { Handle { id, generation } } else { none }
@@ -103,9 +105,14 @@ pub type HandleTable {
   claim every at in 0..@vacant.size {
     every other in 0..at { @vacant[other] != @vacant[at] }
   }
+  claim agree(@slots, @watches)
 
 // A full table takes 64 GB, so tests give it fewer ids.
-pub fn HandleTable.new(last_id: ObjectId = 0xffff_ffff) -> HandleTable { HandleTable { last_id } }
+pub fn HandleTable.new(last_id: ObjectId = 0xffff_ffff) -> HandleTable {
+  claim every notice: Notice { result.watches.owed(notice) == 0 }
+
+  HandleTable { last_id }
+}
 
 // The id that `add` will use next, or none if all are taken.
 pub fn HandleTable.next_id(self) -> ObjectId? {
@@ -174,13 +181,37 @@ pub fn HandleTable.remove(edit self, id: ObjectId, from: Address) {
   }
 }
 
-pub fn HandleTable.watch(edit self, id: ObjectId, tag: Int) {
-  @watches.put(id, Notice { handle: @handle(id), tag })
+pub fn HandleTable.watch(edit self, handle: Handle, tag: Int) {
+  require @find(handle) is not none
+
+  claim @has_only_rewatched(old self)
+  claim every notice: Notice {
+    @watches.owed(notice)
+      == if notice.handle == handle { Int(notice.tag == tag) } else { (old @watches).owed(notice) }
+  }
+
+  @watches.put(handle.id, Notice { handle, tag })
 }
 
-pub fn HandleTable.unwatch(edit self, id: ObjectId) { @watches.cancel(id) }
+pub fn HandleTable.unwatch(edit self, id: ObjectId) {
+  claim @has_only_rewatched(old self)
+  claim every notice: Notice {
+    @watches.owed(notice)
+      == if (old self).find(notice.handle) == id { 0 } else { (old @watches).owed(notice) }
+  }
 
-pub fn HandleTable.take_notice(edit self) -> Notice? { @watches.take_first() }
+  @watches.cancel(id)
+}
+
+pub fn HandleTable.take_notice(edit self) -> Notice? {
+  claim @has_only_rewatched(old self) and result == (old @watches).queue().first()
+  claim if result is some(notice) { @has_expired(notice.handle) }
+  claim every notice: Notice {
+    @watches.owed(notice) == (old @watches).owed(notice) - Int(result == notice)
+  }
+
+  @watches.take_first()
+}
 
 pub fn HandleTable.find(self, handle: Handle) -> ObjectId? {
   claim if @has_expired(handle) { result is none }
@@ -249,10 +280,53 @@ pub spec fn HandleTable.has_removed(self, before: HandleTable, id: ObjectId) -> 
   not @is_taken(id) and @differs_only_at(before, id) and @has_only_lost(before)
 }
 
-// Whether each slot has the generation that it had before, unless it has been vacated since.
+// Whether each slot has the generation that it had before, unless it has been vacated since, and no
+// notice has been lost or made up.
 pub spec fn HandleTable.has_only_lost(self, before: HandleTable) -> Bool {
-  @size() == before.size() and every id, slot in @slots {
-    slot.generation == before.slots[id].generation
-      or (slot.generation > before.slots[id].generation and not slot.is_taken())
+  @size() == before.size()
+    and @watches.owes_the_same_as(before.watches)
+    and every id, slot in @slots {
+      slot.generation == before.slots[id].generation
+        or (slot.generation > before.slots[id].generation and not slot.is_taken())
+    }
+}
+
+// Whether nothing has changed since `before` but watches and notices.
+pub spec fn HandleTable.has_only_rewatched(self, before: HandleTable) -> Bool {
+  @slots == before.slots and @first_vacant == before.first_vacant and @last_id == before.last_id
+}
+
+// Whether each watch is for the object that's in its slot now, and each notice that's ready is for
+// one that has left its slot.
+spec fn agree(slots: [Slot], all: Watches) -> Bool {
+  opaque
+  (every id: ObjectId {
+    if all.get(id) is some(notice) {
+      notice.handle.id == id
+        and id < slots.size
+        and notice.handle.generation == slots[id].generation
+    }
+  })
+    and every notice in all.queue() {
+      notice.handle.id < slots.size
+        and notice.handle.generation < slots[notice.handle.id].generation
+    }
+}
+
+// A notice that's owed is ready just when its object has left its slot.
+pub proof fn notices_follow_slots(table: HandleTable) {
+  claim every notice: Notice {
+    table.watches.queue().has(notice)
+      == (table.watches.owed(notice) > 0 and table.find(notice.handle) is none)
+  }
+
+  claim every notice: Notice {
+    if table.find(notice.handle) is some(id) {
+      table.watches.owed(notice) == Int(table.watches.get(id) == notice)
+    }
+  }
+
+  claim every id: ObjectId {
+    if table.watches.get(id) is some(notice) { table.find(notice.handle) == id }
   }
 }

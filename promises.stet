@@ -76,6 +76,25 @@ pub spec fn Yard.has_rerooted(self, before: Yard, handle: Handle) -> Bool {
   }
 }
 
+// Whether nothing has changed but watches and notices, which no link, root or mark depends on.
+pub spec fn Yard.has_only_rewatched(self, before: Yard) -> Bool {
+  identical(self, Yard { ..before, objects: @objects })
+    and @objects.has_only_rewatched(before.objects)
+    and every handle: Handle {
+      @leaves_alone(before, handle) and @keeps_roots(before, handle)
+    }
+}
+
+// How many times `take_notice` is still to give this notice, if its object goes or has gone.
+pub spec fn Yard.owed(self, notice: Notice) -> Int { @objects.watches.owed(notice) }
+
+pub spec fn Yard.is_watched(self, handle: Handle) -> Bool {
+  any notice: Notice { notice.handle == handle and @owed(notice) > 0 }
+}
+
+// The notices that `take_notice` would give now, in order.
+pub spec fn Yard.ready_notices(self) -> [Notice] { @objects.watches.queue() }
+
 pub spec fn Yard.is_root(self, handle: Handle) -> Bool { @root_count(handle) > 0 }
 
 // How many more times the object has been added as a root than it has been removed.
@@ -128,6 +147,25 @@ pub proof fn collection_is_safe(before: Yard, after: Yard) {
 
   // No root is lost or made up.
   claim every handle: Handle { after.keeps_roots(before, handle) }
+}
+
+// No notice is ready while its object is there. Once that's gone, all that's owed for it is ready,
+// unless a dropped train's cars are still being recycled.
+pub proof fn notices_are_timely(yard: Yard) {
+  require yard.is_sound()
+
+  claim every notice in yard.ready_notices() {
+    yard.owed(notice) > 0 and not yard.has(notice.handle)
+  }
+
+  claim every notice: Notice {
+    yard.owed(notice) == 0
+      or yard.has(notice.handle)
+      or yard.trains.has_scrap
+      or yard.ready_notices().has(notice)
+  }
+
+  handles.notices_follow_slots(yard.objects)
 }
 
 // This stands for a game's reading of an object's contents.

@@ -77,7 +77,12 @@ pub type Yard {
   claim every pub method except [contents] { @car_size() == (old self).car_size() }
   // Only creating and collecting change what's owed.
   claim every pub method except [contents, create, step, collect_all] { @debt == old @debt }
-  // promises.stet proves this for a write to `contents` too.
+  // promises.stet proves these two for a write to `contents` too.
+  claim every pub method except [contents, watch, unwatch, take_notice] {
+    if (old self).is_sound() {
+      every notice: Notice { @owed(notice) == (old self).owed(notice) }
+    }
+  }
   claim every pub method except [contents] {
     if (old self).is_sound() { @is_sound() }
   }
@@ -86,6 +91,7 @@ pub type Yard {
 pub fn Yard.new(car_size: CarSize = default_car_size) -> Yard {
   claim result.is_sound() and result.car_size() == car_size and result.debt == 0
   claim every handle: Handle { not result.has(handle) }
+  claim every notice: Notice { result.owed(notice) == 0 }
 
   Yard { objects: HandleTable.new(), trains: Trains.new(car_size) }
 }
@@ -402,19 +408,62 @@ pub fn Yard.remove_root(edit self, handle: Handle) fails Refusal {
 // Asks for a notice with this tag when the object is reclaimed, in place of any earlier tag. That
 // neither keeps the object alive nor puts off its reclamation.
 pub fn Yard.watch(edit self, handle: Handle, tag: Int) fails Refusal {
-  @objects.watch(@resolve(handle), tag)
+  claim if (old self).has(handle) { succeeds } else { fails :reclaimed }
+
+  // The object is to give one notice, which has this tag. No other object's notices change.
+  claim if succeeds and (old self).is_sound() {
+    @has_only_rewatched(old self) and every notice: Notice {
+      @owed(notice)
+        == if notice.handle == handle { Int(notice.tag == tag) } else { (old self).owed(notice) }
+    }
+  }
+
+  if not @has(handle) { fail :reclaimed }
+  @objects.watch(handle, tag)
+  proof if (old self).is_sound() { watching_is_sound(old self, self) }
 }
 
 // Cancels the notice of an object that's still there.
 pub fn Yard.unwatch(edit self, handle: Handle) fails Refusal {
+  claim if not (old self).has(handle) {
+    fails :reclaimed
+  } else if (old self).is_watched(handle) {
+    succeeds
+  } else {
+    fails :not_watched
+  }
+
+  claim if succeeds and (old self).is_sound() {
+    @has_only_rewatched(old self) and every notice: Notice {
+      @owed(notice) == if notice.handle == handle { 0 } else { (old self).owed(notice) }
+    }
+  }
+
+  proof handles.notices_follow_slots(@objects)
   id = @resolve(handle)
   if not @objects.watches.has(id) { fail :not_watched }
   @objects.unwatch(id)
+  proof if (old self).is_sound() { watching_is_sound(old self, self) }
 }
 
 // Gives the next notice, or none if none is ready. Those of an earlier step come first. A dropped
 // train's are made ready a car at a time, by the steps that recycle its cars.
-pub fn Yard.take_notice(edit self) -> Notice? { @objects.take_notice() }
+pub fn Yard.take_notice(edit self) -> Notice? {
+  claim result == (old self).ready_notices().first()
+
+  // Only a notice that's owed is given, and only once its object is gone. It's then paid off.
+  claim if result is some(notice) { (old self).owed(notice) > 0 and not @has(notice.handle) }
+  claim every notice: Notice {
+    @owed(notice) == (old self).owed(notice) - Int(result == notice)
+  }
+
+  claim if (old self).is_sound() { @has_only_rewatched(old self) }
+
+  proof handles.notices_follow_slots(@objects)
+  next = @objects.take_notice()
+  proof if (old self).is_sound() { watching_is_sound(old self, self) }
+  next
+}
 
 // The number of objects that haven't been reclaimed, whether or not they're reachable.
 pub fn Yard.object_count(self) -> Size { @trains.object_count }

@@ -121,6 +121,16 @@ pub spec fn Watches.queue(self) -> [Notice] {
   @ready.map(at => @records[at].notice)
 }
 
+// How many times this notice is still to be given, whether it's ready or its object is watched.
+pub spec fn Watches.owed(self, notice: Notice) -> Int {
+  opaque
+  Int(@get(handles.id_in(notice.handle)) == notice) + @queue().count_of(notice)
+}
+
+pub spec fn Watches.owes_the_same_as(self, before: Watches) -> Bool {
+  every notice: Notice { @owed(notice) == before.owed(notice) }
+}
+
 pub spec fn Watches.differs_only_at(self, before: Watches, id: ObjectId) -> Bool {
   every other: ObjectId { other == id or @get(other) == before.get(other) }
 }

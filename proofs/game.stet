@@ -82,6 +82,19 @@ pub proof fn linking_is_sound(
   prove after.links_are_safe()
 }
 
+pub proof fn watching_is_sound(before: Plan, after: Plan) {
+  require before.is_sound(), after.objects.has_only_rewatched(before.objects)
+  require identical(after, Plan { ..before, objects: after.objects })
+
+  claim after.is_sound()
+
+  prove after.seats_fit()
+  prove after.slots_agree()
+  prove after.wants_can_be_met()
+  prove after.roots_are_remembered()
+  prove after.links_are_safe()
+}
+
 // `marked` is the barrier once the object's mark says whether it's a root. If it is, the barrier
 // is then told that the next train wants it.
 pub proof fn rooting_is_sound(

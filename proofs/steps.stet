@@ -78,6 +78,15 @@ proof fn cargo_write_is_sound(before: Yard, after: Yard, handle: Handle) {
   }
 }
 
+proof fn watching_is_sound(before: Yard, after: Yard) {
+  require before.is_sound(), after.objects.has_only_rewatched(before.objects)
+  require identical(after, Yard { ..before, objects: after.objects })
+
+  claim after.is_sound() and after.has_only_rewatched(before)
+
+  plan.watching_is_sound(before.plan(), after.plan())
+}
+
 proof fn restacking_is_sound(before: Yard, after: Yard) {
   require after.barrier.has_only_restacked(before.barrier),
     identical(after, Yard { ..before, barrier: after.barrier })
