@@ -83,8 +83,6 @@ pub fn Yard.collect_all(edit self) {
   // The notices of all the objects that have gone are ready.
   claim every notice: Notice {
     @owed(notice) == 0 or @has(notice.handle) or @ready_notices().has(notice)
-  } by {
-    handles.notices_follow_slots(@objects)
   }
 
   last = @trains.newest() + 1

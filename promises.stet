@@ -164,8 +164,6 @@ pub proof fn notices_are_timely(yard: Yard) {
       or yard.trains.has_scrap
       or yard.ready_notices().has(notice)
   }
-
-  handles.notices_follow_slots(yard.objects)
 }
 
 // This stands for a game's reading of an object's contents.

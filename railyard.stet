@@ -459,7 +459,6 @@ pub fn Yard.take_notice(edit self) -> Notice? {
 
   claim if (old self).is_sound() { @has_only_rewatched(old self) }
 
-  proof handles.notices_follow_slots(@objects)
   next = @objects.take_notice()
   proof if (old self).is_sound() { watching_is_sound(old self, self) }
   next

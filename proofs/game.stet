@@ -88,10 +88,8 @@ pub proof fn watching_is_sound(before: Plan, after: Plan) {
 
   claim after.is_sound()
 
-  prove after.seats_fit()
   prove after.slots_agree()
   prove after.wants_can_be_met()
-  prove after.roots_are_remembered()
   prove after.links_are_safe()
 }
 

@@ -63,7 +63,6 @@ proof fn cargo_write_is_sound(before: Yard, after: Yard, handle: Handle) {
   id = before.id_of(handle) else never
   object_is_sound(before, id)
   trains.bytes_dont_matter(before.trains, after.trains)
-  prove images.spells(bodies[seat.car], seat.offset, id, seat)
   images.own_write_keeps_objects(
     bodies,
     after.seats,
@@ -73,9 +72,6 @@ proof fn cargo_write_is_sound(before: Yard, after: Yard, handle: Handle) {
     start,
     seat.content_size(),
   )
-  prove every other: Handle {
-    other == handle or after.cargo_of(other) == before.cargo_of(other)
-  }
 }
 
 proof fn watching_is_sound(before: Yard, after: Yard) {
