@@ -48,18 +48,56 @@ the meantime, even if it links to the garbage that lasts.
 | Call | What it does |
 |-|-|
 | `Yard.new(car_size)` | Makes an empty heap. A car holds 16 KiB unless you say otherwise. |
-| `create(links, bytes)` | Makes a blank object. It takes `12 + 4 * links + bytes` bytes, which have to fit in a car. |
+| `create(links, bytes, weak_links)` | Makes a blank object. It takes `12 + 4 * links + bytes` bytes, and `4 + 8 * weak_links` more if it has any of those. All that has to fit in a car, and counts towards the steps due. |
 | `contents(object)` | Gives its bytes, to read or change in place. |
 | `link(object, index)`, `link_count(object)` | Read its links. An empty one is `none`. |
 | `set_link(object, index, target)` | Changes a link, through the write barrier. |
+| `weak_link(object, index)`, `weak_link_count(object)` | Read its weak links. One is `none` if it's empty, or once its target is reclaimed. |
+| `set_weak_link(object, index, target)` | Changes a weak link. |
+| `watch(object, tag)`, `unwatch(object)` | Ask for a notice when it's reclaimed, and cancel that. The tag is any `Int`, and watching again replaces it. |
+| `take_notice()` | Gives the next `Notice`, with the object's `handle` and its `tag`, or `none` if none is ready. |
 | `add_root(object)`, `remove_root(object)` | Hold and release an object. Roots are counted. |
 | `has(object)` | Says whether it's still there. |
 | `step()` | Does one piece of collection, and says what it moved and reclaimed. |
 | `steps_due()` | Says how many steps would keep pace with what you've created. It's at least 1. |
-| `collect_all()` | Stops the world until all garbage is gone. No steps are then owed for earlier objects, and `steps_due` starts again as in a new yard. |
+| `collect_all()` | Stops the world until all garbage is gone. No steps are then owed for earlier objects, and `steps_due` starts again as in a new yard. The notices of all reclaimed objects are ready. |
 | `object_count()`, `car_count()` | Say how large the heap is. |
 
 A call that's refused fails with a `Refusal`, and changes nothing.
+
+### Weak links and notices
+```stet
+import game/railyard { Yard }
+
+fn main() {
+  var yard = Yard.new()
+
+  // A player remembers a room, which has row 42 in the game's database.
+  player = yard.create(weak_links: 1)
+  yard.add_root(player)
+  room = yard.create()
+  yard.set_weak_link(player, 0, room)
+  yard.watch(room, 42)
+  Console.print("remembered: {yard.weak_link(player, 0) == room}")  // true
+
+  // Neither of those keeps the room alive.
+  for _ in 1..=20 {
+    for _ in 0..min(yard.steps_due(), 20) { yard.step() }
+    while yard.take_notice() is some(notice) { Console.print("free row {notice.tag}") }  // 42
+  }
+
+  Console.print("forgotten: {yard.weak_link(player, 0) is none}")  // true
+}
+```
+
+**A weak link gives its target for just as long as `has` finds that,** reachable or not. To keep what it
+gives, root it or link to it before the next step. Weak links are numbered from 0, apart from the
+ordinary ones. Setting or reading one doesn't count as using its target, and nor does watching.
+
+**A notice may come a little after its object has gone,** by no more steps than `car_count` gives just
+after the step that reclaimed it. Those of an earlier step come first. Notices wait until you take them,
+and hold up no collection. Each watched object or waiting notice takes 24 bytes outside the cars, and
+a game that watches also needs up to 8 bytes for each handle slot. That memory is kept for reuse.
 
 ## The demo
     stet build demo/main.stet -o tmp/demo && tmp/demo
@@ -92,13 +130,16 @@ These were measured on Linux, with objects of 40 bytes, in a program that had le
 |-|-|-|-|
 | `create` | The number of objects first reaches a power of two, and it doubles the handle table and the marks: 17 bytes for each object, whatever its size | 2 ms | 5 ms |
 | `add_root` on an object that's already a root | The table of such objects is full, and it doubles that. Here every object is rooted twice | 2.5 ms | 30 ms |
-| `collect_all` | Always | 9 to 14 ms | 90 to 180 ms |
-| `collect_all` | It's slower if the world is one long chain, linked in a random order | 40 ms | 420 ms |
+| `watch` | One of its tables is full, and it grows that: 24 bytes for each watched object or waiting notice, or 8 for each handle slot. Here every object is watched | 2 ms | 5 to 8 ms |
+| `collect_all` | Always. Here the world is a rooted ring, linked in order | 50 ms | 500 ms |
+| `collect_all` | It's slower if the ring was linked in a random order | 100 to 150 ms | 1.5 to 2 s |
 | Dropping a yard | Always, as it frees each car | 0.5 ms | 9 ms |
 | `step` or `create` | It builds a car, and has to double a list that has a small record for each: about 20 ns a car | under 0.1 ms | 0.2 ms |
 
 Linux remaps the largest tables. A system that copies them all makes `create` wait for about 7 ns an
-object, or 15 ms at the last doubling before 3,000,000. Copying a yard copies all of its memory.
+object, or 15 ms at the last doubling before 3,000,000, and `watch` then copies its table too. Copying
+a yard copies all of its memory. The work of taking a notice, or of setting or reading a weak link,
+doesn't grow with the world.
 
 Any call that needs new memory also waits for the system to clear it, which doesn't grow with the
 world. Once a program's heap is past 32 MB, Stet's runtime takes huge pages, one or two at a time,
@@ -120,6 +161,10 @@ and about 0.7 ms in chains of both 6,000,000 and 12,000,000.
   any that it empties (couplings.stet). In all, a step moves less than three cars' worth. Each link
   of a chain can be a wait for memory, so with the default car it follows at most 256 in turn.
 - **A dead train is dropped in constant time.** Later steps recycle its cars, one each (trains.stet).
+- **No step looks at a weak link.** Each holds a whole handle, which stops finding its object by itself
+  (weak.stet).
+- **No step finds room for a notice.** `watch` writes it, and the step that frees the object's handle
+  slot only chains it to a queue (watches.stet).
 - **It's laid out for the cache.** An object's slot has all that's needed to reach its links and
   contents, and the barrier and the steps work in batches.
 - **A growing heap copies no objects.** Each car is an allocation of its own (cars.stet).
@@ -127,16 +172,27 @@ and about 0.7 ms in chains of both 6,000,000 and 12,000,000.
 ## What's proved, and what's tested
 **Proved,** for every sequence of calls that return, with any size of car and of world:
 - All that a root leads to survives `step` and `collect_all`. Every object that's still there,
-  reachable or not, has the contents and the links that it had, and no link leads to one that's gone.
+  reachable or not, has the contents and the links that it had, and no ordinary link leads to one
+  that's gone.
 - In the yard that made it, a handle finds its own object or is refused. Once that's reclaimed, alone
   or with its train, no call brings it back, and `create` never gives out that handle again.
 - A new yard is empty, and a new object is blank. `set_link` changes just that link, a write to
   `contents` just those bytes, and adding or removing a root changes no object.
+- A weak link starts empty. It gives the very object that it was last set to for just as long as `has`
+  finds that, and otherwise nothing. `set_weak_link` changes just that weak link, and no other call
+  changes it.
+- `watch` makes one notice owed for its object, with that tag, in place of any other, and `unwatch`
+  makes none owed. `take_notice` gives only a notice that's owed, and only once its object is gone,
+  and it's then owed no longer. No other call adds, loses or changes one.
+- Once an object is gone, the notice that's owed for it is ready, unless a dropped train's cars are
+  still being recycled. After `collect_all` it's always ready.
+- `set_weak_link`, `watch`, `unwatch` and `take_notice` change no ordinary link or root, and nothing
+  that the barrier remembers.
 - An object is a root for just as long as it has been added more often than removed. No other call
   changes that count.
-- A call is refused just when its object is gone, has no such link or isn't a root, or when a new
-  one is too large or has no handle left, and its `Refusal` says which. A call that's refused changes
-  nothing.
+- A call is refused just when its object is gone, has no such link, isn't a root or isn't watched, or
+  when a link's new target is gone, or a new object is too large or has no handle left. Its `Refusal`
+  says which. A call that's refused changes nothing.
 - The `moved_bytes` that a step reports are less than three cars' worth.
 - After `collect_all`, as in a new yard, nothing is owed and there's no credit. Each car's worth of new
   objects makes 12 steps owed, a step pays off one or the part that's left, and no other call changes
@@ -145,7 +201,8 @@ and about 0.7 ms in chains of both 6,000,000 and 12,000,000.
 promises.stet has the words for those claims. They rest on the rules in plan.stet, which every call
 is proved to keep: no two objects share a byte, slots and marks agree with the cars, the barrier
 remembers each link that matters, and the counts of vacated bytes and of leaving objects are exact.
-The packing of marks and slots, the wrapping of tracks and the order of cars are proved for those.
+The packing of marks and slots, the wrapping of tracks, the order of cars and the queue of notices are
+proved for those.
 
 **Checked at run time.** It isn't proved that a call never panics, or that it ends. The proofs above
 rely on these checks, so a slip there would be a panic, and not a lost object:
@@ -153,6 +210,7 @@ rely on these checks, so a slip there would be a panic, and not a lost object:
   of the oldest train.
 - A step has accounted for every byte of the car that it emptied or recycled.
 - A new object doesn't overwrite the mark of one that's leaving.
+- An object's weak links lie within its own bytes.
 - Indexes and arithmetic that the compiler can't prove safe are in range.
 
 **Only tested:**
@@ -163,17 +221,23 @@ rely on these checks, so a slip there would be a panic, and not a lost object:
   in the yard (tests/lasting_worlds.tests).
 - That its answers are those of a plain version in which nothing moves, on large random games
   (tests/plain.tests) and on the benchmark's (test/load.sh). That covers the numbers in a `Refusal`
-  and `object_count`.
+  and `object_count`, the order of notices, and how many steps they may lag.
+- That weak links and watching put off no reclamation: a game that has them takes the same steps as
+  its twin that doesn't (tests/notices.tests).
 - That `move_small` leaves the very same addresses and marks as `move` (railyard.tests). Both are
   proved to keep the rules.
 - That memory levels off, that a car which is emptied early stops counting at once, and that cycles
   of 500,000 objects are dropped whole, with and without popular objects (tests/ and test/).
 - That no step, new link or new object asks for memory in proportion to the bytes that the world
-  holds (tests/growth.tests).
+  holds, that no step or `take_notice` asks for any for a notice, and that memory levels off when
+  2,000,000 short-lived objects are watched (tests/growth.tests).
 - That no step takes over 0.5 ms in rings of up to 3,000,000 objects, linked in order, after the
   program has let memory go. Linked in a random order, at most one in 1,000 takes over 0.25 ms. Both
   take each step's best of five runs (test/stalls.sh).
+- That no step takes over 1 ms, at its best of five runs, as a ring of 3,000,000 watched rooms goes,
+  with 300,000 weak links to it and no notice taken (test/watched.sh).
 - That a step follows only a few hundred links in turn, and that chains still move on at a steady
   pace (tests/chains.tests).
 - That the steps which finish gathering a dead city, drop it, and recycle its first and last cars do
   at most half as much work again for 200,000 rooms as for 2,000 (test/work.sh).
+- That the examples above run as shown (test/readme.sh).
