@@ -26,6 +26,10 @@ None.
 9. Weak links and watching keep nothing alive.
 10. Each object that's watched when it's reclaimed gives me exactly one notice, with its last tag, and
     no other object gives any.
+11. Every object that's still there keeps its contents, links, roots and watch through `trim`.
+12. After `trim`, a yard holds no memory for reuse but a few spare cars, a small record for each car
+    that it has had, and the handle slots up to the last one that holds an object. An object holds its
+    slot until its car has been recycled.
 
 ## Other rules
 - The game adds and removes its roots. A handle alone keeps nothing alive.
@@ -57,8 +61,12 @@ None.
 - Each car's worth of new objects makes 12 steps due. At least one is always due, those that aren't
   taken stay due, and extra steps earn no credit. Nor does `collect_all`, however often it's called:
   after it, `steps_due` answers as a new yard would, given the same new objects and steps.
-- Empty cars, handle slots and the room for notices are kept for reuse, so a yard's memory doesn't
-  shrink until it's dropped.
+- Empty cars, handle slots and the room for watches, notices and extra roots are kept for reuse, so a
+  yard's memory only shrinks when I call `trim`.
+- `trim` is never refused, and may take a time that grows with the world. It's no collection: it leaves
+  `object_count`, `car_count` and `steps_due` as they were, and later steps do just what they would
+  have. Notices that are waiting still come, in their order.
+- After `trim`, new objects take the lowest vacant slots first, so that the next one can let go of more.
 - `create` keeps a few cars spare, and a step that runs out of them allocates another. No more are
   kept spare to avoid that wait. Now and then a step doubles one of the lists of cars, and that copy,
   of a small record for each car, is the only work in a step that grows with the world.
@@ -68,5 +76,8 @@ None.
 - Where a short step conflicts with speed or memory, the short step wins.
 - A yard has 2^32 - 1 handle slots, and each serves 2^31 - 1 objects in turn. When none is left,
   `create` is refused.
+- To keep rule 4, `trim` keeps one count of 4 bytes for each group of 1,024 slots that it has cut into.
+  A slot that it let go then counts as having served as many objects as the busiest that it let go from
+  that group. So a worn-out slot may retire its group, but no other.
 - A handle is only good in the yard that made it. Another yard needn't refuse it, and there it may
   name an unrelated object.
