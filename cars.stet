@@ -34,7 +34,7 @@ pub type ObjectId = u32
 // Stands for an empty link, and in a header for an object that has moved out.
 pub const no_object: ObjectId = 0
 
-// Cars are numbered in the order that they were built.
+// Cars are numbered in the order that they were first built.
 pub type CarNumber = Size
 
 // A car's number, above just enough bits for an offset in that car. No machine gives a program the
@@ -57,6 +57,9 @@ pub type Cars {
   offset_mask: u32,
   pub readonly bodies: List<List<u8>> = [],
   pub readonly spare: List<Address> = [],
+
+  // The cars whose bytes `trim` has let go. `build` uses their numbers before any new one.
+  pub readonly dismantled: List<CarNumber> = [],
 }
   claim @offset_mask == (1 << @offset_bits) - 1 and @car_size <= 1 << @offset_bits
 
@@ -71,7 +74,7 @@ pub fn Cars.new(car_size: CarSize) -> Cars {
   Cars { car_size, offset_bits, offset_mask: u32((1 << offset_bits) - 1) }
 }
 
-pub fn Cars.in_use(self) -> Size { @bodies.size - @spare.size }
+pub fn Cars.in_use(self) -> Size { @bodies.size - @spare.size - @dismantled.size }
 
 pub fn Cars.take_empty(edit self) -> Car {
   claim @keeps_bodies(old self) and result.end == result.start
@@ -107,20 +110,37 @@ pub fn Cars.stock_spares(edit self) {
   claim @keeps_bodies(old self) and @uses_all_of(old self)
   claim if (old self).is_stocked() { @is_stocked() }
 
-  while @spare.size < min(@in_use() / cars_per_spare, max_spares) {
+  while @spare.size < @spares_wanted() {
     start = @build()
     @spare.push(start)
   }
 }
 
+// Lets go of the bytes of any more spares than `stock_spares` would build.
+pub fn Cars.trim(edit self) {
+  wanted = @spares_wanted()
+  while @spare.size > wanted and @spare.pop() is some(start) {
+    number = @number(start)
+    @bodies[number] = []
+    @dismantled.push(number)
+  }
+}
+
+fn Cars.spares_wanted(self) -> Size { min(@in_use() / cars_per_spare, max_spares) }
+
 fn Cars.build(edit self) -> Address {
-  claim @number_of(result) == (old @bodies).size and @offset_of(result) == 0
+  spec number_used = (old @dismantled).last() else (old @bodies).size
+
+  claim @number_of(result) == number_used and @offset_of(result) == 0
 
   claim @keeps_bodies(old self) and @spare == old @spare
-  claim @bodies.size == (old @bodies).size + 1 and @bodies[@bodies.size - 1].size == @car_size
+  claim @bodies.size == max((old @bodies).size, number_used + 1)
+    and @bodies[number_used].size == @car_size
 
-  @bodies.push(List.filled(@car_size, 0))
-  (@bodies.size - 1) << @offset_bits
+  number = @dismantled.pop() else @bodies.size
+  if number == @bodies.size { @bodies.push([]) }
+  @bodies[number] = List.filled(@car_size, 0)
+  number << @offset_bits
 }
 
 pub fn Cars.number(self, at: Address) -> CarNumber {

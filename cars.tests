@@ -71,3 +71,16 @@ test "spare cars are built ahead in a large yard, but not in a small one" {
   for _ in 0..spares { _ = cars.take_empty() }
   expect cars.bodies.size == count + spares
 }
+
+test "trim keeps a few spares, and the others' numbers are used again" {
+  var cars = Cars.new(20)
+  taken = List.filled_by(1000, _ => cars.take_empty())
+  (count, spares) = each((0, 0), (20, 2), (500, max_spares), (995, 5))
+  for car in taken[count..] { cars.give_back(car) }
+  for _ in 0..each(1, 2) { cars.trim() }
+  expect cars.in_use() == count and cars.bodies.sum(body => body.size) == 20 * (count + spares)
+
+  again = List.filled_by(1000 - count, _ => cars.take_empty())
+  expect again.sorted_by(car => car.start) == taken[count..]
+  expect cars.in_use() == 1000 and cars.bodies.map(body => body.size) == List.filled(1000, 20)
+}

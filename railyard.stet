@@ -464,6 +464,14 @@ pub fn Yard.take_notice(edit self) -> Notice? {
   next
 }
 
+// Lets go of the memory that's being kept for reuse. It's no collection, and later steps do just
+// what they would have. Its time grows with the world.
+pub fn Yard.trim(edit self) {
+  @trains.trim()
+  @siding = Siding {}
+  @extra_roots.shrink_to_fit()
+}
+
 // The number of objects that haven't been reclaimed, whether or not they're reachable.
 pub fn Yard.object_count(self) -> Size { @trains.object_count }
 

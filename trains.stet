@@ -424,4 +424,6 @@ pub fn Trains.uncouple_scrap(edit self) -> Car {
   @uncouple(@scrap_track, first)
 }
 
+pub fn Trains.trim(edit self) { @cars.trim() }
+
 fn Train.has_room(self, size: Size) -> Bool { @open_car.end + size <= @limit }

@@ -1,0 +1,43 @@
+import railyard { Yard }
+import sim
+import ./shapes { add_city, add_ring, expect_intact }
+
+// This leaves out the spare room in lists, which test/trim.sh counts too.
+fn bytes_to_copy(yard: Yard) -> Int {
+  var copies = List<Yard>()
+  copies.reserve(1)
+  sim.bytes_allocated(() => copies.push(copy yard))
+}
+
+test "trim lets go of empty cars, and the yard then grows again" {
+  var yard = Yard.new()
+  town = add_ring(edit yard, 1000)
+  yard.add_root(town[0])
+  for _ in 0..1000 { _ = yard.create(bytes: 16_000) }
+  yard.collect_all()
+  expect bytes_to_copy(yard) > 16_000_000
+
+  car_count = yard.car_count()
+  yard.trim()
+  expect bytes_to_copy(yard) < 250_000 and yard.car_count() == car_count
+
+  event = add_ring(edit yard, 50_000)
+  yard.add_root(event[0])
+  yard.collect_all()
+  expect_intact(yard, town)
+  expect_intact(yard, event)
+}
+
+test "trim keeps the roots, their counts and the steps that are due" {
+  var yard = Yard.new()
+  yard.trim()
+  rooms = add_city(edit yard, 3000)
+  for _ in 0..2 { yard.add_root(rooms[0]) }
+  for _ in 0..2 { yard.trim() }
+  expect yard.object_count() == 3000 and yard.steps_due() == 87
+
+  for _ in 0..3 { yard.remove_root(rooms[0]) }
+  expect yard.remove_root(rooms[0]) fails :not_a_root
+  yard.trim()
+  expect yard.object_count() == 3000 and rooms.all(room => yard.has(room))
+}
