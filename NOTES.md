@@ -77,7 +77,7 @@ None.
 - A yard has 2^32 - 1 handle slots, and each serves 2^31 - 1 objects in turn. When none is left,
   `create` is refused.
 - To keep rule 4, `trim` keeps one count of 4 bytes for each group of 1,024 slots that it has cut into.
-  A slot that it let go then counts as having served as many objects as the busiest that it let go from
-  that group. So a worn-out slot may retire its group, but no other.
+  A slot that's then added to a group counts as having served as many objects as the busiest that was
+  let go from it. So a worn-out slot may retire its own group, but no other.
 - A handle is only good in the yard that made it. Another yard needn't refuse it, and there it may
   name an unrelated object.

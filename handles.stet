@@ -9,6 +9,11 @@ import ./watches { Notice, Watches }
 // its old handles.
 const last_generation: u32 = 0xffff_fffe
 
+// A slot that `trim` lets go mustn't start over either, so the table keeps the highest generation
+// of each group of this many. With one for all of them, a single worn-out slot would retire the
+// rest.
+const group_size = 1024
+
 // A slot has this for a content size that's too large for it, which only the object's header has.
 pub const large_size = 0xffe
 
@@ -74,7 +79,7 @@ pub spec fn Slot.has_size(self, content_size: Int, has_weak_links: Bool) -> Bool
   if has_weak_links { @has_weak_links() } else { @content_size() == min(content_size, large_size) }
 }
 
-spec fn Slot.is_spoken_for(self) -> Bool { @is_taken() or @generation >= last_generation }
+fn Slot.is_spoken_for(self) -> Bool { @is_taken() or @generation >= last_generation }
 
 fn Slot.move(edit self, address: Address, track: Track) {
   claim @address() == address and @track() == track by bits
@@ -91,6 +96,9 @@ pub type HandleTable {
   first_vacant: ObjectId = no_object,
   last_id: ObjectId,
 
+  // The generation at which each group's slots start, or 0 if this doesn't reach that far.
+  floors: List<u32> = [],
+
   // Every object that goes passes through `remove`, which posts its notice.
   pub readonly watches: Watches = Watches.new(),
 
@@ -105,7 +113,8 @@ pub type HandleTable {
   claim every at in 0..@vacant.size {
     every other in 0..at { @vacant[other] != @vacant[at] }
   }
-  claim agree(@slots, @watches)
+  claim every floor in @floors { floor % 2 == 0 }
+  claim agree(@slots, @floors, @watches)
 
 // A full table takes 64 GB, so tests give it fewer ids.
 pub fn HandleTable.new(last_id: ObjectId = 0xffff_ffff) -> HandleTable {
@@ -117,11 +126,19 @@ pub fn HandleTable.new(last_id: ObjectId = 0xffff_ffff) -> HandleTable {
 // The id that `add` will use next, or none if all are taken.
 pub fn HandleTable.next_id(self) -> ObjectId? {
   claim if result is none {
-    every id in 1..=@last_id { id < @slots.size and @slots[id].is_spoken_for() }
+    every id in 1..=@last_id { slot_for(@slots, @floors, id).is_spoken_for() }
   }
 
   if @first_vacant != no_object { return @first_vacant }
-  if @slots.size <= @last_id { u32(@slots.size) } else { none }
+  for id in @slots.size..=@last_id {
+    if not new_slot(@floors, id).is_spoken_for() { return u32(id) }
+  }
+
+  none
+}
+
+fn new_slot(floors: [u32], id: Int) -> Slot {
+  Slot { generation: floors.get(id / group_size) else 0 }
 }
 
 pub fn HandleTable.add(
@@ -140,14 +157,14 @@ pub fn HandleTable.add(
   // The handle was never given out before, and no object loses its slot to it.
   claim not (old self).has_expired(result) and not (old self).is_taken(result.id)
   claim @is_taken(result.id) and @differs_only_at(old self, result.id)
-  claim result.id <= (old self).size() and @size() == max((old self).size(), result.id + 1)
+  claim @size() == max((old self).size(), result.id + 1)
 
   claim @slot(result.id).address() == address and @slot(result.id).track() == track
   claim @slot(result.id).link_count == link_count
   claim @slot(result.id).has_size(content_size, has_weak_links)
 
   id = @next_id() else panic("the caller checks that an id is left")
-  if id == @slots.size { @slots.push(Slot {}) }
+  while @slots.size <= id { @slots.push(new_slot(@floors, @slots.size)) }
   @vacant = proof_only(@vacant[..max(@vacant.size - 1, 1)])
   edit slot = @slots[id]
   @first_vacant = replace(edit slot.link_count, link_count)
@@ -178,6 +195,28 @@ pub fn HandleTable.remove(edit self, id: ObjectId, from: Address) {
   if slot.generation < last_generation {
     slot.link_count = replace(edit @first_vacant, id)
     @vacant = proof_only(@vacant + [id])
+  }
+}
+
+// Lets go of the slots after the last one that's taken.
+pub fn HandleTable.trim(edit self) {
+  size = (@slots.find_last_where(slot => slot.is_taken()) else no_object) + 1
+  @floors.grow_to(@slots.size.ceil_div(group_size), 0)
+  for id in size..@slots.size {
+    edit floor = @floors[id / group_size]
+    floor = max(floor, @slots[id].generation)
+  }
+
+  @slots.truncate(size)
+  @slots.shrink_to_fit()
+
+  // The lowest slots are used first, so that the highest can be let go next time.
+  @first_vacant = no_object
+  @vacant = proof_only([no_object])
+  for id in reverse 1..size {
+    if @slots[id].is_spoken_for() { continue }
+    @slots[id].link_count = replace(edit @first_vacant, u32(id))
+    @vacant = proof_only(@vacant + [u32(id)])
   }
 }
 
@@ -250,7 +289,7 @@ pub inline fn HandleTable.is_at(self, id: ObjectId, at: Address) -> Bool {
   id < @slots.size and @slots[id].is_taken() and @slots[id].address() == at
 }
 
-pub spec fn HandleTable.size(self) -> Int { @slots.size }
+pub fn HandleTable.size(self) -> Size { @slots.size }
 
 pub spec fn HandleTable.is_taken(self, id: Int) -> Bool {
   0 <= id < @slots.size and @slots[id].is_taken()
@@ -263,7 +302,12 @@ pub spec fn HandleTable.differs_only_at(self, before: HandleTable, id: Int) -> B
 
 // Whether the handle's slot has moved on to a later generation.
 pub spec fn HandleTable.has_expired(self, handle: Handle) -> Bool {
-  handle.id < @slots.size and handle.generation < @slots[handle.id].generation
+  handle.generation < slot_for(@slots, @floors, handle.id).generation
+}
+
+// An id's slot, or the one that it would be given.
+spec fn slot_for(slots: [Slot], floors: [u32], id: Int) -> Slot {
+  if 0 <= id < slots.size { slots[id] } else { new_slot(floors, id) }
 }
 
 // Whether only one slot's address and track have changed, so that every handle is as it was.
@@ -298,7 +342,7 @@ pub spec fn HandleTable.has_only_rewatched(self, before: HandleTable) -> Bool {
 
 // Whether each watch is for the object that's in its slot now, and each notice that's ready is for
 // one that has left its slot.
-spec fn agree(slots: [Slot], all: Watches) -> Bool {
+spec fn agree(slots: [Slot], floors: [u32], all: Watches) -> Bool {
   opaque
   (every id: ObjectId {
     if all.get(id) is some(notice) {
@@ -308,8 +352,7 @@ spec fn agree(slots: [Slot], all: Watches) -> Bool {
     }
   })
     and every notice in all.queue() {
-      notice.handle.id < slots.size
-        and notice.handle.generation < slots[notice.handle.id].generation
+      notice.handle.generation < slot_for(slots, floors, notice.handle.id).generation
     }
 }
 

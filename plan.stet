@@ -253,7 +253,11 @@ pub spec fn reseated(
 }
 
 pub spec fn with_seat(seats: [Seat], id: ObjectId, seat: Seat) -> [Seat] {
-  if id < seats.size { seats.with_item_at(id, seat) } else { seats + [seat] }
+  if id < seats.size {
+    seats.with_item_at(id, seat)
+  } else {
+    seats + range_list(seats.size, id).map(_ => Seat {}) + [seat]
+  }
 }
 
 pub spec fn relinked(seats: [Seat], id: ObjectId, index: Int, target: ObjectId) -> [Seat] {

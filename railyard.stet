@@ -467,6 +467,10 @@ pub fn Yard.take_notice(edit self) -> Notice? {
 // Lets go of the memory that's being kept for reuse. It's no collection, and later steps do just
 // what they would have. Its time grows with the world.
 pub fn Yard.trim(edit self) {
+  @flush()
+  @objects.trim()
+  @barrier.trim(@objects.size())
+  @seats = proof_only(@seats[..@objects.size()])
   @trains.trim()
   @siding = Siding {}
   @extra_roots.shrink_to_fit()

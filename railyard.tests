@@ -62,6 +62,32 @@ test "a notice that hasn't been taken doesn't hold its object's handle slot" {
   for tag in 0..5 { expect yard.take_notice()?.tag == tag }
 }
 
+test "a yard grows past the slots that a worn-out one has retired" {
+  var yard = Yard.new()
+  player = yard.create(links: 1)
+  yard.add_root(player)
+  _ = yard.create()
+  yard.collect_all()
+  handles.wear_down(edit yard.objects, 2)
+  last = yard.create()
+  yard.collect_all()
+
+  for _ in 0..2 {
+    yard.trim()
+    expect yard.objects.size() == 2
+
+    room = yard.create(links: 1)
+    yard.set_link(player, 0, room)
+    yard.set_link(room, 0, player)
+    yard.trim()
+    yard.collect_all()
+    expect yard.find(room) == 1024 and yard.link(room, 0) == player and not yard.has(last)
+
+    yard.set_link(player, 0, none)
+    yard.collect_all()
+  }
+}
+
 test "roots are counted" {
   var yard = Yard.new()
   player = yard.create()

@@ -1,6 +1,6 @@
 import railyard { Yard }
 import sim
-import ./shapes { add_city, add_ring, expect_intact }
+import ./shapes { add_city, add_player, add_ring, expect_intact }
 
 // This leaves out the spare room in lists, which test/trim.sh counts too.
 fn bytes_to_copy(yard: Yard) -> Int {
@@ -40,4 +40,37 @@ test "trim keeps the roots, their counts and the steps that are due" {
   expect yard.remove_root(rooms[0]) fails :not_a_root
   yard.trim()
   expect yard.object_count() == 3000 and rooms.all(room => yard.has(room))
+}
+
+test "what takes a slot that was let go is found by no old handle, weak link or notice" {
+  var yard = Yard.new()
+  player = add_player(edit yard)
+  gone = add_ring(edit yard, 3000)
+  yard.set_weak_link(player, 0, gone[2000])
+  yard.watch(gone[2000], 1)
+  yard.collect_all()
+  yard.trim()
+  expect gone.all(room => not yard.has(room))
+  expect yard.add_root(gone[2000]) fails :reclaimed
+
+  rooms = add_ring(edit yard, 4000)
+  expect gone.all(room => not yard.has(room)) and yard.weak_link(player, 0) is none
+  expect yard.take_notice()?.handle == gone[2000] and yard.take_notice() is none
+  expect_intact(yard, rooms)
+}
+
+test "a dropped train's objects hold their slots until their cars are recycled" {
+  var yard = Yard.new(256)
+  gone = add_ring(edit yard, 500)
+  while yard.object_count() > 0 { yard.step() }
+
+  var rooms = List<railyard.Handle>()
+  while yard.car_count() > rooms.size {
+    yard.trim()
+    rooms.push(add_player(edit yard, bytes: 200))
+    expect gone.all(room => not yard.has(room))
+    yard.step()
+  }
+
+  expect rooms.size > 10 and rooms.all(room => yard.has(room))
 }
