@@ -91,27 +91,26 @@ pub fn Barrier.new() -> Barrier { Barrier {} }
 pub fn Barrier.mark(self, id: ObjectId) -> Mark { @marks[id] }
 
 // Marks a new object, whose id may be new too, and may even follow some that are retired.
-pub fn Barrier.add(edit self, id: ObjectId, track: Track) {
+pub fn Barrier.add(edit self, id: ObjectId, track: Track, object_count: Size) {
   require id >= @marks.size or not marks.is_leaving(@marks[id])
 
   claim @has_new_mark(old self, id, marks.unwanted(track)) and @counts_as_well_as(old self)
 
-  if id >= @marks.size {
-    @marks.grow_to(id + 1, 0)
-
-    // An object only starts leaving a train once, so with this much no step has to allocate more.
-    @known_leaving.make_room(id)
-  }
-
+  @marks.grow_to(id + 1, 0)
   @marks[id] = marks.unwanted(track)
+
+  // An object only starts leaving a train once, so with this much no step has to allocate more.
+  @known_leaving.make_room(object_count)
 }
 
-// Lets go of the marks from `id_count` on, which no object has.
-pub fn Barrier.trim(edit self, id_count: Size) {
+// Lets go of the marks from `id_count` on, and of the stack's room for objects that have gone. The
+// stack names none of those, since it's cleared before any that it names can be reclaimed.
+pub fn Barrier.trim(edit self, id_count: Size, object_count: Size) {
   require 0 < id_count <= @marks.size, not @marks[id_count..].any(marks.is_leaving)
 
   @marks.truncate(id_count)
   @marks.shrink_to_fit()
+  @known_leaving.trim(object_count)
 }
 
 // Gives an object that has moved its mark from `marks.after_move`. `count_moves` has to follow.

@@ -10,8 +10,7 @@ import ./watches { Notice, Watches }
 const last_generation: u32 = 0xffff_fffe
 
 // A slot that `trim` lets go mustn't start over either, so the table keeps the highest generation
-// of each group of this many. With one for all of them, a single worn-out slot would retire the
-// rest.
+// of each group of this many. With just one group, a single worn-out slot would retire them all.
 const group_size = 1024
 
 // A slot has this for a content size that's too large for it, which only the object's header has.

@@ -16,6 +16,12 @@ pub fn IdStack.make_room(edit self, count: Size) {
   while @blocks.size * block_size < count { @blocks.push(List.filled(block_size, no_object)) }
 }
 
+// Lets go of any more room than `count` ids would need, or than those in it do.
+pub fn IdStack.trim(edit self, count: Size) {
+  @blocks.truncate(max(count, @size).ceil_div(block_size))
+  @blocks.shrink_to_fit()
+}
+
 pub fn IdStack.push(edit self, id: ObjectId) {
   @make_room(@size + 1)
   @blocks[@size / block_size][@size % block_size] = id

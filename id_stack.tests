@@ -23,3 +23,13 @@ test "a stack gives back what a list would, across blocks and after it's cleared
     expect stack.pop() is none
   }
 }
+
+test "trim keeps the ids in a stack, and the room that's asked for" {
+  var stack = IdStack.new()
+  stack.make_room(10 * block_size)
+  (size, count, blocks) = each((0, 0, 0), (block_size + 1, 0, 2), (1, 3 * block_size, 3))
+  for id in 0..size { stack.push(u32(id)) }
+  stack.trim(count)
+  expect stack.blocks.size == blocks
+  for id in reverse 0..size { expect stack.pop() == u32(id) }
+}

@@ -145,7 +145,7 @@ pub fn Yard.create(edit self, links: Size = 0, bytes: Size = 0, weak_links: Size
     weak.set_count(edit @trains.cars.contents(at, u32(links), cargo_size), u32(weak_links))
   }
 
-  @barrier.add(id, @trains.newest_track())
+  @barrier.add(id, @trains.newest_track(), @object_count())
   handle = @objects.add(at, @trains.newest_track(), u32(links), cargo_size, weak_links > 0)
   spec seat = Seat {
     is_taken: true,
@@ -469,7 +469,7 @@ pub fn Yard.take_notice(edit self) -> Notice? {
 pub fn Yard.trim(edit self) {
   @flush()
   @objects.trim()
-  @barrier.trim(@objects.size())
+  @barrier.trim(@objects.size(), @object_count())
   @seats = proof_only(@seats[..@objects.size()])
   @trains.trim()
   @siding = Siding {}
