@@ -197,7 +197,7 @@ pub fn HandleTable.remove(edit self, id: ObjectId, from: Address) {
   }
 }
 
-// Lets go of the slots after the last one that's taken.
+// Lets go of the slots after the last one that's taken, and of the watches' spare room.
 pub fn HandleTable.trim(edit self) {
   size = (@slots.find_last_where(slot => slot.is_taken()) else no_object) + 1
   @floors.grow_to(@slots.size.ceil_div(group_size), 0)
@@ -208,6 +208,7 @@ pub fn HandleTable.trim(edit self) {
 
   @slots.truncate(size)
   @slots.shrink_to_fit()
+  @watches.trim()
 
   // The lowest slots are used first, so that the highest can be let go next time.
   @first_vacant = no_object

@@ -4,7 +4,7 @@
 // that record to the back of a queue, so it never has to grow a list, however many notices are
 // waiting.
 
-import ./cars { ObjectId }
+import ./cars { ObjectId, no_object }
 import ./handles { Handle }
 
 // Says that a watched object has been reclaimed.
@@ -103,6 +103,23 @@ pub fn Watches.take_first(edit self) -> Notice? {
   @vacant = proof_only([at] + @vacant)
   @ready = proof_only(@ready[1..])
   record.notice
+}
+
+// Lets go of the vacant records, and of the ids after the last that's watched.
+pub fn Watches.trim(edit self) {
+  var packed = Watches.new()
+  while @take_first() is some(notice) {
+    packed.put(no_object, notice)
+    packed.post(no_object)
+  }
+
+  for id, position in @by_id {
+    if position is some(at) { packed.put(u32(id), @records[at].notice) }
+  }
+
+  self = packed
+  @records.shrink_to_fit()
+  @by_id.shrink_to_fit()
 }
 
 inline fn Watches.position(self, id: ObjectId) -> Position? {

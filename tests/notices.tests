@@ -1,12 +1,6 @@
 import railyard { Handle, Notice, Refusal, Yard }
 import random
-import ./shapes { add_city, add_player }
-
-fn take_notices(edit yard: Yard) -> List<Notice> {
-  var notices = List<Notice>()
-  while yard.take_notice() is some(notice) { notices.push(notice) }
-  notices
-}
+import ./shapes { add_city, add_player, take_notices }
 
 test "each watched object gives one notice, with its last tag, in the order that they went" {
   var yard = Yard.new()

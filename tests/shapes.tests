@@ -1,5 +1,5 @@
 // Structures that several tests build.
-import railyard { Handle, Yard }
+import railyard { Handle, Notice, Yard }
 
 pub const next = 0
 pub const previous = 1
@@ -44,6 +44,12 @@ pub fn add_player(
   player = yard.create(links, bytes, weak_links)
   yard.add_root(player)
   player
+}
+
+pub fn take_notices(edit yard: Yard) -> List<Notice> {
+  var notices = List<Notice>()
+  while yard.take_notice() is some(notice) { notices.push(notice) }
+  notices
 }
 
 pub fn expect_intact(yard: Yard, ring: [Handle]) {

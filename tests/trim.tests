@@ -1,6 +1,6 @@
-import railyard { Yard }
+import railyard { Handle, Notice, Yard }
 import sim
-import ./shapes { add_city, add_player, add_ring, expect_intact }
+import ./shapes { add_city, add_player, add_ring, expect_intact, take_notices }
 
 // This leaves out the spare room in lists, which test/trim.sh counts too.
 fn bytes_to_copy(yard: Yard) -> Int {
@@ -64,7 +64,7 @@ test "a dropped train's objects hold their slots until their cars are recycled" 
   gone = add_ring(edit yard, 500)
   while yard.object_count() > 0 { yard.step() }
 
-  var rooms = List<railyard.Handle>()
+  var rooms = List<Handle>()
   while yard.car_count() > rooms.size {
     yard.trim()
     rooms.push(add_player(edit yard, bytes: 200))
@@ -82,4 +82,55 @@ test "a vacant slot that's kept takes only its own 16 bytes and its mark" {
   yard.collect_all()
   yard.trim()
   expect bytes_to_copy(yard) < 17 * 100_000 + 50_000
+}
+
+fn add_watched_city(edit yard: Yard, size: Size) -> List<Handle> {
+  rooms = add_city(edit yard, size)
+  for number, room in rooms { yard.watch(room, number) }
+  rooms
+}
+
+fn expect_one_each(notices: [Notice], rooms: [Handle]) {
+  expect notices.sorted_by(notice => notice.tag)
+    == List.filled_by(rooms.size, number => Notice { handle: rooms[number], tag: number })
+}
+
+test "trim keeps the watches, and the notices in their order, but not the room of those taken" {
+  var yard = Yard.new()
+  (town, event) = (add_watched_city(edit yard, 300), add_watched_city(edit yard, 30_000))
+  yard.remove_root(event[0])
+  yard.collect_all()
+  var untrimmed = copy yard
+
+  var notices =
+    List.filled_by(each(0, 1, 29_999, 30_000), _ => yard.take_notice() else panic("too few"))
+  yard.trim()
+  notices.append(take_notices(edit yard))
+  expect notices == take_notices(edit untrimmed)
+  expect_one_each(notices, event)
+
+  yard.trim()
+  expect bytes_to_copy(yard) < 100_000
+
+  yard.remove_root(town[0])
+  yard.collect_all()
+  expect_one_each(take_notices(edit yard), town)
+}
+
+test "a dead city goes in the same step though the yard is trimmed after each" {
+  var yard = Yard.new()
+  city = add_watched_city(edit yard, 20_000)
+  yard.collect_all()
+  yard.remove_root(city[0])
+
+  var untrimmed = copy yard
+  for _ in 0..500 {
+    expect yard.step() == untrimmed.step()
+    yard.trim()
+    expect yard.has(city[0]) == untrimmed.has(city[0])
+  }
+
+  expect yard.object_count() == 0
+  expect_one_each(take_notices(edit yard), city)
+  expect_one_each(take_notices(edit untrimmed), city)
 }
