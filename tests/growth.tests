@@ -71,6 +71,23 @@ test "no call asks for memory in proportion to the bytes that the world holds" (
   }
 }
 
+test "nor does any step or link, as a yard that was trimmed grows again" (seed: u32) {
+  var rng = random.new(seed)
+  car_size = 512 + rng.below(16 * 1024)
+  var world = World { yard: Yard.new(car_size), car_size, rng }
+  for _ in 0..3 {
+    // The last of these may be kept, and with it all the slots.
+    litter = List.filled_by(5000, _ => world.yard.create())
+    if world.rng.below(2) == 0 { world.yard.add_root(litter[4999]) }
+    world.yard.collect_all()
+    world.yard.trim()
+
+    for _ in 0..1 + world.rng.below(2000) { world.objects.push(world.yard.create(links: 3)) }
+    world.chain(is_shuffled: true)
+    for _ in 0..5 * world.yard.car_count() { world.step() }
+  }
+}
+
 test "no step asks for memory for a notice, and taking one asks for none" {
   var yard = Yard.new(1024)
   rooms = if each(false, true) {

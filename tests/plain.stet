@@ -116,6 +116,9 @@ fn Yard.keep_only(edit self, is_kept: [Bool]) {
   }
 }
 
+// A game can't tell that this has been called, except by its memory.
+pub fn Yard.trim(edit self) {}
+
 pub fn Yard.object_count(self) -> Size { @objects.count(object => object is not none) }
 
 pub fn Yard.car_count(self) -> Size { 0 }

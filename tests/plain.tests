@@ -95,7 +95,8 @@ fn Pair.await_notices(edit self, steps: Int, steps_left: Int) {
 }
 
 // The real yard chooses when garbage goes, so the plain one follows it, once that's been checked.
-fn Pair.take_steps(edit self, count: Int) {
+fn Pair.take_steps(edit self, count: Int) -> ignorable List<railyard.Step> {
+  var steps = List<railyard.Step>()
   for _ in 0..count {
     expect @real.steps_due() == @plain.steps_due()
     count_before = @real.object_count()
@@ -103,6 +104,7 @@ fn Pair.take_steps(edit self, count: Int) {
     @plain.step()
     expect step.moved_bytes < 3 * @plain.car_size
     expect step.reclaimed_objects == count_before - @real.object_count()
+    steps.push(step)
   }
 
   is_kept = @handles.map(handle => @real.has(handle))
@@ -110,6 +112,7 @@ fn Pair.take_steps(edit self, count: Int) {
   @plain.keep_only(is_kept)
   @await_notices(steps: count, steps_left: @real.car_count())
   @expect_all_same()
+  steps
 }
 
 fn Pair.collect_all(edit self) {
@@ -117,6 +120,12 @@ fn Pair.collect_all(edit self) {
   @plain.collect_all()
   @await_notices(steps: 0, steps_left: 0)
   for at in 0..@awaited.size { @awaited[at].steps_left = 0 }
+  @expect_all_same()
+}
+
+fn Pair.trim(edit self) {
+  @real.trim()
+  @plain.trim()
   @expect_all_same()
 }
 
@@ -222,6 +231,34 @@ test "they agree on notices, whether those are taken at once or left to pile up"
   }
 
   pair.collect_all()
+  while not pair.awaited.is_empty() { pair.take_notice() }
+  pair.take_notice()
+}
+
+// Now and then the world swells, so that there's much to let go once that has been reclaimed.
+fn Pair.play_round(edit self) -> List<railyard.Step> {
+  for _ in 0..@rng.below(if @rng.below(12) == 0 { 600 } else { 20 }) { @play_weakly() }
+  for _ in 0..@rng.below(6) { @watch(@any_object(), @rng.below(1000)) }
+  if @rng.below(2) == 0 { @unwatch(@any_object()) }
+  for _ in 0..@rng.below(4) { @take_notice() }
+  if @rng.below(40) == 0 { @collect_all() }
+  if @rng.below(3) == 0 { [] } else { @take_steps(1 + @rng.below(@real.steps_due())) }
+}
+
+test "they agree on a game that trims, which takes the same steps as one that doesn't" (seed: u32) {
+  var pair = Pair.new(48 + Int(seed) % 400, seed), rng = random.new(seed)
+  pair.create(4, 0)
+  var untrimmed = copy pair
+  rarity = each(1, 8)
+  for _ in 0..80 {
+    expect pair.play_round() == untrimmed.play_round()
+    if rng.below(rarity) == 0 { pair.trim() }
+    expect pair.real.car_count() == untrimmed.real.car_count()
+    expect pair.plain.objects == untrimmed.plain.objects
+  }
+
+  pair.collect_all()
+  pair.trim()
   while not pair.awaited.is_empty() { pair.take_notice() }
   pair.take_notice()
 }
