@@ -467,11 +467,14 @@ pub fn Yard.take_notice(edit self) -> Notice? {
 // Lets go of the memory that's being kept for reuse. It's no collection, and later steps do just
 // what they would have. Its time grows with the world.
 pub fn Yard.trim(edit self) {
+  // The cars go first, since shrinking a table takes room for a copy of it.
+  @trains.trim()
   @flush()
   @objects.trim()
+
+  // allow(slow-guard): it looks at each mark that goes just once.
   @barrier.trim(@objects.size(), @object_count())
   @seats = proof_only(@seats[..@objects.size()])
-  @trains.trim()
   @siding = Siding {}
   @extra_roots.shrink_to_fit()
 }
