@@ -96,7 +96,7 @@ pub fn Barrier.add(edit self, id: ObjectId, track: Track, object_count: Size) {
 
   claim @has_new_mark(old self, id, marks.unwanted(track)) and @counts_as_well_as(old self)
 
-  @marks.grow_to(id + 1, 0)
+  while @marks.size <= id { @marks.push(0) }
   @marks[id] = marks.unwanted(track)
 
   // An object only starts leaving a train once, so with this much no step has to allocate more.

@@ -136,7 +136,7 @@ pub fn HandleTable.next_id(self) -> ObjectId? {
   none
 }
 
-fn new_slot(floors: [u32], id: Int) -> Slot {
+fn new_slot(floors: [u32], id: Size) -> Slot {
   Slot { generation: floors.get(id / group_size) else 0 }
 }
 
@@ -306,8 +306,8 @@ pub spec fn HandleTable.has_expired(self, handle: Handle) -> Bool {
 }
 
 // An id's slot, or the one that it would be given.
-spec fn slot_for(slots: [Slot], floors: [u32], id: Int) -> Slot {
-  if 0 <= id < slots.size { slots[id] } else { new_slot(floors, id) }
+spec fn slot_for(slots: [Slot], floors: [u32], id: Size) -> Slot {
+  if id < slots.size { slots[id] } else { new_slot(floors, id) }
 }
 
 // Whether only one slot's address and track have changed, so that every handle is as it was.
