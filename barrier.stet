@@ -96,7 +96,16 @@ pub fn Barrier.add(edit self, id: ObjectId, track: Track, object_count: Size) {
 
   claim @has_new_mark(old self, id, marks.unwanted(track)) and @counts_as_well_as(old self)
 
-  while @marks.size <= id { @marks.push(0) }
+  while @marks.size <= id {
+    invariant (old @marks).size <= @marks.size <= max((old @marks).size, id + 1)
+    invariant @marks == padded(old @marks, @marks.size)
+    invariant every any_track: Track {
+      leaving_from(@marks, any_track) == leaving_from(old @marks, any_track)
+    }
+
+    @marks.push(0)
+  }
+
   @marks[id] = marks.unwanted(track)
 
   // An object only starts leaving a train once, so with this much no step has to allocate more.
@@ -107,6 +116,9 @@ pub fn Barrier.add(edit self, id: ObjectId, track: Track, object_count: Size) {
 // stack names none of those, since it's cleared before any that it names can be reclaimed.
 pub fn Barrier.trim(edit self, id_count: Size, object_count: Size) {
   require 0 < id_count <= @marks.size, not @marks[id_count..].any(marks.is_leaving)
+
+  claim @marks == (old @marks)[..id_count] and @counts_as_well_as(old self)
+  claim identical(self, Barrier { ..old self, marks: @marks, known_leaving: @known_leaving })
 
   @marks.truncate(id_count)
   @marks.shrink_to_fit()
@@ -389,13 +401,18 @@ pub spec fn Barrier.has_new_mark(self, before: Barrier, id: ObjectId, mark: Mark
       == (if id < before.marks.size {
         before.marks.with_item_at(id, mark)
       } else {
-        before.marks + [mark]
+        padded(before.marks, id) + [mark]
       })
     and id < @marks.size
     and @oldest == before.oldest
     and @queued == before.queued
     and @sources == before.sources
     and @targets == before.targets
+}
+
+// The marks, with blank ones for any retired ids between them and `size`.
+pub spec fn padded(all: [Mark], size: Int) -> [Mark] {
+  all + repeated_byte(0, max(size - all.size, 0))
 }
 
 pub spec fn Barrier.with_mark(self, id: ObjectId, mark: Mark) -> Barrier {

@@ -177,6 +177,7 @@ pub proof fn trains_are_in_order(trains: Trains) {
   claim trains.has_valid_tracks() and trains.cars.is_stocked()
   claim every number, berth in trains.berths {
     number < trains.cars.bodies.size
+      and trains.cars.bodies[number].size == trains.cars.car_size
       and 0 <= berth.filled <= trains.cars.car_size
       and (not berth.is_coupled
         or trains.is_running(berth.track)

@@ -26,7 +26,7 @@ const content_size_at = 8
 
 // Steps give back about as many cars as they take, so a few spares are enough for any world.
 const cars_per_spare = 8
-const max_spares = 16
+pub const max_spares = 16
 
 // An object's position in the handle table.
 pub type ObjectId = u32
@@ -62,6 +62,11 @@ pub type Cars {
   pub readonly dismantled: List<CarNumber> = [],
 }
   claim @offset_mask == (1 << @offset_bits) - 1 and @car_size <= 1 << @offset_bits
+  claim every at, number in @dismantled {
+    number < @bodies.size
+      and @bodies[number].size == 0
+      and every earlier in 0..at { @dismantled[earlier] != number }
+  }
 
 pub fn object_size(link_count: Size, content_size: Size) -> Int {
   header_size + link_count * link_size + content_size
@@ -69,6 +74,7 @@ pub fn object_size(link_count: Size, content_size: Size) -> Int {
 
 pub fn Cars.new(car_size: CarSize) -> Cars {
   claim result.car_size == car_size and result.bodies == [] and result.spare == []
+  claim result.dismantled == []
 
   offset_bits: OffsetBits = u32(car_size - 1).bit_width()
   Cars { car_size, offset_bits, offset_mask: u32((1 << offset_bits) - 1) }
@@ -118,9 +124,16 @@ pub fn Cars.stock_spares(edit self) {
 
 // Lets go of the bytes of any more spares than `stock_spares` would build.
 pub fn Cars.trim(edit self) {
+  claim @spare.size <= max_spares and @has_only_dismantled(old self)
+  claim if (old self).is_stocked() { @is_stocked() }
+
   wanted = @spares_wanted()
-  while @spare.size > wanted and @spare.pop() is some(start) {
-    number = @number(start)
+  while @spare.size > wanted {
+    invariant @has_only_dismantled(old self)
+    invariant if (old self).is_stocked() { @is_stocked() }
+
+    number = @number(@spare.remove(@spare.size - 1))
+    if @bodies[number].is_empty() { panic("a spare car has its bytes") }
     @bodies[number] = []
     @dismantled.push(number)
   }
@@ -136,6 +149,8 @@ fn Cars.build(edit self) -> Address {
   claim @keeps_bodies(old self) and @spare == old @spare
   claim @bodies.size == max((old @bodies).size, number_used + 1)
     and @bodies[number_used].size == @car_size
+  claim @dismantled == (old @dismantled)[..max((old @dismantled).size - 1, 0)]
+  claim every other, body in old @bodies { other == number_used or @bodies[other] == body }
 
   number = @dismantled.pop() else @bodies.size
   if number == @bodies.size { @bodies.push([]) }
@@ -353,16 +368,21 @@ pub proof fn stays_in_car(cars: Cars, start: Address, at: Address) {
 }
 
 pub spec fn Cars.is_in_use(self, number: CarNumber) -> Bool {
-  number < @bodies.size and every start in @spare { @number_of(start) != number }
+  @is_built(number) and every start in @spare { @number_of(start) != number }
 }
 
-// Whether every car has its bytes, and the spares are different cars.
+pub spec fn Cars.is_built(self, number: CarNumber) -> Bool {
+  number < @bodies.size and @bodies[number].size > 0
+}
+
+// Whether every car has all of its bytes or none, and the spares are different cars that have them.
 pub spec fn Cars.is_stocked(self) -> Bool {
-  (every body in @bodies { body.size == @car_size }) and every at, start in @spare {
-    @offset_of(start) == 0
-      and @number_of(start) < @bodies.size
-      and every earlier in 0..at { @number_of(@spare[earlier]) != @number_of(start) }
-  }
+  (every body in @bodies { body.size == @car_size or body.size == 0 })
+    and every at, start in @spare {
+      @offset_of(start) == 0
+        and @is_built(@number_of(start))
+        and every earlier in 0..at { @number_of(@spare[earlier]) != @number_of(start) }
+    }
 }
 
 pub spec fn Cars.uses_all_of(self, before: Cars) -> Bool {
@@ -374,7 +394,20 @@ pub spec fn Cars.keeps_bodies(self, before: Cars) -> Bool {
   @car_size == before.car_size
     and @offset_bits == before.offset_bits
     and @bodies.size >= before.bodies.size
-    and every number, body in before.bodies { @bodies[number] == body }
+    and every number, body in before.bodies { body.size == 0 or @bodies[number] == body }
+}
+
+// Whether nothing has changed since `before` but that spares have been dismantled.
+pub spec fn Cars.has_only_dismantled(self, before: Cars) -> Bool {
+  @car_size == before.car_size
+    and @offset_bits == before.offset_bits
+    and @bodies.size == before.bodies.size
+    and @spare.size + @dismantled.size == before.spare.size + before.dismantled.size
+    and @spare.size <= before.spare.size
+    and @spare == before.spare[..@spare.size]
+    and every number: CarNumber {
+      not before.is_in_use(number) or @bodies[number] == before.bodies[number]
+    }
 }
 
 // Whether nothing has changed since `before` but the `size` bytes from `at` on.
@@ -388,6 +421,7 @@ pub spec fn Cars.has_shape_of(self, before: Cars) -> Bool {
   @car_size == before.car_size
     and @offset_bits == before.offset_bits
     and @spare == before.spare
+    and @dismantled == before.dismantled
     and @bodies.size == before.bodies.size
     and every number, body in @bodies { body.size == before.bodies[number].size }
 }
@@ -403,7 +437,7 @@ pub spec fn differ_only_in(
     and number < bodies.size
     and 0 <= offset <= bodies[number].size - size
     and every other, body in before {
-      bodies[other].size == body.size and every at, byte in body {
+      (bodies[other].size == body.size or body.size == 0) and every at, byte in body {
         (other == number and offset <= at < offset + size) or bodies[other][at] == byte
       }
     }

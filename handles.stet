@@ -128,6 +128,14 @@ pub fn HandleTable.next_id(self) -> ObjectId? {
     every id in 1..=@last_id { slot_for(@slots, @floors, id).is_spoken_for() }
   }
 
+  claim if @first_vacant != no_object {
+    result == @first_vacant
+  } else if result is some(id) {
+    @slots.size <= id <= @last_id
+      and not new_slot(@floors, id).is_spoken_for()
+      and every skipped in @slots.size..id { new_slot(@floors, skipped).is_spoken_for() }
+  }
+
   if @first_vacant != no_object { return @first_vacant }
   for id in @slots.size..=@last_id {
     if not new_slot(@floors, id).is_spoken_for() { return u32(id) }
@@ -163,7 +171,13 @@ pub fn HandleTable.add(
   claim @slot(result.id).has_size(content_size, has_weak_links)
 
   id = @next_id() else panic("the caller checks that an id is left")
-  while @slots.size <= id { @slots.push(new_slot(@floors, @slots.size)) }
+  while @slots.size <= id {
+    invariant (old @slots).size <= @slots.size <= max((old @slots).size, id + 1)
+    invariant every at, slot in @slots { slot == slot_for(old @slots, @floors, at) }
+
+    @slots.push(new_slot(@floors, @slots.size))
+  }
+
   @vacant = proof_only(@vacant[..max(@vacant.size - 1, 1)])
   edit slot = @slots[id]
   @first_vacant = replace(edit slot.link_count, link_count)
@@ -199,9 +213,21 @@ pub fn HandleTable.remove(edit self, id: ObjectId, from: Address) {
 
 // Lets go of the slots after the last one that's taken, and of the watches' spare room.
 pub fn HandleTable.trim(edit self) {
+  claim @has_only_trimmed(old self) and (@size() == 1 or @is_taken(@size() - 1))
+  claim @watches.queue() == (old @watches).queue() and @watches.owes_the_same_as(old @watches)
+  claim every handle: Handle {
+    @find(handle) == (old self).find(handle)
+      and (@has_expired(handle) or not (old self).has_expired(handle))
+  }
+
   size = (@slots.find_last_where(slot => slot.is_taken()) else no_object) + 1
   @floors.grow_to(@slots.size.ceil_div(group_size), 0)
   for id in size..@slots.size {
+    invariant @floors.size * group_size >= @slots.size and @floors.size >= (old @floors).size
+    invariant every floor in @floors { floor % 2 == 0 }
+    invariant every group, floor in old @floors { @floors[group] >= floor }
+    invariant every done in size..id { @floors[done / group_size] >= @slots[done].generation }
+
     edit floor = @floors[id / group_size]
     floor = max(floor, @slots[id].generation)
   }
@@ -214,6 +240,23 @@ pub fn HandleTable.trim(edit self) {
   @first_vacant = no_object
   @vacant = proof_only([no_object])
   for id in reverse 1..size {
+    invariant @slots.size == size and every at, slot in @slots {
+      slot.generation == (old @slots)[at].generation
+        and (not slot.is_taken() or slot == (old @slots)[at])
+    }
+
+    invariant @vacant.size > 0
+      and @vacant[0] == no_object
+      and @vacant[@vacant.size - 1] == @first_vacant
+    invariant every at in 1..@vacant.size {
+      id <= @vacant[at] < size
+        and not @slots[@vacant[at]].is_taken()
+        and @slots[@vacant[at]].link_count == @vacant[at - 1]
+        and every other in 0..at { @vacant[other] != @vacant[at] }
+    }
+
+    invariant every done in id..size { @slots[done].is_spoken_for() or @vacant.has(u32(done)) }
+
     if @slots[id].is_spoken_for() { continue }
     @slots[id].link_count = replace(edit @first_vacant, u32(id))
     @vacant = proof_only(@vacant + [u32(id)])
@@ -297,7 +340,17 @@ pub spec fn HandleTable.is_taken(self, id: Int) -> Bool {
 
 pub spec fn HandleTable.differs_only_at(self, before: HandleTable, id: Int) -> Bool {
   @slots.size >= before.slots.size
-    and every other in 0..before.slots.size { other == id or @slots[other] == before.slots[other] }
+    and (every other in 0..before.slots.size {
+      other == id or @slots[other] == before.slots[other]
+    })
+    and every other in before.slots.size..@slots.size { other == id or not @is_taken(other) }
+}
+
+// Whether only slots that weren't taken have changed or gone.
+pub spec fn HandleTable.has_only_trimmed(self, before: HandleTable) -> Bool {
+  0 < @slots.size <= before.slots.size and every id, slot in before.slots {
+    @is_taken(id) == slot.is_taken() and (not slot.is_taken() or @slots[id] == slot)
+  }
 }
 
 // Whether the handle's slot has moved on to a later generation.
@@ -328,6 +381,7 @@ pub spec fn HandleTable.has_removed(self, before: HandleTable, id: ObjectId) -> 
 // notice has been lost or made up.
 pub spec fn HandleTable.has_only_lost(self, before: HandleTable) -> Bool {
   @size() == before.size()
+    and @floors == before.floors
     and @watches.owes_the_same_as(before.watches)
     and every id, slot in @slots {
       slot.generation == before.slots[id].generation
@@ -337,7 +391,10 @@ pub spec fn HandleTable.has_only_lost(self, before: HandleTable) -> Bool {
 
 // Whether nothing has changed since `before` but watches and notices.
 pub spec fn HandleTable.has_only_rewatched(self, before: HandleTable) -> Bool {
-  @slots == before.slots and @first_vacant == before.first_vacant and @last_id == before.last_id
+  @slots == before.slots
+    and @floors == before.floors
+    and @first_vacant == before.first_vacant
+    and @last_id == before.last_id
 }
 
 // Whether each watch is for the object that's in its slot now, and each notice that's ready is for

@@ -230,7 +230,7 @@ pub proof fn own_write_keeps_objects(
   offset: Int,
   size: Int,
 ) {
-  require hold(old_bodies, old_seats), plan.are_apart(seats), id < seats.size, id <= old_seats.size
+  require hold(old_bodies, old_seats), plan.are_apart(seats), id < seats.size
 
   spec seat = seats[id]
 
@@ -244,5 +244,24 @@ pub proof fn own_write_keeps_objects(
   claim hold(bodies, seats)
   claim every other, its in seats {
     other == id or not its.is_taken or image(bodies, its) == image(old_bodies, its)
+  }
+}
+
+// Cars that have no object in them may lose their bytes, and vacant seats may go.
+pub proof fn trimming_keeps_objects(
+  bodies: [List<u8>],
+  seats: [Seat],
+  old_bodies: [List<u8>],
+  old_seats: [Seat],
+) {
+  require hold(old_bodies, old_seats), seats.size <= old_seats.size, bodies.size == old_bodies.size
+  require seats == old_seats[..seats.size]
+  require every seat in seats {
+    not seat.is_taken or (seat.car < bodies.size and bodies[seat.car] == old_bodies[seat.car])
+  }
+
+  claim hold(bodies, seats)
+  claim every seat in seats {
+    not seat.is_taken or image(bodies, seat) == image(old_bodies, seat)
   }
 }

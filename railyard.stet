@@ -467,16 +467,42 @@ pub fn Yard.take_notice(edit self) -> Notice? {
 // Lets go of the memory that's being kept for reuse. It's no collection, and later steps do just
 // what they would have. Its time grows with the world.
 pub fn Yard.trim(edit self) {
+  // Every object is as it was, with its roots, and none comes back. Notices keep their order.
+  claim if (old self).is_sound() {
+    every handle: Handle {
+      @leaves_alone(old self, handle) and @keeps_roots(old self, handle)
+    }
+  }
+
+  claim @ready_notices() == (old self).ready_notices()
+  claim @object_count() == (old self).object_count()
+    and @car_count() == (old self).car_count()
+    and @steps_due() == (old self).steps_due()
+
+  // There are only a few spare cars, and no slot after the last that holds an object.
+  claim @trains.cars.spare.size <= 16
+  claim @objects.size() == 1 or @objects.is_taken(@objects.size() - 1)
+
+  @flush()
+  spec flushed = self
+
   // The cars go first, since shrinking a table takes room for a copy of it.
   @trains.trim()
-  @flush()
   @objects.trim()
 
   // allow(slow-guard): it looks at each mark that goes just once.
   @barrier.trim(@objects.size(), @object_count())
-  @seats = proof_only(@seats[..@objects.size()])
+  @seats = proof_only(@seats[..min(@seats.size, @objects.size())])
   @siding = Siding {}
   @extra_roots.shrink_to_fit()
+  proof if (old self).is_sound() {
+    prove flushed.is_sound()
+    prove every handle: Handle {
+      flushed.leaves_alone(old self, handle) and flushed.keeps_roots(old self, handle)
+    }
+
+    trimming_is_sound(flushed, self)
+  }
 }
 
 // The number of objects that haven't been reclaimed, whether or not they're reachable.

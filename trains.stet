@@ -424,6 +424,15 @@ pub fn Trains.uncouple_scrap(edit self) -> Car {
   @uncouple(@scrap_track, first)
 }
 
-pub fn Trains.trim(edit self) { @cars.trim() }
+pub fn Trains.trim(edit self) {
+  claim identical(self, Trains { ..old self, cars: @cars }) and @cars.spare.size <= cars.max_spares
+  claim @cars.has_only_dismantled(old @cars)
+  claim if (old self).is_valid() {
+    @is_valid()
+      and every number, _ in @berths { @cars.bodies[number] == (old @cars).bodies[number] }
+  }
+
+  @cars.trim()
+}
 
 fn Train.has_room(self, size: Size) -> Bool { @open_car.end + size <= @limit }

@@ -107,13 +107,24 @@ pub fn Watches.take_first(edit self) -> Notice? {
 
 // Lets go of the vacant records, and of the ids after the last that's watched.
 pub fn Watches.trim(edit self) {
+  claim @queue() == (old self).queue() and @owes_the_same_as(old self)
+  claim every id: ObjectId { @get(id) == (old self).get(id) }
+
   var packed = Watches.new()
   while @take_first() is some(notice) {
+    invariant packed.queue() + @queue() == (old self).queue()
+    invariant every id: ObjectId { packed.get(id) is none and @get(id) == (old self).get(id) }
+
     packed.put(no_object, notice)
     packed.post(no_object)
   }
 
   for id, position in @by_id {
+    invariant packed.queue() == (old self).queue()
+    invariant every other: ObjectId {
+      packed.get(other) == if other < id { @get(other) } else { none }
+    }
+
     if position is some(at) { packed.put(u32(id), @records[at].notice) }
   }
 

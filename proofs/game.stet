@@ -3,10 +3,7 @@
 part of plan
 
 pub proof fn adding_is_sound(before: Plan, after: Plan, id: ObjectId, seat: Seat) {
-  require before.is_sound(),
-    before.has_no_stray_cars(),
-    id <= before.seats.size,
-    not before.objects.is_taken(id)
+  require before.is_sound(), before.has_no_stray_cars(), not before.objects.is_taken(id)
   require after.front == before.front,
     after.offset_bits == before.offset_bits,
     after.passed == before.passed
@@ -90,6 +87,35 @@ pub proof fn watching_is_sound(before: Plan, after: Plan) {
 
   prove after.slots_agree()
   prove after.wants_can_be_met()
+  prove after.links_are_safe()
+}
+
+// The slots, marks and seats after the last object can all go together.
+pub proof fn trimming_is_sound(before: Plan, after: Plan) {
+  require before.is_sound(), after.objects.has_only_trimmed(before.objects)
+  require after.barrier.is_flushed(), before.barrier.is_flushed()
+  require after.barrier.oldest == before.barrier.oldest,
+    after.barrier.marks == before.barrier.marks[..after.objects.size()]
+  require identical(after, Plan {
+    ..before,
+    seats: before.seats[..after.objects.size()],
+    objects: after.objects,
+    barrier: after.barrier,
+  })
+
+  claim after.is_sound()
+  claim every car: CarNumber { load(after.seats, car) == load(before.seats, car) }
+  claim every id in after.seats.size..before.seats.size { not before.seats[id].is_taken }
+  claim every id: ObjectId {
+    after.is_present(id) == before.is_present(id) and after.is_root(id) == before.is_root(id)
+  }
+
+  prove every id in after.seats.size..before.seats.size { not before.seats[id].is_taken }
+  prove after.seats_fit()
+  prove are_apart(after.seats)
+  prove after.slots_agree()
+  prove after.wants_can_be_met()
+  prove after.roots_are_remembered()
   prove after.links_are_safe()
 }
 

@@ -83,6 +83,47 @@ proof fn watching_is_sound(before: Yard, after: Yard) {
   plan.watching_is_sound(before.plan(), after.plan())
 }
 
+proof fn trimming_is_sound(before: Yard, after: Yard) {
+  require before.is_sound(), before.barrier.is_flushed(), after.barrier.is_flushed()
+  require after.trains.is_valid(), after.siding.is_empty()
+  require after.objects.has_only_trimmed(before.objects),
+    every handle: Handle {
+      after.objects.find(handle) == before.objects.find(handle)
+        and (after.objects.has_expired(handle) or not before.objects.has_expired(handle))
+    }
+
+  require after.barrier.oldest == before.barrier.oldest,
+    after.barrier.marks == before.barrier.marks[..after.objects.size()],
+    after.barrier.counts_as_well_as(before.barrier)
+  require after.extra_roots == before.extra_roots,
+    identical(after.plan(), Plan {
+      ..before.plan(),
+      seats: before.seats[..after.objects.size()],
+      objects: after.objects,
+      barrier: after.barrier,
+    })
+
+  require after.trains.cars.bodies.size == before.trains.cars.bodies.size
+  require every number, _ in before.trains.berths {
+    after.trains.cars.bodies.get(number) == before.trains.cars.bodies.get(number)
+  }
+
+  claim after.is_sound()
+  claim every handle: Handle {
+    after.leaves_alone(before, handle) and after.keeps_roots(before, handle)
+  }
+
+  plan.trimming_is_sound(before.plan(), after.plan())
+  trains.trains_are_in_order(before.trains)
+  prove every seat in before.seats { not seat.is_taken or before.plan().fits(seat) }
+  images.trimming_keeps_objects(
+    after.trains.cars.bodies, after.seats, before.trains.cars.bodies, before.seats,
+  )
+  prove every handle: Handle { after.id_of(handle) == before.id_of(handle) }
+  prove every handle: Handle { after.seat_of(handle) == before.seat_of(handle) }
+  prove every handle: Handle { after.cargo_of(handle) == before.cargo_of(handle) }
+}
+
 proof fn restacking_is_sound(before: Yard, after: Yard) {
   require after.barrier.has_only_restacked(before.barrier),
     identical(after, Yard { ..before, barrier: after.barrier })
