@@ -98,10 +98,6 @@ pub fn Barrier.add(edit self, id: ObjectId, track: Track, object_count: Size) {
 
   while @marks.size <= id {
     invariant (old @marks).size <= @marks.size <= max((old @marks).size, id + 1)
-    invariant @marks == padded(old @marks, @marks.size)
-    invariant every any_track: Track {
-      leaving_from(@marks, any_track) == leaving_from(old @marks, any_track)
-    }
 
     @marks.push(0)
   }

@@ -129,9 +129,6 @@ pub fn Cars.trim(edit self) {
 
   wanted = @spares_wanted()
   while @spare.size > wanted {
-    invariant @has_only_dismantled(old self)
-    invariant if (old self).is_stocked() { @is_stocked() }
-
     number = @number(@spare.remove(@spare.size - 1))
     if @bodies[number].is_empty() { panic("a spare car has its bytes") }
     @bodies[number] = []

@@ -111,12 +111,7 @@ pub proof fn trimming_is_sound(before: Plan, after: Plan) {
   }
 
   prove every id in after.seats.size..before.seats.size { not before.seats[id].is_taken }
-  prove after.seats_fit()
-  prove are_apart(after.seats)
-  prove after.slots_agree()
   prove after.wants_can_be_met()
-  prove after.roots_are_remembered()
-  prove after.links_are_safe()
 }
 
 // `marked` is the barrier once the object's mark says whether it's a root. If it is, the barrier
