@@ -485,14 +485,14 @@ pub fn Yard.trim(edit self) {
 
   @flush()
   spec flushed = self
-
-  // The cars go first, since shrinking a table takes room for a copy of it.
-  @trains.trim()
   @objects.trim()
 
   // allow(slow-guard): it looks at each mark that goes just once.
   @barrier.trim(@objects.size(), @object_count())
   @seats = proof_only(@seats[..min(@seats.size, @objects.size())])
+
+  // The cars go after the tables, since Stet's runtime then gives more back to the system.
+  @trains.trim()
   @siding = Siding {}
   @extra_roots.shrink_to_fit()
   proof if (old self).is_sound() {
