@@ -134,3 +134,14 @@ test "a dead city goes in the same step though the yard is trimmed after each" {
   expect_one_each(take_notices(edit yard), city)
   expect_one_each(take_notices(edit untrimmed), city)
 }
+
+test "trim lets go of the room for extra roots, and for sorting a large car" {
+  var yard = Yard.new(each(16 * 1024, 4 << 20))
+  objects = List.filled_by(100_000, _ => yard.create())
+  for object in objects + objects { yard.add_root(object) }
+  yard.collect_all()
+  for object in objects + objects { yard.remove_root(object) }
+  yard.collect_all()
+  yard.trim()
+  expect yard.car_count() == 0 and bytes_to_copy(yard) < 30_000
+}
