@@ -66,6 +66,7 @@ None.
 - `trim` is never refused, and may take a time that grows with the world. It's no collection: it leaves
   `object_count`, `car_count` and `steps_due` as they were, and later steps do just what they would
   have. Notices that are waiting still come, in their order.
+- `trim` leaves as many cars spare as `create` would, if it has them: one for every 8 in use, up to 16.
 - After `trim`, new objects take the lowest vacant slots first, so that the next one can let go of more.
 - `create` keeps a few cars spare, and a step that runs out of them allocates another. No more are
   kept spare to avoid that wait. Now and then a step doubles one of the lists of cars, and that copy,

@@ -61,6 +61,7 @@ the meantime, even if it links to the garbage that lasts.
 | `step()` | Does one piece of collection, and says what it moved and reclaimed. |
 | `steps_due()` | Says how many steps would keep pace with what you've created. It's at least 1. |
 | `collect_all()` | Stops the world until all garbage is gone. No steps are then owed for earlier objects, and `steps_due` starts again as in a new yard. The notices of all reclaimed objects are ready. |
+| `trim()` | Lets go of the memory that's being kept for reuse. It's never refused, and is no collection. |
 | `object_count()`, `car_count()` | Say how large the heap is. |
 
 A call that's refused fails with a `Refusal`, and changes nothing.
@@ -97,7 +98,31 @@ ordinary ones. Setting or reading one doesn't count as using its target, and nor
 **A notice may come a little after its object has gone,** by no more steps than `car_count` gives just
 after the step that reclaimed it. Those of an earlier step come first. Notices wait until you take them,
 and hold up no collection. Each watched object or waiting notice takes 24 bytes outside the cars, and
-a game that watches also needs up to 8 bytes for each handle slot. That memory is kept for reuse.
+a game that watches also needs up to 8 bytes for each handle slot. That memory is kept for reuse,
+until you call `trim`.
+
+### Giving memory back
+A yard keeps its empty cars, its vacant handle slots and the room that watches, notices and extra roots
+have had. Once the world has shrunk, call `collect_all`, take the notices, and call `trim` to let those
+go. You can call it at any time. It reclaims nothing, later steps do just what they would have, notices
+still come in their order, and old handles are still refused.
+
+It keeps up to 16 spare cars, 100 to 200 bytes for each car that the yard has had, and 4 bytes for every
+1,024 handle slots that it has had. **It also keeps every slot up to the last that holds an object,** at
+17 bytes each, and 8 more up to the last that's watched. An object keeps its slot until its car has been
+recycled. So what you create while the world is large may hold many slots for as long as it lives.
+
+Here a town of 30,000 rooms of 40 bytes has had an event with 2,970,000 more, which has been collected:
+
+| | The process before `trim` | The process after | What the yard holds |
+|-|-|-|-|
+| The town was created first | 191 MB | 21 MB | 2.8 MB |
+| Each room was watched too, and the notices were taken | 293 MB | 22 MB | 4.2 MB |
+| The event was created first | 191 MB | 69 MB | 53 MB |
+
+The process took 2.5 MB before the event. Stet's runtime keeps some of what the yard lets go, and how
+much varies: after a second such event, the first row's process came down to 13 MB and the second's to
+35 MB. After an event a tenth of the size, it only went from 21 MB to 15 MB.
 
 ## The demo
     stet build demo/main.stet -o tmp/demo && tmp/demo
@@ -129,17 +154,21 @@ These were measured on Linux, with objects of 40 bytes, in a program that had le
 | Call | When it waits | 300,000 objects | 3,000,000 objects |
 |-|-|-|-|
 | `create` | The number of objects first reaches a power of two, and it doubles the handle table and the marks: 17 bytes for each object, whatever its size | 2 ms | 5 ms |
+| `create` | `trim` leaves those tables full, so they next double when a new slot is needed, and again at each doubling from there | 3 ms | up to 12 ms |
 | `add_root` on an object that's already a root | The table of such objects is full, and it doubles that. Here every object is rooted twice | 2.5 ms | 30 ms |
-| `watch` | One of its tables is full, and it grows that: 24 bytes for each watched object or waiting notice, or 8 for each handle slot. Here every object is watched | 2 ms | 5 to 8 ms |
+| `watch` | One of its tables is full, and it grows that: 24 bytes for each watched object or waiting notice, or 8 for each handle slot. `trim` leaves them full. Here every object is watched | 2 to 3 ms | 5 to 9 ms |
 | `collect_all` | Always. Here the world is a rooted ring, linked in order | 50 ms | 500 ms |
 | `collect_all` | It's slower if the ring was linked in a random order | 100 to 150 ms | 1.5 to 2 s |
+| `trim` | Always. Here the world is that large, or has been since the last `trim` | 2 to 4 ms | 20 to 30 ms |
+| `trim` | It's slower if each of those objects is watched, or has a notice waiting | 10 to 16 ms | 80 to 110 ms |
 | Dropping a yard | Always, as it frees each car | 0.5 ms | 9 ms |
 | `step` or `create` | It builds a car, and has to double a list that has a small record for each: about 20 ns a car | under 0.1 ms | 0.2 ms |
 
 Linux remaps the largest tables. A system that copies them all makes `create` wait for about 7 ns an
 object, or 15 ms at the last doubling before 3,000,000, and `watch` then copies its table too. Copying
-a yard copies all of its memory. The work of taking a notice, or of setting or reading a weak link,
-doesn't grow with the world.
+a yard copies all of its memory. `trim` copies the tables that it keeps, and needs room for that while it
+runs: 48 MB for 3,000,000 slots, or 110 MB if all of their objects are watched. The work of taking a
+notice, or of setting or reading a weak link, doesn't grow with the world.
 
 Any call that needs new memory also waits for the system to clear it, which doesn't grow with the
 world. Once a program's heap is past 32 MB, Stet's runtime takes huge pages, one or two at a time,
@@ -165,6 +194,8 @@ and about 0.7 ms in chains of both 6,000,000 and 12,000,000.
   (weak.stet).
 - **No step finds room for a notice.** `watch` writes it, and the step that frees the object's handle
   slot only chains it to a queue (watches.stet).
+- **`trim` revives no handle.** For each group of slots that it lets go, it keeps their highest
+  generation, and a slot that's added there later starts from that (handles.stet).
 - **It's laid out for the cache.** An object's slot has all that's needed to reach its links and
   contents, and the barrier and the steps work in batches.
 - **A growing heap copies no objects.** Each car is an allocation of its own (cars.stet).
@@ -188,6 +219,9 @@ and about 0.7 ms in chains of both 6,000,000 and 12,000,000.
   still being recycled. After `collect_all` it's always ready.
 - `set_weak_link`, `watch`, `unwatch` and `take_notice` change no ordinary link or root, and nothing
   that the barrier remembers.
+- `trim` keeps every object, with its contents, links, weak links, roots and watch, and keeps the
+  notices that are ready in their order. It changes none of `object_count`, `car_count` and
+  `steps_due`. It leaves at most 16 spare cars, and no handle slot after the last that holds an object.
 - An object is a root for just as long as it has been added more often than removed. No other call
   changes that count.
 - A call is refused just when its object is gone, has no such link, isn't a root or isn't watched, or
@@ -209,7 +243,8 @@ rely on these checks, so a slip there would be a panic, and not a lost object:
 - An object that's moved or reclaimed is where its slot says, and one that's moved is a wanted object
   of the oldest train.
 - A step has accounted for every byte of the car that it emptied or recycled.
-- A new object doesn't overwrite the mark of one that's leaving.
+- A new object doesn't overwrite the mark of one that's leaving, and `trim` doesn't let go of one.
+- A spare car still has its bytes when `trim` comes to it.
 - An object's weak links lie within its own bytes.
 - Indexes and arithmetic that the compiler can't prove safe are in range.
 
@@ -224,6 +259,11 @@ rely on these checks, so a slip there would be a panic, and not a lost object:
   and `object_count`, the order of notices, and how many steps they may lag.
 - That weak links and watching put off no reclamation: a game that has them takes the same steps as
   its twin that doesn't (tests/notices.tests).
+- That `trim` puts off no reclamation: a game that trims takes the same steps as its twin that doesn't
+  (tests/plain.tests and tests/trim.tests).
+- That a worn-out slot which `trim` lets go retires no more than its own group of 1,024 (handles.tests).
+- How many bytes a yard holds after `trim`, and that no step takes over 1 ms, at its best of five runs,
+  once it has grown back to 3,000,000 objects (test/trim.sh).
 - That `move_small` leaves the very same addresses and marks as `move` (railyard.tests). Both are
   proved to keep the rules.
 - That memory levels off, that a car which is emptied early stops counting at once, and that cycles
