@@ -201,6 +201,9 @@ and about 0.7 ms in chains of both 6,000,000 and 12,000,000.
 - **A growing heap copies no objects.** Each car is an allocation of its own (cars.stet).
 
 ## What's proved, and what's tested
+The proofs say that a yard loses and changes nothing that you can reach. **That garbage goes, even in
+`collect_all`, is only tested. So are how long a call takes and how many bytes a yard holds.**
+
 **Proved,** for every sequence of calls that return, with any size of car and of world:
 - All that a root leads to survives `step` and `collect_all`. Every object that's still there,
   reachable or not, has the contents and the links that it had, and no ordinary link leads to one
@@ -212,25 +215,27 @@ and about 0.7 ms in chains of both 6,000,000 and 12,000,000.
 - A weak link starts empty. It gives the very object that it was last set to for just as long as `has`
   finds that, and otherwise nothing. `set_weak_link` changes just that weak link, and no other call
   changes it.
-- `watch` makes one notice owed for its object, with that tag, in place of any other, and `unwatch`
-  makes none owed. `take_notice` gives only a notice that's owed, and only once its object is gone,
-  and it's then owed no longer. No other call adds, loses or changes one.
-- Once an object is gone, the notice that's owed for it is ready, unless a dropped train's cars are
-  still being recycled. After `collect_all` it's always ready.
-- `set_weak_link`, `watch`, `unwatch` and `take_notice` change no ordinary link or root, and nothing
-  that the barrier remembers.
+- An object that's watched when it's reclaimed gives exactly one notice, with its last tag. No other
+  object gives any, and none comes while its object is still there.
+- A notice is ready as soon as its object is gone, unless a dropped train's cars are still being
+  recycled. After `collect_all` it's always ready.
+- `set_weak_link`, `watch`, `unwatch` and `take_notice` change no ordinary link or root, and don't
+  count as linking to an object or rooting it.
 - `trim` keeps every object, with its contents, links, weak links, roots and watch, and keeps the
   notices that are ready in their order. It changes none of `object_count`, `car_count` and
-  `steps_due`. It leaves at most 16 spare cars, and no handle slot after the last that holds an object.
+  `steps_due`.
+- `trim` leaves at most 16 spare cars, and no handle slot after the last that's in use. A reclaimed
+  object's slot is in use until its car has been recycled. A new object needn't get a low slot, so even a
+  small world may keep millions.
 - An object is a root for just as long as it has been added more often than removed. No other call
   changes that count.
 - A call is refused just when its object is gone, has no such link, isn't a root or isn't watched, or
   when a link's new target is gone, or a new object is too large or has no handle left. Its `Refusal`
   says which. A call that's refused changes nothing.
 - The `moved_bytes` that a step reports are less than three cars' worth.
-- After `collect_all`, as in a new yard, nothing is owed and there's no credit. Each car's worth of new
-  objects makes 12 steps owed, a step pays off one or the part that's left, and no other call changes
-  that. `steps_due` gives the whole steps that are owed, or 1 if there are none.
+- Each car's worth of new objects makes 12 steps due, and each `step` takes one off, down to none.
+  `collect_all` leaves none due, as in a new yard, and no other call changes the count. `steps_due`
+  gives it rounded down, but never less than 1.
 
 promises.stet has the words for those claims. They rest on the rules in plan.stet, which every call
 is proved to keep: no two objects share a byte, slots and marks agree with the cars, the barrier
