@@ -52,3 +52,47 @@ The ticket allows both of these, and README.md names both gaps, but they're larg
 - 2,000,000 objects that were rooted twice and watched, and then released. `trim` left 0.2 MB.
 - The time and the extra memory of `trim` at 3,000,000 objects, watched or not, or with notices
   waiting. They're about as README.md says. Of the steps after it, none was slow in every run.
+
+## 2027-01-07, a second review, at 467bfd8
+No new bug was seen. The code hasn't changed since the review above, so its bug is still open. This one
+looked at the collector at its limits, mostly from another project that added the package with `stet add`.
+Rooms, the town and the event are as above.
+
+### For the owner to decide
+None of these breaks a rule. README.md names the cause of each, but a user wouldn't expect the result.
+
+1. **Calling `trim` regularly makes a steady server larger.** Keep 100 rooted rings of 3,000 watched rooms.
+   On each tick replace one at random, take the steps that are due, and take the notices. Without `trim`
+   the process stays at 37 MB. With `trim` every 100 ticks it stays at **73 MB**, and on every tick at
+   about 85 MB. If nothing is watched, those are 23, 29 and about 40 MB. It did level off. README.md says
+   that `trim` needs extra room "while it runs". Should it warn against calling `trim` on a timer?
+2. **Small cars make the longest step longer, and `trim` less useful.** The comment on `Yard.new` only
+   says "Smaller cars make shorter steps". With cars of 256 bytes, abandon a ring of 3,000,000 rooms and
+   step until it has gone. The same step takes about **2 ms** in run after run, where with the default
+   car none took over 0.3 ms. In the ticket's case 1, `trim` leaves the process at 21 MB with the default
+   car, **68 MB** with cars of 256 bytes, and **293 MB** with cars of 64. Should README.md advise a least size?
+3. **Steps alone can grow a live world by half.** Create 3,000,000 rooted rooms, taking the steps that are
+   due. Link them both ways in a ring, in a random order, and remove all the roots but one. Then only
+   step. `car_count` goes from 7,335 to as much as **11,010**, which is 60 MB more, kept until `trim`.
+   README.md says that such a world grows the heap, but not by how much. Should it?
+
+### What else was tried, and held
+- 2,570 random games against a separate model, with cities of up to 20,000 objects and cars of 16 to
+  300,000 bytes. Some objects filled a car with links, or had about 4,096 bytes, with and without weak
+  links. Between steps, up to 512 roots ran along their rings or jumped about, and the game kept rooting
+  one dead city. Contents, links and notices were right, and all other garbage went within 8 steps a car.
+- 2^31 + 5 short-lived objects in turn, which is enough to wear out a slot, with watches, weak links and
+  `trim` for the last 14. Old handles and weak links stayed dead.
+- Cars of 2^31 - 1, 2^31, 2^31 + 1 and 2^32 - 1 bytes, with an object that nearly fills one, through
+  `collect_all` and `trim`. Sizes of 2^56 and indexes at the ends of `Int` are refused with the right numbers.
+- 24 two-way rings whose objects were each replaced about 60 times, while the dead ones kept their links.
+  The number of cars levelled off at no more than 1.6 times the world's own.
+- Steps in worlds of 3,000,000 watched objects in a random order: rings, 31 chains, and hubs of 4,093
+  links. The longest took 0.25 ms, at its best of four runs.
+- `collect_all` on rings, trees, grids and tangles of 3,000,000, live or dead, in order or not. It left just
+  what was reachable, in 2.2 s at most.
+- 30,000,000 removals and additions of a second root, among 3,000,000 such objects. None took 1 ms. `trim`
+  then took 16 to 64 ms, a case that README.md's table doesn't list.
+- The benchmark against the commit before `trim`: the same steps, digest and memory, and times within
+  the machine's noise. The demo with 1 to 1,000 cities. Handles as keys, and `stet release`, in the
+  other project.
