@@ -2,15 +2,22 @@
 // test/trim.sh weighs what it holds afterwards. `main` holds a second event, and prints how many
 // microseconds each step then takes, one to a line.
 import railyard { Handle, Yard }
+import random
 
-const town_size = 30_000
-const event_size = 2_970_000
+pub const town_size = 30_000
+pub const event_size = 2_970_000
 const step_count = 40_000
 
-type Ring { rooms: List<Handle> }
+pub type Ring { pub readonly rooms: List<Handle> }
 
-fn Ring.new(edit yard: Yard, size: Size, is_watched: Bool = false) -> Ring {
-  rooms = List.filled_by(size, _ => yard.create(links: 3, bytes: 16))
+pub fn Ring.new(
+  edit yard: Yard,
+  size: Size,
+  is_watched: Bool = false,
+  is_scattered: Bool = false,
+) -> Ring {
+  var rooms = List.filled_by(size, _ => yard.create(links: 3, bytes: 16)), rng = random.new(1)
+  if is_scattered { rng.shuffle(edit rooms) }
   for number, room in rooms {
     yard.contents(room).store_le64(0, u64(number))
     yard.set_link(room, 0, rooms[(number + 1) % size])
@@ -21,12 +28,12 @@ fn Ring.new(edit yard: Yard, size: Size, is_watched: Bool = false) -> Ring {
   Ring { rooms }
 }
 
-fn Ring.abandon(self, edit yard: Yard) {
+pub fn Ring.abandon(self, edit yard: Yard) {
   yard.remove_root(@rooms[0])
   yard.collect_all()
 }
 
-fn Ring.check_is_intact(self, yard: Yard) {
+pub fn Ring.check_is_intact(self, yard: Yard) {
   for number, room in @rooms {
     is_intact = yard.contents(room).load_le64(0) == number
       and yard.link(room, 0) == @rooms[(number + 1) % @rooms.size]
@@ -98,10 +105,13 @@ fn trimmed_yard(case: Case) -> Yard {
   take world.yard
 }
 
+pub fn hold_with_ballast(case: Case, ballast_size: Size) {
+  add_ballast(trimmed_yard(case), ballast_size)
+}
+
 // With enough ballast, the heap is at its peak at the end, and the rest of that peak is what the
 // yard holds.
-pub fn hold_with_ballast(case: Case, ballast_size: Size) {
-  yard = trimmed_yard(case)
+pub fn add_ballast(yard: Yard, ballast_size: Size) {
   ballast = List.filled(ballast_size, u8(0))
   if ballast[yard.car_count()] > yard.object_count() { panic("this only keeps both alive") }
 }

@@ -84,6 +84,30 @@ test "a vacant slot that's kept takes only its own 16 bytes and its mark" {
   expect bytes_to_copy(yard) < 17 * 100_000 + 50_000
 }
 
+test "players who join after an event has gone keep none of its slots" {
+  var yard = Yard.new()
+  event = add_city(edit yard, 100_000)
+  yard.collect_all()
+  yard.remove_root(event[0])
+  yard.collect_all()
+  for _ in 0..1000 { _ = add_player(edit yard, weak_links: 0) }
+  yard.trim()
+  expect bytes_to_copy(yard) < 100_000
+}
+
+test "nor does one who replaces a player from the event, though the yard was trimmed in between" {
+  var yard = Yard.new()
+  _ = add_ring(edit yard, 100_000)
+  first = add_player(edit yard)
+  yard.collect_all()
+  yard.trim()
+  yard.remove_root(first)
+  yard.collect_all()
+  _ = add_player(edit yard)
+  yard.trim()
+  expect bytes_to_copy(yard) < 100_000 and not yard.has(first)
+}
+
 fn add_watched_city(edit yard: Yard, size: Size) -> List<Handle> {
   rooms = add_city(edit yard, size)
   for number, room in rooms { yard.watch(room, number) }

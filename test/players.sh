@@ -1,0 +1,12 @@
+#!/bin/sh
+# Checks that only players who joined during an event keep its slots from `trim`, and that no step
+# stalls while millions of slots are vacant.
+set -e
+. test/checks.inc
+
+check_held bench/players.stet joined_after 6
+check_held bench/players.stet joined_after_scattered 6
+check_held bench/players.stet stayed 60
+check_held bench/players.stet replaced_once 6
+check_steps bench/players.stet 187892
+exit $status

@@ -1,0 +1,8 @@
+#!/bin/sh
+# Checks that `trim` lets go of an event's slots once its players have been replaced, tick by tick.
+set -e
+. test/checks.inc
+
+check_held bench/players.stet replaced_often 6
+check_held bench/players.stet never_collected 6
+exit $status
