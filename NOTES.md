@@ -11,12 +11,12 @@ None.
    to. It holds up nothing else. All other garbage still goes in the meantime, even if it links to the
    garbage that lasts.
 3. A step does a few cars' work at most, however large the world, the dead city or the crowd of
-   references to one object, weak or not, however many objects are watched or notices are waiting, and
-   even while the heap grows. Its time doesn't depend on how many bytes the world holds, on any system,
-   whatever memory I've used and let go before. It may wait for the system to supply new memory, so
-   long as that wait doesn't grow with the world and README.md gives it.
-4. In the yard that made it, a handle finds its own object or is refused. It never finds another, and
-   no link leads to an object that was reclaimed.
+   references to one object, weak or not, however many objects are watched, notices are waiting or slots
+   are vacant, and even while the heap grows. Its time doesn't depend on how many bytes the world holds,
+   on any system, whatever memory I've used and let go before. It may wait for the system to supply new
+   memory, so long as that wait doesn't grow with the world and README.md gives it.
+4. In the yard that made it, a handle finds its own object or is refused, whichever slots are used again.
+   It never finds another, and no link leads to an object that was reclaimed.
 5. A call that's refused changes nothing.
 6. A world that stays the same size doesn't need more and more memory. The garbage that rule 2 lets
    last counts as part of the world, and so do the notices that I haven't taken.
@@ -30,6 +30,8 @@ None.
 12. After `trim`, a yard holds no memory for reuse but a few spare cars, a small record for each car
     that it has had, and the handle slots up to the last one that holds an object. An object holds its
     slot until its car has been recycled.
+13. A new object takes the lowest vacant handle slot, or one at most 1,024 above it, whether or not I've
+    ever called `trim`. A slot that's worn out or retired isn't vacant.
 
 ## Other rules
 - The game adds and removes its roots. A handle alone keeps nothing alive.
@@ -67,7 +69,7 @@ None.
   `object_count`, `car_count` and `steps_due` as they were, and later steps do just what they would
   have. Notices that are waiting still come, in their order.
 - `trim` leaves as many cars spare as `create` would, if it has them: one for every 8 in use, up to 16.
-- After `trim`, new objects take the lowest vacant slots first, so that the next one can let go of more.
+- Finding the lowest vacant slot may take up to a byte for each slot, and no wait that grows with the world.
 - `create` keeps a few cars spare, and a step that runs out of them allocates another. No more are
   kept spare to avoid that wait. Now and then a step doubles one of the lists of cars, and that copy,
   of a small record for each car, is the only work in a step that grows with the world.

@@ -166,6 +166,10 @@ pub fn HandleTable.add(
   claim @is_taken(result.id) and @differs_only_at(old self, result.id)
   claim @size() == max((old self).size(), result.id + 1)
 
+  // `trim` keeps every slot below one that's taken, so the low ones have to be used first.
+  claim (old self).is_vacant(result.id)
+    and every lower in 1..result.id { not (old self).is_vacant(lower) }
+
   claim @slot(result.id).address() == address and @slot(result.id).track() == track
   claim @slot(result.id).link_count == link_count
   claim @slot(result.id).has_size(content_size, has_weak_links)
@@ -336,6 +340,11 @@ pub fn HandleTable.size(self) -> Size { @slots.size }
 
 pub spec fn HandleTable.is_taken(self, id: Int) -> Bool {
   0 <= id < @slots.size and @slots[id].is_taken()
+}
+
+// Whether the id's slot holds no object and isn't worn out, even if the table has yet to reach it.
+pub spec fn HandleTable.is_vacant(self, id: Size) -> Bool {
+  id != no_object and not @is_taken(id) and slot_for(@slots, @floors, id).generation < last_generation
 }
 
 pub spec fn HandleTable.differs_only_at(self, before: HandleTable, id: Int) -> Bool {

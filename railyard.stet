@@ -113,6 +113,12 @@ pub fn Yard.create(edit self, links: Size = 0, bytes: Size = 0, weak_links: Size
 
   claim if succeeds { @debt == old @debt + 12 * needed }
 
+  // It takes the lowest vacant slot, or one at most 1,024 above it.
+  claim if succeeds {
+    (old @objects).is_vacant(handles.id_in(result))
+      and every id in 1..handles.id_in(result) - 1024 { not (old @objects).is_vacant(id) }
+  }
+
   // The handle is new, its object is blank, and no other object changes or comes back.
   claim if succeeds and (old self).is_sound() {
     (old self).id_of(result) is none

@@ -88,6 +88,40 @@ test "a yard grows past the slots that a worn-out one has retired" {
   }
 }
 
+// Builds a rooted ring in a random order, and checks the slot that each of its rooms takes.
+fn Yard.add_ring_in_low_slots(edit self, size: Size, edit rng: random.Rng) -> Handle {
+  var lowest_vacant = 1
+  var rooms = List.filled_by(size, _ => {
+    while lowest_vacant < @objects.size() and handles.holds_object(@objects, lowest_vacant) {
+      lowest_vacant += 1
+    }
+
+    room = @create(links: 1)
+    expect lowest_vacant <= @resolve(room) <= lowest_vacant + 1024
+    room
+  })
+
+  rng.shuffle(edit rooms)
+  for at, room in rooms { @set_link(room, 0, rooms[(at + 1) % size]) }
+  @add_root(rooms[0])
+  rooms[0]
+}
+
+test "a new object takes one of the lowest vacant slots, whatever has come and gone" (seed: u32) {
+  var rng = random.new(seed), rings = List<Handle>()
+  var yard = Yard.new(64 + rng.below(4000))
+  for _ in 0..30 {
+    match rng.below(8) {
+      0 | 1 | 2 =>
+        rings.push(yard.add_ring_in_low_slots(1 + rng.below(1 << rng.below(14)), edit rng))
+      3 | 4 => if rings.size > 0 { yard.remove_root(rings.swap_remove(rng.below(rings.size))) }
+      5 => for _ in 0..rng.below(4 * yard.car_count() + 1) { yard.step() }
+      6 => yard.collect_all()
+      else => yard.trim()
+    }
+  }
+}
+
 test "roots are counted" {
   var yard = Yard.new()
   player = yard.create()
