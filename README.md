@@ -109,8 +109,10 @@ still come in their order, and old handles are still refused.
 
 It keeps up to 16 spare cars, 100 to 200 bytes for each car that the yard has had, and 4 bytes for every
 1,024 handle slots that it has had. **It also keeps every slot up to the last that holds an object,** at
-17 bytes each, and 8 more up to the last that's watched. An object keeps its slot until its car has been
-recycled. So what you create while the world is large may hold many slots for as long as it lives.
+17 bytes and a bit each, and 8 bytes more up to the last that's watched. A new object takes the lowest
+vacant slot, or one at most 1,024 above it, whether or not you've called `trim`. It keeps that slot until
+it has been reclaimed and its car recycled. So only what you create while the world is large holds many
+slots, and once that has gone too, the next `trim` lets them go.
 
 Here a town of 30,000 rooms of 40 bytes has had an event with 2,970,000 more, which has been collected:
 
@@ -194,6 +196,8 @@ and about 0.7 ms in chains of both 6,000,000 and 12,000,000.
   (weak.stet).
 - **No step finds room for a notice.** `watch` writes it, and the step that frees the object's handle
   slot only chains it to a queue (watches.stet).
+- **The lowest vacant slot is known without a search.** Each slot has a bit, and so has each word of
+  those, and so on up. Taking or freeing a slot changes at most six of them (id_set.stet).
 - **`trim` revives no handle.** For each group of slots that it lets go, it keeps their highest
   generation, and a slot that's added there later starts from that (handles.stet).
 - **It's laid out for the cache.** An object's slot has all that's needed to reach its links and
@@ -225,8 +229,9 @@ The proofs say that a yard loses and changes nothing that you can reach. **That 
   notices that are ready in their order. It changes none of `object_count`, `car_count` and
   `steps_due`.
 - `trim` leaves at most 16 spare cars, and no handle slot after the last that's in use. A reclaimed
-  object's slot is in use until its car has been recycled. A new object needn't get a low slot, so even a
-  small world may keep millions.
+  object's slot is in use until its car has been recycled.
+- A new object takes the lowest vacant slot, or one at most 1,024 above it. A slot is vacant if it's
+  neither in use nor retired. That slots aren't retired early is only tested.
 - An object is a root for just as long as it has been added more often than removed. No other call
   changes that count.
 - A call is refused just when its object is gone, has no such link, isn't a root or isn't watched, or
@@ -269,6 +274,8 @@ rely on these checks, so a slip there would be a panic, and not a lost object:
 - That a worn-out slot which `trim` lets go retires no more than its own group of 1,024 (handles.tests).
 - How many bytes a yard holds after `trim`, and that no step takes over 1 ms, at its best of five runs,
   once it has grown back to 3,000,000 objects (test/trim.sh).
+- The same two, while players come and go and an event's slots fall vacant (test/players.sh and
+  test/turnover.sh).
 - That `move_small` leaves the very same addresses and marks as `move` (railyard.tests). Both are
   proved to keep the rules.
 - That memory levels off, that a car which is emptied early stops counting at once, and that cycles
@@ -284,5 +291,6 @@ rely on these checks, so a slip there would be a panic, and not a lost object:
 - That a step follows only a few hundred links in turn, and that chains still move on at a steady
   pace (tests/chains.tests).
 - That the steps which finish gathering a dead city, drop it, and recycle its first and last cars do
-  at most half as much work again for 200,000 rooms as for 2,000 (test/work.sh).
+  at most half as much work again for 200,000 rooms as for 2,000, and so does `create` with that many
+  slots (test/work.sh).
 - That the examples above run as shown (test/readme.sh).

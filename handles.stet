@@ -2,6 +2,7 @@
 // an object changes one slot, however many references it has.
 
 import ./cars { Address, ObjectId, no_object }
+import ./id_set { IdSet }
 import ./marks { Track }
 import ./watches { Notice, Watches }
 
@@ -88,29 +89,24 @@ fn Slot.move(edit self, address: Address, track: Track) {
   @place = (u64(address) << address_shift) | (@place & size_bits) | u64(track)
 }
 
-// The vacant slots are chained together by their link counts, so that reclaiming an object never
-// has to grow a list. The first slot takes up the id of `no_object`.
+// The first slot takes up the id of `no_object`.
 pub type HandleTable {
   slots: List<Slot> = [Slot {}],
-  first_vacant: ObjectId = no_object,
   last_id: ObjectId,
+
+  // This has room for every slot, so that reclaiming an object never has to grow a list.
+  vacant: IdSet = IdSet.new(),
 
   // The generation at which each group's slots start, or 0 if this doesn't reach that far.
   floors: List<u32> = [],
 
   // Every object that goes passes through `remove`, which posts its notice.
   pub readonly watches: Watches = Watches.new(),
-
-  // The chain, ending with its first slot.
-  vacant: ProofOnly<List<ObjectId>> = proof_only([no_object]),
 }
   claim 0 < @slots.size <= @last_id + 1 and @slots[no_object].generation == 0
-  claim @vacant.size > 0 and @vacant[0] == no_object and @vacant[@vacant.size - 1] == @first_vacant
-  claim every id in @vacant { id < @slots.size and @slots[id].generation % 2 == 0 }
-  claim every id in 1..@slots.size { @slots[id].is_spoken_for() or @vacant.has(u32(id)) }
-  claim every at in 1..@vacant.size { @slots[@vacant[at]].link_count == @vacant[at - 1] }
-  claim every at in 0..@vacant.size {
-    every other in 0..at { @vacant[other] != @vacant[at] }
+  claim @vacant.room() >= @slots.size
+  claim every id: Size {
+    @vacant.has(id) == (0 < id < @slots.size and not @slots[id].is_spoken_for())
   }
   claim every floor in @floors { floor % 2 == 0 }
   claim agree(@slots, @floors, @watches)
@@ -128,15 +124,11 @@ pub fn HandleTable.next_id(self) -> ObjectId? {
     every id in 1..=@last_id { slot_for(@slots, @floors, id).is_spoken_for() }
   }
 
-  claim if @first_vacant != no_object {
-    result == @first_vacant
-  } else if result is some(id) {
-    @slots.size <= id <= @last_id
-      and not new_slot(@floors, id).is_spoken_for()
-      and every skipped in @slots.size..id { new_slot(@floors, skipped).is_spoken_for() }
+  claim if result is some(id) {
+    id <= @last_id and @is_vacant(id) and every lower in 1..id { not @is_vacant(lower) }
   }
 
-  if @first_vacant != no_object { return @first_vacant }
+  if @vacant.lowest() is some(id) { return u32(id) }
   for id in @slots.size..=@last_id {
     if not new_slot(@floors, id).is_spoken_for() { return u32(id) }
   }
@@ -175,6 +167,7 @@ pub fn HandleTable.add(
   claim @slot(result.id).has_size(content_size, has_weak_links)
 
   id = @next_id() else panic("the caller checks that an id is left")
+  if id < @slots.size { @vacant.remove(id) } else { @vacant.make_room(id + 1) }
   while @slots.size <= id {
     invariant (old @slots).size <= @slots.size <= max((old @slots).size, id + 1)
     invariant every at, slot in @slots { slot == slot_for(old @slots, @floors, at) }
@@ -182,14 +175,13 @@ pub fn HandleTable.add(
     @slots.push(new_slot(@floors, @slots.size))
   }
 
-  @vacant = proof_only(@vacant[..max(@vacant.size - 1, 1)])
   edit slot = @slots[id]
-  @first_vacant = replace(edit slot.link_count, link_count)
+  slot.link_count = link_count
   slot.generation += 1
   size = if has_weak_links { size_with_weak_links } else { min(content_size, large_size) }
   slot.place = u64(size) << size_shift
   slot.move(address, track)
-  @prefetch(@first_vacant)
+  if @vacant.lowest() is some(next) { @slots.prefetch(next) }
   @handle(id)
 }
 
@@ -209,10 +201,7 @@ pub fn HandleTable.remove(edit self, id: ObjectId, from: Address) {
   @watches.post(id)
   edit slot = @slots[id]
   slot.generation += 1
-  if slot.generation < last_generation {
-    slot.link_count = replace(edit @first_vacant, id)
-    @vacant = proof_only(@vacant + [id])
-  }
+  if slot.generation < last_generation { @vacant.add(id) }
 }
 
 // Lets go of the slots after the last one that's taken, and of the watches' spare room.
@@ -240,30 +229,15 @@ pub fn HandleTable.trim(edit self) {
   @slots.shrink_to_fit()
   @watches.trim()
 
-  // The lowest slots are used first, so that the highest can be let go next time.
-  @first_vacant = no_object
-  @vacant = proof_only([no_object])
-  for id in reverse 1..size {
-    invariant @slots.size == size and every at, slot in @slots {
-      slot.generation == (old @slots)[at].generation
-        and (not slot.is_taken() or slot == (old @slots)[at])
+  @vacant = IdSet.new()
+  @vacant.make_room(size)
+  for id in 1..size {
+    invariant @vacant.room() >= size
+    invariant every other: Size {
+      @vacant.has(other) == (0 < other < id and not @slots[other].is_spoken_for())
     }
 
-    invariant @vacant.size > 0
-      and @vacant[0] == no_object
-      and @vacant[@vacant.size - 1] == @first_vacant
-    invariant every at in 1..@vacant.size {
-      id <= @vacant[at] < size
-        and not @slots[@vacant[at]].is_taken()
-        and @slots[@vacant[at]].link_count == @vacant[at - 1]
-        and every other in 0..at { @vacant[other] != @vacant[at] }
-    }
-
-    invariant every done in id..size { @slots[done].is_spoken_for() or @vacant.has(u32(done)) }
-
-    if @slots[id].is_spoken_for() { continue }
-    @slots[id].link_count = replace(edit @first_vacant, u32(id))
-    @vacant = proof_only(@vacant + [u32(id)])
+    if not @slots[id].is_spoken_for() { @vacant.add(id) }
   }
 }
 
@@ -344,7 +318,9 @@ pub spec fn HandleTable.is_taken(self, id: Int) -> Bool {
 
 // Whether the id's slot holds no object and isn't worn out, even if the table has yet to reach it.
 pub spec fn HandleTable.is_vacant(self, id: Size) -> Bool {
-  id != no_object and not @is_taken(id) and slot_for(@slots, @floors, id).generation < last_generation
+  id != no_object
+    and not @is_taken(id)
+    and slot_for(@slots, @floors, id).generation < last_generation
 }
 
 pub spec fn HandleTable.differs_only_at(self, before: HandleTable, id: Int) -> Bool {
@@ -400,10 +376,7 @@ pub spec fn HandleTable.has_only_lost(self, before: HandleTable) -> Bool {
 
 // Whether nothing has changed since `before` but watches and notices.
 pub spec fn HandleTable.has_only_rewatched(self, before: HandleTable) -> Bool {
-  @slots == before.slots
-    and @floors == before.floors
-    and @first_vacant == before.first_vacant
-    and @last_id == before.last_id
+  @slots == before.slots and @floors == before.floors and @last_id == before.last_id
 }
 
 // Whether each watch is for the object that's in its slot now, and each notice that's ready is for

@@ -75,7 +75,7 @@ test "a dropped train's objects hold their slots until their cars are recycled" 
   expect rooms.size > 10 and rooms.all(room => yard.has(room))
 }
 
-test "a vacant slot that's kept takes only its own 16 bytes and its mark" {
+test "a vacant slot that's kept takes only its own 16 bytes, its mark and a bit" {
   var yard = Yard.new()
   for _ in 0..100_000 { _ = yard.create() }
   _ = add_player(edit yard)
