@@ -1,0 +1,15 @@
+#!/bin/sh
+# Checks that `trim` shrinks the process to 50 MB or less after every one of a series of events.
+set -e
+if [ ! -r /proc/self/status ]; then
+  echo "only Linux gives a process's size in /proc" > "$SKIP_FILE"
+  exit 0
+fi
+
+work=$(mktemp -d)
+trap 'rm -r "$work"' EXIT
+stet build bench/weekends.stet -o "$work/weekends"
+"$work/weekends" > "$work/sizes"
+awk '
+  { printf "%d ", $1 / 1000000; if ($1 > largest) largest = $1 }
+  END { print "MB"; exit NR != 10 || largest > 50000000 }' "$work/sizes"
