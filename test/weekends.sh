@@ -9,7 +9,15 @@ fi
 work=$(mktemp -d)
 trap 'rm -r "$work"' EXIT
 stet build bench/weekends.stet -o "$work/weekends"
-"$work/weekends" > "$work/sizes"
-awk '
-  { printf "%d ", $1 / 1000000; if ($1 > largest) largest = $1 }
-  END { print "MB"; exit NR != 10 || largest > 50000000 }' "$work/sizes"
+status=0
+
+check() {
+  "$work/weekends" "$@" > "$work/sizes"
+  awk '
+    { printf "%d ", $1 / 1000000; if ($1 > largest) largest = $1 }
+    END { print "MB"; exit NR != 10 || largest > 50000000 }' "$work/sizes" || status=1
+}
+
+check
+for seed in 1 2 3 4 5 6; do check --seed $seed; done
+exit $status
