@@ -68,6 +68,8 @@ None.
 - `trim` is never refused, and may take a time that grows with the world. It's no collection: it leaves
   `object_count`, `car_count` and `steps_due` as they were, and later steps do just what they would
   have. Notices that are waiting still come, in their order.
+- After an event of 2,970,000 rooms in a town of 30,000, `trim` brings the process down to 50 MB or less,
+  however many came before. README.md gives the cases in which Stet's runtime keeps more.
 - `trim` leaves as many cars spare as `create` would, if it has them: one for every 8 in use, up to 16.
 - Finding the lowest vacant slot may take up to a byte for each slot, and no wait that grows with the world.
 - `create` keeps a few cars spare, and a step that runs out of them allocates another. No more are

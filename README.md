@@ -118,13 +118,17 @@ Here a town of 30,000 rooms of 40 bytes has had an event with 2,970,000 more, wh
 
 | | The process before `trim` | The process after | What the yard holds |
 |-|-|-|-|
-| The town was created first | 191 MB | 21 MB | 2.8 MB |
-| Each room was watched too, and the notices were taken | 293 MB | 22 MB | 4.2 MB |
-| The event was created first | 191 MB | 69 MB | 53 MB |
+| The town was created first | 191 MB | 4 MB | 2.8 MB |
+| Each room was watched too, and the notices were taken | 293 MB | 5 MB | 4.2 MB |
+| The event was created first | 191 MB | 55 MB | 54 MB |
 
-The process took 2.5 MB before the event. Stet's runtime keeps some of what the yard lets go, and how
-much varies: after a second such event, the first row's process came down to 13 MB and the second's to
-35 MB. After an event a tenth of the size, it only went from 21 MB to 15 MB.
+The process took 2.5 MB before the event. In the first row it comes down to about 4 MB after each of ten
+such events. That was measured on Linux, and it's Stet's runtime that decides what goes back to the
+system. The program can use again whatever the runtime keeps, which is more in two cases:
+- **After a smaller event,** it may keep most of that event's memory. In 1,600 events of mixed sizes, the
+  process usually came down to about 4 MB, and the most that it kept was 60 MB.
+- **In a program that uses tasks,** it gives back the rest a little later, while the program waits. The
+  first two rows come down to about 70 and 150 MB at once, and to under 10 MB within two seconds of ticks.
 
 ## The demo
     stet build demo/main.stet -o tmp/demo && tmp/demo
@@ -200,6 +204,8 @@ and about 0.7 ms in chains of both 6,000,000 and 12,000,000.
   those, and so on up. Taking or freeing a slot changes at most six of them (id_set.stet).
 - **`trim` revives no handle.** For each group of slots that it lets go, it keeps their highest
   generation, and a slot that's added there later starts from that (handles.stet).
+- **`trim` prompts the runtime to give memory back.** It ends by asking for one block as large as the cars
+  and slots that it let go, and drops that unused (railyard.stet).
 - **It's laid out for the cache.** An object's slot has all that's needed to reach its links and
   contents, and the barrier and the steps work in batches.
 - **A growing heap copies no objects.** Each car is an allocation of its own (cars.stet).
@@ -276,6 +282,8 @@ rely on these checks, so a slip there would be a panic, and not a lost object:
   once it has grown back to 3,000,000 objects (test/trim.sh).
 - The same two, while players come and go and an event's slots fall vacant (test/players.sh and
   test/turnover.sh).
+- That on Linux the process takes at most 50 MB after each of ten large events, and in six series of
+  mixed ones (test/weekends.sh). That program uses no tasks.
 - That `move_small` leaves the very same addresses and marks as `move` (railyard.tests). Both are
   proved to keep the rules.
 - That memory levels off, that a car which is emptied early stops counting at once, and that cycles

@@ -27,6 +27,9 @@ pub type CarSize = cars.CarSize
 
 pub const default_car_size = 16 * 1024
 
+// This counts its mark too.
+const bytes_per_slot = 17
+
 // Why a call was refused. A call that's refused changes nothing.
 pub type Refusal =
   | reclaimed
@@ -491,6 +494,7 @@ pub fn Yard.trim(edit self) {
 
   @flush()
   spec flushed = self
+  held = @bytes_in_cars_and_slots()
   @objects.trim()
 
   // allow(slow-guard): it looks at each mark that goes just once.
@@ -501,6 +505,7 @@ pub fn Yard.trim(edit self) {
   @trains.trim()
   @siding = Siding {}
   @extra_roots.shrink_to_fit()
+  return_to_system(held - @bytes_in_cars_and_slots())
   proof if (old self).is_sound() {
     prove flushed.is_sound()
     prove every handle: Handle {
@@ -509,6 +514,18 @@ pub fn Yard.trim(edit self) {
 
     trimming_is_sound(flushed, self)
   }
+}
+
+fn Yard.bytes_in_cars_and_slots(self) -> Int {
+  (@car_count() + @trains.cars.spare.size) * @car_size() + @objects.size() * bytes_per_slot
+}
+
+// Stet's runtime may keep freed memory, and has no call to give it back. But it does give it back
+// before it maps a block that's too large for any of its gaps, so this asks for one, and drops it
+// unused. A block larger than what was just freed could take the process over its memory limit.
+fn return_to_system(freed: Size) {
+  var block = List<u8>()
+  block.reserve(freed)
 }
 
 // The number of objects that haven't been reclaimed, whether or not they're reachable.
