@@ -61,7 +61,7 @@ the meantime, even if it links to the garbage that lasts.
 | `step()` | Does one piece of collection, and says what it moved and reclaimed. |
 | `steps_due()` | Says how many steps would keep pace with what you've created. It's at least 1. |
 | `collect_all()` | Stops the world until all garbage is gone. No steps are then owed for earlier objects, and `steps_due` starts again as in a new yard. The notices of all reclaimed objects are ready. |
-| `trim()` | Lets go of the memory that's being kept for reuse. It's never refused, and is no collection. |
+| `trim()` | Lets go of the memory that's being kept for reuse. It's never refused, and is no collection. Call it after the world has shrunk, and not on a timer. |
 | `object_count()`, `car_count()` | Say how large the heap is. |
 
 A call that's refused fails with a `Refusal`, and changes nothing.
@@ -104,8 +104,20 @@ until you call `trim`.
 ### Giving memory back
 A yard keeps its empty cars, its vacant handle slots and the room that watches, notices and extra roots
 have had. Once the world has shrunk, call `collect_all`, take the notices, and call `trim` to let those
-go. You can call it at any time. It reclaims nothing, later steps do just what they would have, notices
-still come in their order, and old handles are still refused.
+go. It's safe at any time. It reclaims nothing, later steps do just what they would have, notices still
+come in their order, and old handles are still refused.
+
+**Call `trim` when the world has shrunk by a lot and will stay small for a while, and not on a timer.** A
+fall in `car_count` to half of its peak is a good sign. A steady world soon needs again all that `trim`
+lets go, so each call copies the tables, they double again, and the runtime keeps the old copies. Here
+100 rings of 3,000 rooms have one replaced on each tick:
+
+| The process levels off at | Never trimmed | Trimmed every 100 ticks | The same, with tasks | Each `trim` takes |
+|-|-|-|-|-|
+| With every room watched | 37 MB | 78 MB | 99 MB | 10 ms |
+| With none watched | 23 MB | 39 MB | 45 MB | 2 ms |
+
+Trimming every 10 ticks or every 1,000 costs about as much memory.
 
 It keeps up to 16 spare cars, 100 to 200 bytes for each car that the yard has had, and 4 bytes for every
 1,024 handle slots that it has had. **It also keeps every slot up to the last that holds an object,** at

@@ -474,7 +474,8 @@ pub fn Yard.take_notice(edit self) -> Notice? {
 }
 
 // Lets go of the memory that's being kept for reuse. It's no collection, and later steps do just
-// what they would have. Its time grows with the world.
+// what they would have. Its time grows with the world. Call it once the world has shrunk, since
+// calling it on a timer makes a steady server larger.
 pub fn Yard.trim(edit self) {
   // Every object is as it was, with its roots, and none comes back. Notices keep their order.
   claim if (old self).is_sound() {
