@@ -47,7 +47,7 @@ the meantime, even if it links to the garbage that lasts.
 
 | Call | What it does |
 |-|-|
-| `Yard.new(car_size)` | Makes an empty heap. A car holds 16 KiB unless you say otherwise. |
+| `Yard.new(car_size)` | Makes an empty heap. A car holds 16 KiB unless you say otherwise. For a large world, use at least 4 KiB. |
 | `create(links, bytes, weak_links)` | Makes a blank object. It takes `12 + 4 * links + bytes` bytes, and `4 + 8 * weak_links` more if it has any of those. All that has to fit in a car, and counts towards the steps due. |
 | `contents(object)` | Gives its bytes, to read or change in place. |
 | `link(object, index)`, `link_count(object)` | Read its links. An empty one is `none`. |
@@ -142,6 +142,24 @@ system. The program can use again whatever the runtime keeps, which is more in t
 - **In a program that uses tasks,** it gives back the rest a little later, while the program waits. The
   first two rows come down to about 70 and 150 MB at once, and to under 10 MB within two seconds of ticks.
 
+### Choosing a car size
+**For a world of a million objects or more, keep the default, or use at least 4 KiB.** Smaller cars make
+most steps shorter, and more of them due. But each car has a record of 100 to 200 bytes, which `trim`
+keeps, and now and then a step doubles a list of those. So tiny cars take more memory, and make the
+longest step longer. Here are the same town and event, and the longest step as a dead ring of 3,000,000
+rooms goes, at its best of five runs:
+
+| Car size | The process before `trim` | The process after | The longest step |
+|-|-|-|-|
+| 16 KiB, the default | 191 MB | 4 MB | under 0.1 ms |
+| 4 KiB | 193 MB | 6 MB | under 0.1 ms |
+| 1 KiB | 202 MB | 17 MB | under 0.1 ms |
+| 256 bytes | 242 MB | 51 MB | 0.6 ms |
+| 64 bytes | 507 MB | 275 MB | 0.6 ms |
+
+That step is longer if its list has to be copied, as "Waits that grow with the world" says. Every size
+from 12 bytes to 2^32 - 1 is allowed.
+
 ## The demo
     stet build demo/main.stet -o tmp/demo && tmp/demo
 
@@ -167,11 +185,11 @@ In any one run the longest step is 0.1 to 0.9 ms, because the machine interrupts
 steps is nearly all spent waiting for objects that aren't in the cache.
 
 ### Waits that grow with the world
-These were measured on Linux, with objects of 40 bytes, in a program that had let go of 30 MB.
+These were measured on Linux, with the default car and objects of 40 bytes, in a program that had let go of 30 MB.
 
 | Call | When it waits | 300,000 objects | 3,000,000 objects |
 |-|-|-|-|
-| `create` | The number of objects first reaches a power of two, and it doubles the handle table and the marks: 17 bytes for each object, whatever its size | 2 ms | 5 ms |
+| `create` | The number of objects first reaches a power of two, and it doubles the handle table and the marks: about 17 bytes for each object, whatever its size | 2 ms | 5 ms |
 | `create` | `trim` leaves those tables full, so they next double when a new slot is needed, and again at each doubling from there | 3 ms | up to 12 ms |
 | `add_root` on an object that's already a root | The table of such objects is full, and it doubles that. Here every object is rooted twice | 2.5 ms | 30 ms |
 | `watch` | One of its tables is full, and it grows that: 24 bytes for each watched object or waiting notice, or 8 for each handle slot. `trim` leaves them full. Here every object is watched | 2 to 3 ms | 5 to 9 ms |

@@ -90,7 +90,9 @@ pub type Yard {
     if (old self).is_sound() { @is_sound() }
   }
 
-// Smaller cars make shorter steps, but each object has to fit in one car.
+// Each object has to fit in one car. For a world of a million objects or more, use at least 4 KiB.
+// Smaller cars make most steps shorter, but each has a record of 100 to 200 bytes that `trim`
+// keeps, and the step that doubles a list of those gets longer. README.md has measurements.
 pub fn Yard.new(car_size: CarSize = default_car_size) -> Yard {
   claim result.is_sound() and result.car_size() == car_size and result.debt == 0
   claim every handle: Handle { not result.has(handle) }
