@@ -15,3 +15,8 @@ stet build "$work/main.stet" -o "$work/plain"
 "$work/plain" --ticks 1500 > "$work/plain.txt" 2> /dev/null
 cat "$work/real.txt"
 diff "$work/plain.txt" "$work/real.txt"
+
+# At its full length, the game takes the same steps whichever handle slots its objects are given.
+"$work/real" > "$work/full.txt" 2>&1
+grep '^192522 steps' "$work/full.txt"
+grep 'and 1372 at most$' "$work/full.txt"
