@@ -71,7 +71,8 @@ None.
 - After an event of 2,970,000 rooms in a town of 30,000, `trim` brings the process down to 50 MB or less,
   however many came before. README.md gives the cases in which Stet's runtime keeps more.
 - `trim` leaves as many cars spare as `create` would, if it has them: one for every 8 in use, up to 16.
-- Finding the lowest vacant slot may take up to a byte for each slot, and no wait that grows with the world.
+- To keep rule 13, a yard may hold up to a byte more for each slot, and no call gains a wait that grows
+  with the world.
 - `create` keeps a few cars spare, and a step that runs out of them allocates another. No more are
   kept spare to avoid that wait. Now and then a step doubles one of the lists of cars, and that copy,
   of a small record for each car, is the only work in a step that grows with the world.

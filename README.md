@@ -107,21 +107,9 @@ have had. Once the world has shrunk, call `collect_all`, take the notices, and c
 go. It's safe at any time. It reclaims nothing, later steps do just what they would have, notices still
 come in their order, and old handles are still refused.
 
-**Call `trim` when the world has shrunk by a lot and will stay small for a while, and not on a timer.** A
-fall in `car_count` to half of its peak is a good sign. A steady world soon needs again all that `trim`
-lets go, so each call copies the tables, they double again, and the runtime keeps the old copies. Here
-100 rings of 3,000 rooms have one replaced on each tick:
-
-| The process levels off at | Never trimmed | Trimmed every 100 ticks | The same, with tasks | Each `trim` takes |
-|-|-|-|-|-|
-| With every room watched | 37 MB | 78 MB | 99 MB | 10 ms |
-| With none watched | 23 MB | 39 MB | 45 MB | 2 ms |
-
-Trimming every 10 ticks or every 1,000 costs about as much memory.
-
 It keeps up to 16 spare cars, 100 to 200 bytes for each car that the yard has had, and 4 bytes for every
 1,024 handle slots that it has had. **It also keeps every slot up to the last that holds an object,** at
-17 bytes and a bit each, and 8 bytes more up to the last that's watched. A new object takes the lowest
+17 bytes and 1 bit each, and 8 bytes more up to the last that's watched. A new object takes the lowest
 vacant slot, or one at most 1,024 above it, whether or not you've called `trim`. It keeps that slot until
 it has been reclaimed and its car recycled. So only what you create while the world is large holds many
 slots, and once that has gone too, the next `trim` lets them go.
@@ -142,12 +130,25 @@ system. The program can use again whatever the runtime keeps, which is more in t
 - **In a program that uses tasks,** it gives back the rest a little later, while the program waits. The
   first two rows come down to about 70 and 150 MB at once, and to under 10 MB within two seconds of ticks.
 
+### When to call `trim`
+**Call it when the world has shrunk by a lot and will stay small for a while,** as after an event, and
+not on a timer. A steady world soon needs again all that `trim` lets go. So each call copies the tables,
+they double again, and the runtime keeps the room of the old copies. Here 100 rings of 3,000 rooms have
+one replaced on each tick:
+
+| The process levels off at | Never trimmed | Trimmed every 100 ticks | The same, with tasks | Each `trim` takes |
+|-|-|-|-|-|
+| With every room watched | 37 MB | 78 MB | 99 MB | 10 ms |
+| With none watched | 23 MB | 39 MB | 45 MB | 2 ms |
+
+Trimming every 10 ticks or every 1,000 costs about as much memory.
+
 ### Choosing a car size
 **For a world of a million objects or more, keep the default, or use at least 4 KiB.** Smaller cars make
 most steps shorter, and more of them due. But each car has a record of 100 to 200 bytes, which `trim`
 keeps, and now and then a step doubles a list of those. So tiny cars take more memory, and make the
-longest step longer. Here are the same town and event, and the longest step as a dead ring of 3,000,000
-rooms goes, at its best of five runs:
+longest step longer. Here are the town and the event from above, and the longest step as a dead ring of
+3,000,000 rooms goes, at its best of five runs:
 
 | Car size | The process before `trim` | The process after | The longest step |
 |-|-|-|-|
@@ -331,4 +332,5 @@ rely on these checks, so a slip there would be a panic, and not a lost object:
 - That the steps which finish gathering a dead city, drop it, and recycle its first and last cars do
   at most half as much work again for 200,000 rooms as for 2,000, and so does `create` with that many
   slots (test/work.sh).
+- That the benchmark takes 192,522 steps, with at most 1,372 cars (test/load.sh).
 - That the examples above run as shown (test/readme.sh).
