@@ -1,21 +1,24 @@
-// A town holds one event after another, and the yard is trimmed after each. This prints how many
-// bytes the process then takes, one to a line. It only runs on Linux.
+// A town holds one event after another, and the yard is trimmed after each. For each, this prints
+// a line with how many bytes the process then takes, and how far its peak has risen since it
+// started. It only runs on Linux.
 import cli
-import io
 import railyard { Handle, Yard }
 import random
 import ./event { Ring, event_size, town_size }
-
-const event_count = 10
+import ./process
 
 // Holds a series of events, and prints the size of the process after each.
 data Options {
-  seed: Int?,  // draws each event's size and kind, which are otherwise all alike
+  events: Size = 10,
+  rooms: Size = event_size,
+  bytes: Size = 16,  // in each of an event's rooms
+  watched: Bool = false,
+  seed: Int?,  // draws each event's size and kind, in place of the three above
 }
 
 Options is cli.Cli
 
-data Event { size: Size = event_size, bytes: Size = 16, is_watched: Bool = false }
+data Event { size: Size, bytes: Size, is_watched: Bool }
 
 // Its rooms take from 4 to 120 MB in all.
 fn Event.draw(edit rng: random.Rng) -> Event {
@@ -29,6 +32,7 @@ fn Event.draw(edit rng: random.Rng) -> Event {
 fn Event.start(self, edit yard: Yard) -> Handle {
   first = yard.create(links: 3, bytes: @bytes)
   yard.add_root(first)
+  if @is_watched { yard.watch(first, 0) }
   var last = first
   for number in 1..@size {
     room = yard.create(links: 3, bytes: @bytes)
@@ -42,22 +46,14 @@ fn Event.start(self, edit yard: Yard) -> Handle {
   first
 }
 
-fn resident_bytes() -> Int {
-  for line in io.read("/proc/self/status").utf8_lossy().lines() {
-    if line.words().list() is ["VmRSS:", size, "kB"] and size.to_int() is some(kib) {
-      return kib * 1024
-    }
-  }
-
-  panic("Linux gives each process's size")
-}
-
 fn main() -> u8 {
   options = cli.read<Options>("weekends") catch e { return cli.report(e) }
+  at_start = process.peak_bytes()
+  usual = Event { size: options.rooms, bytes: options.bytes, is_watched: options.watched }
   var yard = Yard.new(), rng = random.new(options.seed else 0)
   town = Ring.new(edit yard, town_size)
-  for _ in 0..event_count {
-    kind = if options.seed is none { Event {} } else { Event.draw(edit rng) }
+  for _ in 0..options.events {
+    kind = if options.seed is none { usual } else { Event.draw(edit rng) }
     first = kind.start(edit yard)
     yard.collect_all()
     yard.remove_root(first)
@@ -65,8 +61,9 @@ fn main() -> u8 {
     while yard.take_notice() is not none {}
     yard.trim()
     if yard.object_count() != town_size { panic("the count is wrong") }
+    if yard.has(first) { panic("the event's first room is still there") }
     town.check_is_intact(yard)
-    Console.print("{resident_bytes()}")
+    Console.print("{process.resident_bytes()} {process.peak_bytes() - at_start}")
   }
 
   0

@@ -1,0 +1,37 @@
+#!/bin/sh
+# Checks that games which fit under a limit on their memory still do if they call `trim`.
+#
+# What Stet's runtime maps before a game starts depends on the machine, so this sets no real limit.
+# It takes how far the process's peak has risen since then, and adds a fixed amount for the runtime.
+set -e
+if [ ! -r /proc/self/status ]; then
+  echo "only Linux gives a process's size in /proc" > "$SKIP_FILE"
+  exit 0
+fi
+
+work=$(mktemp -d)
+trap 'rm -r "$work"' EXIT
+stet build bench/weekends.stet -o "$work/weekends"
+runtime_kib=80000
+status=0
+
+# Takes a limit in KiB, a number of events, and their options.
+check() {
+  limit=$1 events=$2
+  shift 2
+  "$work/weekends" --events "$events" "$@" > "$work/sizes"
+  awk -v limit="$limit" -v events="$events" -v runtime="$runtime_kib" '
+    { needed = runtime + $2 / 1024 }
+    END {
+      printf "needs %d KiB of %d\n", needed, limit
+      exit NR != events || needed > limit
+    }' "$work/sizes" || status=1
+}
+
+check 350000 1
+check 350000 1 --rooms 100000 --bytes 2000
+check 1200000 1 --rooms 500000 --bytes 2000
+check 450000 1 --watched
+check 350000 10
+check 350000 10 --rooms 100000 --bytes 2000
+exit $status
