@@ -32,6 +32,9 @@ None.
     slot until its car has been recycled.
 13. A new object takes the lowest vacant handle slot, or one at most 1,024 above it, whether or not I've
     ever called `trim`. A slot that's worn out or retired isn't vacant.
+14. Beyond what my game needed before the call, `trim` needs room for copies of the tables that it keeps
+    and at most 64 MB more, however much it lets go. Memory that it asks for counts, even if it's never
+    used.
 
 ## Other rules
 - The game adds and removes its roots. A handle alone keeps nothing alive.

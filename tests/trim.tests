@@ -1,4 +1,5 @@
 import railyard { Handle, Notice, Yard }
+import random
 import sim
 import ./shapes { add_city, add_player, add_ring, expect_intact, take_notices }
 
@@ -168,4 +169,22 @@ test "trim lets go of the room for extra roots, and for sorting a large car" {
   yard.collect_all()
   yard.trim()
   expect yard.car_count() == 0 and bytes_to_copy(yard) < 30_000
+}
+
+// test/headroom.sh tries the whole rule, on worlds that are large enough to use up its 64 MB.
+test "with nothing to let go, trim asks for one copy of the tables at most" (seed: u32) {
+  var yard = Yard.new(1024), rng = random.new(seed)
+  (kept_share, watched_share) = (rng.below(5), rng.below(5))
+  for tag in 0..rng.below(10_000) {
+    object = yard.create()
+    for _ in 0..2 * Int(rng.below(4) < kept_share) { yard.add_root(object) }
+    for _ in 0..2 * Int(rng.below(4) < watched_share) { yard.watch(object, tag) }
+    if watched_share == 4 and rng.below(2) == 0 { yard.unwatch(object) }
+    if rng.below(500) == 0 { yard.collect_all() }
+    if rng.below(8) == 0 { _ = yard.take_notice() }
+  }
+
+  yard.trim()
+  tables = bytes_to_copy(yard) - 1024 * yard.car_count()
+  expect sim.bytes_allocated(() => yard.trim()) <= tables + 1024
 }
