@@ -18,6 +18,9 @@ data Record { notice: Notice, next: Position? = none }
 pub type Watches {
   records: List<Record> = [],
 
+  // How many of those aren't vacant.
+  used_count: Size = 0,
+
   // This only reaches as far as the last id that has been watched.
   by_id: List<Position?> = [],
 
@@ -53,6 +56,7 @@ pub fn Watches.put(edit self, id: ObjectId, notice: Notice) {
   }
 
   @by_id.grow_to(id + 1, none)
+  @used_count += 1
   if @first_vacant is some(at) {
     @first_vacant = replace(edit @records[at], Record { notice }).next
     @vacant = proof_only(@vacant[1..])
@@ -69,6 +73,7 @@ pub fn Watches.cancel(edit self, id: ObjectId) {
   at = @position(id) else return
   @by_id[id] = none
   @records[at].next = replace(edit @first_vacant, at)
+  @used_count -= 1
   @vacant = proof_only([at] + @vacant)
 }
 
@@ -99,6 +104,7 @@ pub fn Watches.take_first(edit self) -> Notice? {
   edit record = @records[at]
   @first_ready = replace(edit record.next, @first_vacant)
   @first_vacant = at
+  @used_count -= 1
   if @first_ready is none { @last_ready = none }
   @vacant = proof_only([at] + @vacant)
   @ready = proof_only(@ready[1..])
@@ -110,7 +116,12 @@ pub fn Watches.trim(edit self) {
   claim @queue() == (old self).queue() and @owes_the_same_as(old self)
   claim every id: ObjectId { @get(id) == (old self).get(id) }
 
+  // If these lists grew by doubling, they could need twice the room.
+  last_watched = @by_id.find_last_where(position => position is not none) else no_object
   var packed = Watches.new()
+  packed.records.reserve(@used_count)
+  packed.by_id.reserve(last_watched + 1)
+
   while @take_first() is some(notice) {
     invariant packed.queue() + @queue() == (old self).queue()
     invariant every id: ObjectId { packed.get(id) is none and @get(id) == (old self).get(id) }
@@ -129,8 +140,6 @@ pub fn Watches.trim(edit self) {
   }
 
   self = packed
-  @records.shrink_to_fit()
-  @by_id.shrink_to_fit()
 }
 
 inline fn Watches.position(self, id: ObjectId) -> Position? {
