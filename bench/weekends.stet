@@ -1,6 +1,6 @@
-// A town holds one event after another, and the yard is trimmed after each. For each, this prints
-// a line with how many bytes the process then takes, and how far its peak has risen since it
-// started. It only runs on Linux.
+// A town holds one event after another, and the yard is trimmed after each. For each, this prints a
+// line with how many bytes the process then takes, how far its peak has risen since it started, and
+// how much of that rise came in this `trim`. It only runs on Linux.
 import cli
 import railyard { Handle, Yard }
 import random
@@ -59,11 +59,13 @@ fn main() -> u8 {
     yard.remove_root(first)
     yard.collect_all()
     while yard.take_notice() is not none {}
+    before = process.peak_bytes()
     yard.trim()
+    peak = process.peak_bytes()
     if yard.object_count() != town_size { panic("the count is wrong") }
     if yard.has(first) { panic("the event's first room is still there") }
     town.check_is_intact(yard)
-    Console.print("{process.resident_bytes()} {process.peak_bytes() - at_start}")
+    Console.print("{process.resident_bytes()} {peak - at_start} {peak - before}")
   }
 
   0

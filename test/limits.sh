@@ -31,7 +31,13 @@ check() {
 check 350000 1
 check 350000 1 --rooms 100000 --bytes 2000
 check 1200000 1 --rooms 500000 --bytes 2000
-check 450000 1 --watched
 check 350000 10
 check 350000 10 --rooms 100000 --bytes 2000
+
+# This game only fits in its limit of 450,000 because the runtime is thriftier near a real one. So
+# here `trim` may add nothing to the peak.
+"$work/weekends" --events 1 --watched > "$work/sizes"
+read -r _ _ added < "$work/sizes"
+echo "needs $added bytes more than the watched game"
+[ "$added" -eq 0 ] || status=1
 exit $status
