@@ -30,6 +30,13 @@ pub const default_car_size = 16 * 1024
 // This counts its mark too.
 const bytes_per_slot = 17
 
+// The size of the blocks that `return_to_system` asks for. It has to leave the runtime some of the
+// 64 MB that `trim` may need. But blocks of 32 MiB or less make the runtime keep more, not less.
+const prompt_size = 34_000_000
+
+// A `trim` that lets go of less than this asks for no block.
+const least_worth_returning = 4_000_000
+
 // Why a call was refused. A call that's refused changes nothing.
 pub type Refusal =
   | reclaimed
@@ -477,7 +484,8 @@ pub fn Yard.take_notice(edit self) -> Notice? {
 
 // Lets go of the memory that's being kept for reuse. It's no collection, and later steps do just
 // what they would have. Its time grows with the world. Call it once the world has shrunk, since
-// calling it on a timer makes a steady server larger.
+// calling it on a timer makes a steady server larger. It needs room for copies of the tables that
+// it keeps, and at most 64 MB more.
 pub fn Yard.trim(edit self) {
   // Every object is as it was, with its roots, and none comes back. Notices keep their order.
   claim if (old self).is_sound() {
@@ -524,11 +532,14 @@ fn Yard.bytes_in_cars_and_slots(self) -> Int {
 }
 
 // Stet's runtime may keep freed memory, and has no call to give it back. But it does give it back
-// before it maps a block that's too large for any of its gaps, so this asks for one, and drops it
-// unused. A block larger than what was just freed could take the process over its memory limit.
+// once it has been asked for enough large blocks, so this asks for as much as was freed, and uses
+// none of it. Each block counts against a limit on memory, so it's dropped before the next.
 fn return_to_system(freed: Size) {
-  var block = List<u8>()
-  block.reserve(freed)
+  if freed < least_worth_returning { return }
+  for _ in 0..freed.ceil_div(prompt_size) {
+    var block = List<u8>()
+    block.reserve(prompt_size)
+  }
 }
 
 // The number of objects that haven't been reclaimed, whether or not they're reachable.
