@@ -19,5 +19,6 @@ check() {
 }
 
 check
+check --rooms 500000 --bytes 2000
 for seed in 1 2 3 4 5 6; do check --seed $seed; done
 exit $status
