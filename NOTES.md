@@ -1,7 +1,9 @@
 # Notes
 
 ## Open questions about the spec
-None.
+- Does a program that uses tasks have to come down to 50 MB as soon as `trim` returns? There Stet's runtime
+  only gives the cars' memory back at once if it's asked for a block about as large, which rule 14 forbids.
+  I took it that a little later will do. README.md gives the figures.
 
 ## Rules that must always hold
 1. Anything that I can reach from a root keeps its contents and its links, however often it moves.

@@ -107,6 +107,11 @@ have had. Once the world has shrunk, call `collect_all`, take the notices, and c
 go. It's safe at any time. It reclaims nothing, later steps do just what they would have, notices still
 come in their order, and old handles are still refused.
 
+**Beyond what the game needed before the call, `trim` needs room for copies of the tables that it keeps,
+and at most 64 MB more,** however much it lets go. That counts memory that it asks for and never uses, as
+`ulimit -v` and `ulimit -d` do. The copies take under 1 MB for a town of 30,000 rooms. For 3,000,000 they
+take 51 MB, or 147 MB if every room is watched.
+
 It keeps up to 16 spare cars, 100 to 200 bytes for each car that the yard has had, and 4 bytes for every
 1,024 handle slots that it has had. **It also keeps every slot up to the last that holds an object,** at
 17 bytes and 1 bit each, and 8 bytes more up to the last that's watched. A new object takes the lowest
@@ -125,10 +130,11 @@ Here a town of 30,000 rooms of 40 bytes has had an event with 2,970,000 more, wh
 The process took 2.5 MB before the event. In the first row it comes down to about 4 MB after each of ten
 such events. That was measured on Linux, and it's Stet's runtime that decides what goes back to the
 system. The program can use again whatever the runtime keeps, which is more in two cases:
-- **After a smaller event,** it may keep most of that event's memory. In 1,600 events of mixed sizes, the
-  process usually came down to about 4 MB, and the most that it kept was 60 MB.
-- **In a program that uses tasks,** it gives back the rest a little later, while the program waits. The
-  first two rows come down to about 70 and 150 MB at once, and to under 10 MB within two seconds of ticks.
+- **After a small event,** it may keep that event's memory. In 1,600 events of mixed sizes, the process
+  usually came down to about 4 MB, and the most that it kept was 18 MB.
+- **In a program that uses tasks,** it gives back the cars' memory a little later, while the program
+  waits. The first two rows come down to about 140 MB at once, and an event of 1 GB hardly at all. Each
+  comes down to under 10 MB within two seconds of ticks.
 
 ### When to call `trim`
 **Call it when the world has shrunk by a lot and will stay small for a while,** as after an event, and
@@ -138,7 +144,7 @@ one replaced on each tick:
 
 | The process levels off at | Never trimmed | Trimmed every 100 ticks | The same, with tasks | Each `trim` takes |
 |-|-|-|-|-|
-| With every room watched | 37 MB | 78 MB | 99 MB | 10 ms |
+| With every room watched | 37 MB | 78 MB | 78 MB | 10 ms |
 | With none watched | 23 MB | 39 MB | 45 MB | 2 ms |
 
 Trimming every 10 ticks or every 1,000 costs about as much memory.
@@ -203,9 +209,9 @@ These were measured on Linux, with the default car and objects of 40 bytes, in a
 
 Linux remaps the largest tables. A system that copies them all makes `create` wait for about 7 ns an
 object, or 15 ms at the last doubling before 3,000,000, and `watch` then copies its table too. Copying
-a yard copies all of its memory. `trim` copies the tables that it keeps, and needs room for that while it
-runs: 48 MB for 3,000,000 slots, or 110 MB if all of their objects are watched. The work of taking a
-notice, or of setting or reading a weak link, doesn't grow with the world.
+a yard copies all of its memory. `trim` copies the tables that it keeps, and "Giving memory back" says
+how much room it needs. The work of taking a notice, or of setting or reading a weak link, doesn't grow
+with the world.
 
 Any call that needs new memory also waits for the system to clear it, which doesn't grow with the
 world. Once a program's heap is past 32 MB, Stet's runtime takes huge pages, one or two at a time,
@@ -235,15 +241,16 @@ and about 0.7 ms in chains of both 6,000,000 and 12,000,000.
   those, and so on up. Taking or freeing a slot changes at most six of them (id_set.stet).
 - **`trim` revives no handle.** For each group of slots that it lets go, it keeps their highest
   generation, and a slot that's added there later starts from that (handles.stet).
-- **`trim` prompts the runtime to give memory back.** It ends by asking for one block as large as the cars
-  and slots that it let go, and drops that unused (railyard.stet).
+- **`trim` prompts the runtime to give memory back.** If it has let go of 4 MB or more of cars and slots,
+  it ends by asking for as much again, in blocks of 34 MB. It drops each unused before it asks for the
+  next (railyard.stet).
 - **It's laid out for the cache.** An object's slot has all that's needed to reach its links and
   contents, and the barrier and the steps work in batches.
 - **A growing heap copies no objects.** Each car is an allocation of its own (cars.stet).
 
 ## What's proved, and what's tested
 The proofs say that a yard loses and changes nothing that you can reach. **That garbage goes, even in
-`collect_all`, is only tested. So are how long a call takes and how many bytes a yard holds.**
+`collect_all`, is only tested. So are how long a call takes, and how many bytes it needs or a yard holds.**
 
 **Proved,** for every sequence of calls that return, with any size of car and of world:
 - All that a root leads to survives `step` and `collect_all`. Every object that's still there,
@@ -313,8 +320,11 @@ rely on these checks, so a slip there would be a panic, and not a lost object:
   once it has grown back to 3,000,000 objects (test/trim.sh).
 - The same two, while players come and go and an event's slots fall vacant (test/players.sh and
   test/turnover.sh).
-- That on Linux the process takes at most 50 MB after each of ten large events, and in six series of
-  mixed ones (test/weekends.sh). That program uses no tasks.
+- That on Linux the process takes at most 50 MB after each of ten large events, of 120 MB or of 1 GB,
+  and in six series of mixed ones (test/weekends.sh). That program uses no tasks.
+- That on Linux `trim` needs no more than its copies and 64 MB, in 60 random games (test/headroom.sh),
+  and that large events still fit the limits that they fit without it (test/limits.sh). Both go by the
+  peak of what the process has mapped. Real limits were only tried by hand.
 - That `move_small` leaves the very same addresses and marks as `move` (railyard.tests). Both are
   proved to keep the rules.
 - That memory levels off, that a car which is emptied early stops counting at once, and that cycles
