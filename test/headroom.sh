@@ -9,7 +9,7 @@ fi
 
 work=$(mktemp -d)
 trap 'rm -r "$work"' EXIT
-stet build bench/headroom.stet -o "$work/headroom"
+stet build test/programs/headroom.stet -o "$work/headroom"
 games=60
 for seed in $(seq $games); do "$work/headroom" --seed "$seed"; done > "$work/needs"
 awk -v games=$games '

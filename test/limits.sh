@@ -11,7 +11,7 @@ fi
 
 work=$(mktemp -d)
 trap 'rm -r "$work"' EXIT
-stet build bench/weekends.stet -o "$work/weekends"
+stet build test/programs/event_series.stet -o "$work/weekends"
 runtime_kib=80000
 status=0
 

@@ -3,7 +3,7 @@
 set -e
 work=$(mktemp -d)
 trap 'rm -r "$work"' EXIT
-stet build bench/ring.stet -o "$work/ring"
+stet build test/programs/moving_ring.stet -o "$work/ring"
 limit_us=500
 status=0
 

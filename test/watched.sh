@@ -4,7 +4,7 @@
 set -e
 work=$(mktemp -d)
 trap 'rm -r "$work"' EXIT
-stet build bench/watched.stet -o "$work/watched"
+stet build test/programs/dying_ring.stet -o "$work/watched"
 for run in 1 2 3 4 5; do "$work/watched" > "$work/times.$run"; done
 paste "$work"/times.* | awk '
   {

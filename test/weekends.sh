@@ -8,7 +8,7 @@ fi
 
 work=$(mktemp -d)
 trap 'rm -r "$work"' EXIT
-stet build bench/weekends.stet -o "$work/weekends"
+stet build test/programs/event_series.stet -o "$work/weekends"
 status=0
 
 check() {

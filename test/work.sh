@@ -12,13 +12,13 @@ run_work() {
 
 # A step's work is the difference between a run that stops before it and one that stops after it.
 step_work() {
-  before=$(run_work tests/dead_city.stet "run_to(:$1, $2, 0)") &&
-    after=$(run_work tests/dead_city.stet "run_to(:$1, $2, 1)") && echo $((after - before))
+  before=$(run_work test/programs/dead_city.stet "run_to(:$1, $2, 0)") &&
+    after=$(run_work test/programs/dead_city.stet "run_to(:$1, $2, 1)") && echo $((after - before))
 }
 
 fill_work() {
-  before=$(run_work tests/vacancies.stet "fill($1, 0)") &&
-    after=$(run_work tests/vacancies.stet "fill($1, 2)") && echo $((after - before))
+  before=$(run_work test/programs/vacancies.stet "fill($1, 0)") &&
+    after=$(run_work test/programs/vacancies.stet "fill($1, 2)") && echo $((after - before))
 }
 
 for stage in last_gathering drop first_recycling last_recycling; do

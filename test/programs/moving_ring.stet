@@ -3,11 +3,12 @@
 import cli
 import railyard { Handle, Yard }
 import random
-import ./game { Count }
 
 const popular_count = 8
 const steps_per_car = 5
 const earlier_ring_size = 300_000
+
+type Count = Int where 1 <= it
 
 // Times each step of one large ring.
 data Options {
@@ -80,7 +81,7 @@ fn load_saved_game(size: Size) {
 }
 
 fn main() -> u8 {
-  options = cli.read<Options>("ring") catch e { return cli.report(e) }
+  options = cli.read<Options>("moving_ring") catch e { return cli.report(e) }
   load_saved_game(options.saved_game)
   for _ in 0..options.earlier_yards { _ = run(earlier_ring_size) }
   for time in run(options.objects, options.scattered) { Console.print("{time.micros()}") }

@@ -47,7 +47,7 @@ fn Event.start(self, edit yard: Yard) -> Handle {
 }
 
 fn main() -> u8 {
-  options = cli.read<Options>("weekends") catch e { return cli.report(e) }
+  options = cli.read<Options>("event_series") catch e { return cli.report(e) }
   at_start = process.peak_bytes()
   usual = Event { size: options.rooms, bytes: options.bytes, is_watched: options.watched }
   var yard = Yard.new(), rng = random.new(options.seed else 0)
