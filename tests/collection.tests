@@ -1,6 +1,7 @@
 import railyard { Yard }
 import random
-import ./shapes { add_ring, add_room, expect_intact, next, room_size, spare }
+import ./rings { next, spare }
+import ./shapes { add_ring, add_small_room, expect_intact, small_room_size }
 
 test "an empty yard can be stepped" {
   var yard = Yard.new()
@@ -9,7 +10,7 @@ test "an empty yard can be stepped" {
 }
 
 test "a rooted ring survives beside a dead one" {
-  var yard = Yard.new(each(room_size, 100, 4096))
+  var yard = Yard.new(each(small_room_size, 100, 4096))
   dead = add_ring(edit yard, 60)
   live = add_ring(edit yard, 60)
   yard.add_root(live[each(0, 30, 59)])
@@ -20,7 +21,7 @@ test "a rooted ring survives beside a dead one" {
 }
 
 test "a dead cycle across many cars gathers in one train, and is dropped whole" {
-  var yard = Yard.new(4 * room_size)
+  var yard = Yard.new(4 * small_room_size)
   ring = add_ring(edit yard, 200)
   expect yard.car_count() == 50
 
@@ -36,9 +37,9 @@ test "a dead cycle across many cars gathers in one train, and is dropped whole" 
 
 test "a reclaimed object's handle is refused, even after its memory is reused" {
   var yard = Yard.new()
-  gone = add_room(edit yard, 1)
+  gone = add_small_room(edit yard, 1)
   yard.collect_all()
-  room = add_room(edit yard, 2)
+  room = add_small_room(edit yard, 2)
   yard.set_link(room, next, room)
 
   expect not yard.has(gone)
@@ -55,14 +56,14 @@ test "a reclaimed object's handle is refused, even after its memory is reused" {
 // This is the "futile collection" that can stall a train collector whose barrier forgets
 // references.
 test "moving the only reference to a train about doesn't hold up the garbage behind it" {
-  var yard = Yard.new(room_size)
+  var yard = Yard.new(small_room_size)
   ring = add_ring(edit yard, each(2, 3, 5))
   var held = ring[each(0, 1)]
   yard.add_root(held)
   yard.collect_all()
   _ = add_ring(edit yard, 10)
 
-  player = add_room(edit yard, 0)
+  player = add_small_room(edit yard, 0)
   yard.add_root(player)
   is_held_by_link = each(false, true)
   if is_held_by_link {
@@ -90,7 +91,7 @@ test "moving the only reference to a train about doesn't hold up the garbage beh
 
 test "a popular object keeps its admirers, and dies with them" {
   var yard = Yard.new(1024)
-  sun = add_room(edit yard, 42)
+  sun = add_small_room(edit yard, 42)
   ring = add_ring(edit yard, 1000)
   yard.set_link(sun, spare, ring[0])
   for room in ring { yard.set_link(room, spare, sun) }
@@ -105,9 +106,9 @@ test "a popular object keeps its admirers, and dies with them" {
 }
 
 test "a dead city goes even if the game keeps changing its links" (seed: u32) {
-  var yard = Yard.new(4 * room_size), rng = random.new(seed)
+  var yard = Yard.new(4 * small_room_size), rng = random.new(seed)
   city = add_ring(edit yard, 200)
-  player = add_room(edit yard, 0)
+  player = add_small_room(edit yard, 0)
   yard.add_root(player)
   for _ in 0..20 * yard.car_count() {
     if not yard.has(city[0]) { break }
@@ -122,10 +123,10 @@ test "a dead city goes even if the game keeps changing its links" (seed: u32) {
 }
 
 test "a dead city that new litter keeps linking to goes once that stops" {
-  var yard = Yard.new(4 * room_size)
+  var yard = Yard.new(4 * small_room_size)
   city = add_ring(edit yard, 200)
   for _ in 0..2000 {
-    litter = add_room(edit yard, 0)
+    litter = add_small_room(edit yard, 0)
     if yard.has(city[0]) { yard.set_link(litter, spare, city[0]) }
     yard.step()
   }

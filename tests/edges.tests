@@ -1,5 +1,6 @@
 // Exact answers at the edges of what a game can do.
 import railyard { Handle, Notice, Refusal, Yard }
+import ./rings { Layout, Ring, bare_room }
 import ./shapes { take_notices }
 
 test "a missing link's refusal gives its index, and how many links of its kind there are" {
@@ -33,14 +34,7 @@ test "the smallest car holds one object, with nothing in it" {
 }
 
 fn add_watched_ring(edit yard: Yard) -> List<Handle> {
-  objects = List.filled_by(100, _ => yard.create(links: 1))
-  for number, object in objects {
-    yard.set_link(object, 0, objects[(number + 1) % 100])
-    yard.watch(object, number)
-  }
-
-  yard.add_root(objects[0])
-  objects
+  Ring.new(edit yard, 100, Layout { room: bare_room, is_watched: true }).rooms
 }
 
 test "a handle is the same key whether it comes from create, a link or a notice" {

@@ -4,7 +4,7 @@
 import railyard { Handle, Yard }
 import random
 import sim
-import ./shapes { add_ring, add_room }
+import ./shapes { add_ring, add_small_room }
 
 // Both allow for lists that have just doubled.
 const record_bytes_per_car = 128
@@ -93,7 +93,7 @@ test "no step asks for memory for a notice, and taking one asks for none" {
   rooms = if each(false, true) {
     add_ring(edit yard, 20_000)
   } else {
-    List.filled_by(20_000, number => add_room(edit yard, number))
+    List.filled_by(20_000, number => add_small_room(edit yard, number))
   }
 
   // A copy's lists have no room to spare, so this is the worst case for a step.

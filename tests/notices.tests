@@ -67,8 +67,7 @@ test "what a weak link gives can be rooted, and then gives no notice until it's 
 
 test "a dead city goes though the game keeps watching its rooms and linking to them weakly" {
   var yard = Yard.new()
-  city = add_city(edit yard, 20_000)
-  for number, room in city { yard.watch(room, number) }
+  city = add_city(edit yard, 20_000, is_watched: true)
   player = add_player(edit yard)
   yard.collect_all()
   yard.remove_root(city[0])

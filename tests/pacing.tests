@@ -1,8 +1,9 @@
 import railyard { Handle, Yard }
-import ./shapes { add_city, add_ring, add_room, expect_intact, next, previous, room_size }
+import ./rings { next, previous }
+import ./shapes { add_city, add_ring, add_small_room, expect_intact, small_room_size }
 
 test "steps stay due until they're taken, and idle steps earn no credit" {
-  var yard = Yard.new(10 * room_size)
+  var yard = Yard.new(10 * small_room_size)
   for _ in 0..100 { yard.step() }
   expect yard.steps_due() == 1
 
@@ -52,7 +53,7 @@ test "it leaves no part of a step owed, and earns no credit however often it's c
 
 test "a world that stays the same size stays within a few times its own memory" {
   rooms_per_car = 16
-  var yard = Yard.new(rooms_per_car * room_size), cities = Deque<List<Handle>>()
+  var yard = Yard.new(rooms_per_car * small_room_size), cities = Deque<List<Handle>>()
   (city_count, city_size) = each((100, 16), (10, 160))
   for _ in 0..30 * city_count {
     city = add_ring(edit yard, city_size)
@@ -67,7 +68,7 @@ test "a world that stays the same size stays within a few times its own memory" 
 }
 
 test "a ring that moves to a newer train needs only a few more cars" {
-  var yard = Yard.new(16 * room_size)
+  var yard = Yard.new(16 * small_room_size)
   ring = add_ring(edit yard, 16 * 200)
   yard.add_root(ring[each(0, 1600, 3199)])
   for _ in 0..5 * 200 {
@@ -79,7 +80,7 @@ test "a ring that moves to a newer train needs only a few more cars" {
 }
 
 test "a long chain that points against the order of its cars doesn't stall collection" {
-  var yard = Yard.new(4 * room_size)
+  var yard = Yard.new(4 * small_room_size)
   rooms = add_ring(edit yard, 800)
   yard.set_link(rooms[0], previous, none)
   yard.add_root(rooms[0])
@@ -90,38 +91,38 @@ test "a long chain that points against the order of its cars doesn't stall colle
   yard.remove_root(rooms[0])
   for room in rooms { yard.set_link(room, next, none) }
 
-  litter = add_room(edit yard, 0)
+  litter = add_small_room(edit yard, 0)
   for _ in 0..2 * yard.car_count() { yard.step() }
   expect not yard.has(litter) and yard.object_count() == 800
 }
 
 test "nor does one whose far end was wanted before its train was the oldest" {
-  var yard = Yard.new(4 * room_size)
-  rooms = List.filled_by(800, number => add_room(edit yard, number))
+  var yard = Yard.new(4 * small_room_size)
+  rooms = List.filled_by(800, number => add_small_room(edit yard, number))
   for at in 1..800 { yard.set_link(rooms[at], previous, rooms[at - 1]) }
   yard.add_root(rooms[799])
 
-  litter = add_room(edit yard, 0)
+  litter = add_small_room(edit yard, 0)
   for _ in 0..3 * yard.car_count() { yard.step() }
   expect not yard.has(litter) and yard.object_count() == 800
 }
 
 test "a car that's emptied early stops counting at once, even the last of its train" {
-  var yard = Yard.new(10 * room_size)
+  var yard = Yard.new(10 * small_room_size)
 
   // Litter uses up the trains, so that the last three cars are in one. It also fills two of those.
-  for _ in 0..10 { _ = yard.create(bytes: 10 * room_size - 12) }
-  cellar = add_room(edit yard, 0)
-  _ = yard.create(bytes: 10 * room_size - 12)
-  hall = add_room(edit yard, 1)
-  _ = yard.create(bytes: 9 * room_size - 12)
+  for _ in 0..10 { _ = yard.create(bytes: 10 * small_room_size - 12) }
+  cellar = add_small_room(edit yard, 0)
+  _ = yard.create(bytes: 10 * small_room_size - 12)
+  hall = add_small_room(edit yard, 1)
+  _ = yard.create(bytes: 9 * small_room_size - 12)
   yard.set_link(hall, next, cellar)
   while yard.car_count() > 8 { yard.step() }
   yard.add_root(hall)
   while yard.car_count() > 3 { yard.step() }
 
   // The cellar moves to a new car at the back. The hall then leaves early, and the cellar follows.
-  expect yard.step().moved_bytes == 3 * room_size
+  expect yard.step().moved_bytes == 3 * small_room_size
   expect yard.object_count() == 4 and yard.car_count() == 3
 }
 

@@ -1,37 +1,31 @@
 // Structures that several tests build.
 import railyard { Handle, Notice, Yard }
+import ./rings { Layout, Ring, small_room }
 
-pub const next = 0
-pub const previous = 1
-pub const spare = 2
+// With its header, a small room takes 28 bytes.
+pub const small_room_size = 28
 
-// With its header, a room takes 28 bytes.
-pub const room_size = 28
+const small_ring = Layout { room: small_room, is_two_way: true, is_rooted: false }
 
-pub fn add_room(edit yard: Yard, number: Int) -> Handle {
-  room = yard.create(links: 3, bytes: 4)
-  yard.contents(room).store_le32(0, u32(number))
+pub fn add_small_room(edit yard: Yard, number: Int) -> Handle {
+  room = small_room.create(edit yard)
+  rings.write_number(edit yard, room, number)
   room
 }
 
-// Builds a doubly linked ring of numbered rooms, with no root.
+// Builds a two-way ring of small rooms, with no root.
 pub fn add_ring(edit yard: Yard, size: Size) -> List<Handle> {
-  var rooms = List<Handle>()
-  for number in 0..size { rooms.push(add_room(edit yard, number)) }
-  for number, room in rooms {
-    yard.set_link(room, next, rooms[(number + 1) % size])
-    yard.set_link(rooms[(number + 1) % size], previous, room)
-  }
-
-  rooms
+  Ring.new(edit yard, size, small_ring).rooms
 }
 
-// Builds a ring of rooms of 40 bytes, each linked only to the next. The first is a root.
-pub fn add_city(edit yard: Yard, size: Size) -> List<Handle> {
-  rooms = List.filled_by(size, _ => yard.create(links: 3, bytes: 16))
-  for number, room in rooms { yard.set_link(room, next, rooms[(number + 1) % size]) }
-  yard.add_root(rooms[0])
-  rooms
+// Checks a ring from `add_ring`.
+pub fn expect_intact(yard: Yard, ring: [Handle]) {
+  Ring { layout: small_ring, rooms: ring }.check_is_intact(yard)
+}
+
+// Builds a one-way ring of the usual rooms. The first is a root.
+pub fn add_city(edit yard: Yard, size: Size, is_watched: Bool = false) -> List<Handle> {
+  Ring.new(edit yard, size, Layout { is_watched }).rooms
 }
 
 // Makes a root, which has one weak link unless the test says otherwise.
@@ -50,12 +44,4 @@ pub fn take_notices(edit yard: Yard) -> List<Notice> {
   var notices = List<Notice>()
   while yard.take_notice() is some(notice) { notices.push(notice) }
   notices
-}
-
-pub fn expect_intact(yard: Yard, ring: [Handle]) {
-  for number, room in ring {
-    expect yard.contents(room).load_le32(0) == number
-    expect yard.link(room, next) == ring[(number + 1) % ring.size]
-    expect yard.link(ring[(number + 1) % ring.size], previous) == room
-  }
 }

@@ -109,12 +109,6 @@ test "nor does one who replaces a player from the event, though the yard was tri
   expect bytes_to_copy(yard) < 100_000 and not yard.has(first)
 }
 
-fn add_watched_city(edit yard: Yard, size: Size) -> List<Handle> {
-  rooms = add_city(edit yard, size)
-  for number, room in rooms { yard.watch(room, number) }
-  rooms
-}
-
 fn expect_one_each(notices: [Notice], rooms: [Handle]) {
   expect notices.sorted_by(notice => notice.tag)
     == List.filled_by(rooms.size, number => Notice { handle: rooms[number], tag: number })
@@ -122,7 +116,8 @@ fn expect_one_each(notices: [Notice], rooms: [Handle]) {
 
 test "trim keeps the watches, and the notices in their order, but not the room of those taken" {
   var yard = Yard.new()
-  (town, event) = (add_watched_city(edit yard, 300), add_watched_city(edit yard, 30_000))
+  town = add_city(edit yard, 300, is_watched: true)
+  event = add_city(edit yard, 30_000, is_watched: true)
   yard.remove_root(event[0])
   yard.collect_all()
   var untrimmed = copy yard
@@ -144,7 +139,7 @@ test "trim keeps the watches, and the notices in their order, but not the room o
 
 test "a dead city goes in the same step though the yard is trimmed after each" {
   var yard = Yard.new()
-  city = add_watched_city(edit yard, 20_000)
+  city = add_city(edit yard, 20_000, is_watched: true)
   yard.collect_all()
   yard.remove_root(city[0])
 
