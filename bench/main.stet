@@ -3,6 +3,7 @@
 import cli
 import railyard { CarSize, Yard, default_car_size }
 import ./game { Count, Game, Load }
+import ./timing { time_of }
 
 // Times the yard on a game server's load.
 data Options {
@@ -45,9 +46,7 @@ fn main() -> u8 {
   for _ in 0..options.ticks {
     game.tick()
     for _ in 0..game.yard.steps_due() {
-      step_start = Clock.monotonic()
-      game.yard.step()
-      steps.add(Clock.monotonic() - step_start)
+      steps.add(time_of(() => { game.yard.step() }))
     }
 
     most_cars = max(most_cars, game.yard.car_count())

@@ -1,6 +1,7 @@
 // Runs the shapes that are hardest on the train algorithm at full size, and prints how each went.
 import railyard { Handle, Yard, default_car_size }
 import random
+import /bench/timing { time_of }
 
 const object_count = 500_000
 
@@ -21,11 +22,10 @@ data Watch { steps: Int = 0, longest: Duration = 0s }
 // Steps until an object is reclaimed, which has to take a small number of steps for each car.
 fn Watch.until_gone(edit self, edit yard: Yard, object: Handle) {
   for _ in 0..20 * yard.car_count() {
-    start = Clock.monotonic()
-    step = yard.step()
-    @longest = max(@longest, Clock.monotonic() - start)
+    var moved = 0
+    @longest = max(@longest, time_of(() => { moved = yard.step().moved_bytes }))
     @steps += 1
-    if step.moved_bytes >= 3 * default_car_size { panic("a step moved too much") }
+    if moved >= 3 * default_car_size { panic("a step moved too much") }
     if not yard.has(object) { return }
   }
 

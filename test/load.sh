@@ -4,7 +4,7 @@ set -e
 mkdir -p tmp
 work=$(mktemp -d tmp/load.XXXXXX)
 trap 'rm -r "$work"' EXIT
-cp tests/plain.stet "$work"
+cp tests/plain.stet bench/timing.stet "$work"
 for file in game.stet main.stet; do
   sed 's|^import railyard|import ./plain|' "bench/$file" > "$work/$file"
 done

@@ -1,5 +1,6 @@
 // Runs a dead city up to one of the steps that reclaim it, so that test/work.sh can count its work.
 import railyard { Yard }
+import /tests/rings { Layout, Ring, bare_room }
 
 pub type Stage = last_gathering | drop | first_recycling | last_recycling
 
@@ -29,7 +30,6 @@ fn steps_before(stage: Stage, room_count: Size) -> Int {
 
 fn dead_city(room_count: Size) -> Yard {
   var yard = Yard.new(car_size: 256)
-  rooms = List.filled_by(room_count, _ => yard.create(links: 1))
-  for at, room in rooms { yard.set_link(room, 0, rooms[(at + 1) % room_count]) }
+  _ = Ring.new(edit yard, room_count, Layout { room: bare_room, is_rooted: false })
   yard
 }

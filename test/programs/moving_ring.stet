@@ -1,8 +1,9 @@
-// Builds one large ring, and prints how many microseconds each of its steps takes, one to a line.
-// Those steps move all of it, and the options choose what memory was let go beforehand.
+// Builds one large ring, and prints the time of each step as those move all of it. The options
+// choose what memory was let go beforehand.
 import cli
 import railyard { Handle, Yard }
-import random
+import /tests/rings { Layout, Ring, bare_room, spare }
+import ./step_log { StepLog }
 
 const popular_count = 8
 const steps_per_car = 5
@@ -20,57 +21,40 @@ data Options {
 
 Options is cli.Cli
 
-// The first object is the only root.
-type Ring { yard: Yard, objects: List<Handle>, links: Size, bytes: Size }
-
-fn Ring.new(size: Count, is_scattered: Bool) -> Ring {
-  (links, bytes) = if is_scattered { (1, 0) } else { (3, 16) }
-  var yard = Yard.new(), rng = random.new(1)
-  var objects = List.filled_by(size, _ => yard.create(links, bytes))
-  if is_scattered { rng.shuffle(edit objects) }
-  for number, object in objects {
-    if bytes > 0 { yard.contents(object).store_le64(0, u64(number)) }
-    for index, target in targets(number, size)[..links] {
-      yard.set_link(object, index, objects[target])
-    }
+fn run_in_order(size: Count) -> StepLog {
+  var yard = Yard.new()
+  ring = Ring.new(edit yard, size, Layout { is_two_way: true })
+  for number, room in ring.rooms { yard.set_link(room, spare, popular_room(ring, number)) }
+  log = time_moves(edit yard, ring)
+  for number, room in ring.rooms {
+    if yard.link(room, spare) != popular_room(ring, number) { panic("a popular room was lost") }
   }
 
-  yard.add_root(objects[0])
-  Ring { yard, objects, links, bytes }
+  check_ring_goes(edit yard, ring)
+  log
 }
 
-fn targets(number: Size, size: Count) -> [Int; 3] {
-  [(number + 1) % size, (number - 1).floor_mod(size), number % popular_count]
+fn popular_room(ring: Ring, number: Size) -> Handle { ring.rooms[number % popular_count] }
+
+fn run_scattered(size: Count) -> StepLog {
+  var yard = Yard.new()
+  ring = Ring.new(edit yard, size, Layout { room: bare_room, is_scattered: true })
+  log = time_moves(edit yard, ring)
+  check_ring_goes(edit yard, ring)
+  log
 }
 
-fn Ring.time_steps(edit self) -> List<Duration> {
-  List.filled_by(steps_per_car * @yard.car_count(), _ => {
-    start = Clock.monotonic()
-    @yard.step()
-    Clock.monotonic() - start
-  })
+fn time_moves(edit yard: Yard, ring: Ring) -> StepLog {
+  var log = StepLog {}
+  log.take_steps(edit yard, steps_per_car * yard.car_count())
+  ring.check_is_intact(yard)
+  log
 }
 
-fn Ring.is_intact(self) -> Bool {
-  for number, object in @objects {
-    if @bytes > 0 and @yard.contents(object).load_le64(0) != number { return false }
-    for index, target in targets(number, @objects.size)[..@links] {
-      if @yard.link(object, index) != @objects[target] { return false }
-    }
-  }
-
-  true
-}
-
-fn run(size: Count, is_scattered: Bool = false) -> List<Duration> {
-  var ring = Ring.new(size, is_scattered)
-  times = ring.time_steps()
-  if not ring.is_intact() { panic("a live object was damaged") }
-
-  ring.yard.remove_root(ring.objects[0])
-  ring.yard.collect_all()
-  if ring.yard.object_count() != 0 { panic("garbage was left") }
-  times
+fn check_ring_goes(edit yard: Yard, ring: Ring) {
+  ring.unroot(edit yard)
+  yard.collect_all()
+  if yard.object_count() != 0 { panic("garbage was left") }
 }
 
 fn load_saved_game(size: Size) {
@@ -83,7 +67,9 @@ fn load_saved_game(size: Size) {
 fn main() -> u8 {
   options = cli.read<Options>("moving_ring") catch e { return cli.report(e) }
   load_saved_game(options.saved_game)
-  for _ in 0..options.earlier_yards { _ = run(earlier_ring_size) }
-  for time in run(options.objects, options.scattered) { Console.print("{time.micros()}") }
+  for _ in 0..options.earlier_yards { _ = run_in_order(earlier_ring_size) }
+  size = options.objects
+  log = if options.scattered { run_scattered(size) } else { run_in_order(size) }
+  log.print()
   0
 }
