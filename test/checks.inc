@@ -4,11 +4,12 @@ trap 'rm -r "$work"' EXIT
 ballast=600000000
 status=0
 
-# Takes a program, one of its cases, and a limit in MB. `stet eval --cost` counts a list's spare room
+# Takes a game in trimmed_yards.stet, and a limit in MB. `stet eval --cost` counts a list's spare room
 # too.
 check_held() {
-  stet eval "$1" --cost --for 5m "hold_with_ballast(:$2, $ballast)" > "$work/cost"
-  awk -v name="$2" -v limit="$3" -v ballast="$ballast" '
+  stet eval test/programs/trimmed_yards.stet --cost --for 5m "hold_with_ballast($1(), $ballast)" \
+    > "$work/cost"
+  awk -v name="$1" -v limit="$2" -v ballast="$ballast" '
     /=> ok/ { is_ok = 1 }
     sub(/ bytes of heap at most/, "") { held = $NF - ballast }
     END {

@@ -4,9 +4,9 @@
 set -e
 . test/checks.inc
 
-check_held test/programs/players.stet joined_after 6
-check_held test/programs/players.stet joined_after_scattered 6
-check_held test/programs/players.stet stayed 60
-check_held test/programs/players.stet replaced_once 6
-check_steps test/programs/players.stet 187892
+check_held joined_after 6
+check_held joined_after_scattered 6
+check_held stayed 60
+check_held replaced_once 6
+check_steps test/programs/ending_event.stet 187892
 exit $status

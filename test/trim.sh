@@ -4,10 +4,10 @@
 set -e
 . test/checks.inc
 
-check_held test/programs/event.stet unwatched 6
-check_held test/programs/event.stet notices_taken 6
-check_held test/programs/event.stet notices_waiting 6
-check_held test/programs/event.stet event_first 60
-check_held test/programs/event.stet town_abandoned_too 2
-check_steps test/programs/event.stet 40000
+check_held unwatched 6
+check_held notices_taken 6
+check_held notices_waiting 6
+check_held event_first 60
+check_held town_abandoned_too 2
+check_steps test/programs/second_event.stet 40000
 exit $status

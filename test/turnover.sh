@@ -3,6 +3,6 @@
 set -e
 . test/checks.inc
 
-check_held test/programs/players.stet replaced_often 6
-check_held test/programs/players.stet never_collected 6
+check_held replaced_often 6
+check_held never_collected 6
 exit $status

@@ -2,10 +2,11 @@
 // line with how many bytes the process then takes, how far its peak has risen since it started, and
 // how much of that rise came in this `trim`. It only runs on Linux.
 import cli
-import railyard { Handle, Yard }
+import railyard { Yard }
 import random
-import ./event { Ring, event_size, town_size }
+import /tests/rings { Layout, Ring, Room, usual_room }
 import ./process
+import ./world { event_size, town_size }
 
 // Holds a series of events, and prints the size of the process after each.
 data Options {
@@ -27,23 +28,8 @@ fn Event.draw(edit rng: random.Rng) -> Event {
   Event { size, bytes, is_watched: rng.below(3) == 0 }
 }
 
-// Returns the root. It keeps no list of the rooms, so that all the large allocations are the
-// yard's.
-fn Event.start(self, edit yard: Yard) -> Handle {
-  first = yard.create(links: 3, bytes: @bytes)
-  yard.add_root(first)
-  if @is_watched { yard.watch(first, 0) }
-  var last = first
-  for number in 1..@size {
-    room = yard.create(links: 3, bytes: @bytes)
-    yard.contents(room).store_le64(0, u64(number))
-    yard.set_link(last, 0, room)
-    if @is_watched { yard.watch(room, number) }
-    last = room
-  }
-
-  yard.set_link(last, 0, first)
-  first
+fn Event.layout(self) -> Layout {
+  Layout { room: Room { ..usual_room, bytes: @bytes }, is_watched: @is_watched }
 }
 
 fn main() -> u8 {
@@ -54,7 +40,7 @@ fn main() -> u8 {
   town = Ring.new(edit yard, town_size)
   for _ in 0..options.events {
     kind = if options.seed is none { usual } else { Event.draw(edit rng) }
-    first = kind.start(edit yard)
+    first = rings.add_unlisted(edit yard, kind.size, kind.layout())
     yard.collect_all()
     yard.remove_root(first)
     yard.collect_all()
