@@ -309,7 +309,7 @@ rely on these checks, so a slip there would be a panic, and not a lost object:
   (tests/lasting.tests). In random worlds of many shapes, the rest goes within 12 steps for each car
   in the yard (tests/lasting_worlds.tests).
 - That its answers are those of a plain version in which nothing moves, on large random games
-  (tests/plain.tests) and on the benchmark's (test/load.sh). That covers the numbers in a `Refusal`
+  (tests/plain.tests) and on the benchmark's (test/bench_answers.sh). That covers the numbers in a `Refusal`
   and `object_count`, the order of notices, and how many steps they may lag.
 - That weak links and watching put off no reclamation: a game that has them takes the same steps as
   its twin that doesn't (tests/notices.tests).
@@ -318,10 +318,10 @@ rely on these checks, so a slip there would be a panic, and not a lost object:
 - That a worn-out slot which `trim` lets go retires no more than its own group of 1,024 (handles.tests).
 - How many bytes a yard holds after `trim`, and that no step takes over 1 ms, at its best of five runs,
   once it has grown back to 3,000,000 objects (test/trim.sh).
-- The same two, while players come and go and an event's slots fall vacant (test/players.sh and
-  test/turnover.sh).
+- The same two, while players come and go and an event's slots fall vacant (test/slots_freed.sh and
+  test/slots_freed_in_play.sh).
 - That on Linux the process takes at most 50 MB after each of ten large events, of 120 MB or of 1 GB,
-  and in six series of mixed ones (test/weekends.sh). That program uses no tasks.
+  and in six series of mixed ones (test/process_shrinks.sh). That program uses no tasks.
 - That on Linux `trim` needs no more than its copies and 64 MB, in 60 random games (test/headroom.sh),
   and that large events still fit the limits that they fit without it (test/limits.sh). Both go by the
   peak of what the process has mapped. Real limits were only tried by hand.
@@ -336,11 +336,11 @@ rely on these checks, so a slip there would be a panic, and not a lost object:
   program has let memory go. Linked in a random order, at most one in 1,000 takes over 0.25 ms. Both
   take each step's best of five runs (test/stalls.sh).
 - That no step takes over 1 ms, at its best of five runs, as a ring of 3,000,000 watched rooms goes,
-  with 300,000 weak links to it and no notice taken (test/watched.sh).
+  with 300,000 weak links to it and no notice taken (test/stalls.sh).
 - That a step follows only a few hundred links in turn, and that chains still move on at a steady
   pace (tests/chains.tests).
 - That the steps which finish gathering a dead city, drop it, and recycle its first and last cars do
   at most half as much work again for 200,000 rooms as for 2,000, and so does `create` with that many
   slots (test/work.sh).
-- That the benchmark takes 192,522 steps, with at most 1,372 cars (test/load.sh).
+- That the benchmark takes 192,522 steps, with at most 1,372 cars (test/bench_answers.sh).
 - That the examples above run as shown (test/readme.sh).

@@ -3,29 +3,22 @@
 #
 # What Stet's runtime maps before a game starts depends on the machine, so this sets no real limit.
 # It takes how far the process's peak has risen since then, and adds a fixed amount for the runtime.
-set -e
-if [ ! -r /proc/self/status ]; then
-  echo "only Linux gives a process's size in /proc" > "$SKIP_FILE"
-  exit 0
-fi
-
-work=$(mktemp -d)
-trap 'rm -r "$work"' EXIT
-stet build test/programs/event_series.stet -o "$work/weekends"
+. test/checks.inc
+skip_unless_linux
+build event_series
 runtime_kib=80000
-status=0
 
 # Takes a limit in KiB, a number of events, and their options.
 check() {
   limit=$1 events=$2
   shift 2
-  "$work/weekends" --events "$events" "$@" > "$work/sizes"
-  awk -v limit="$limit" -v events="$events" -v runtime="$runtime_kib" '
-    { needed = runtime + $2 / 1024 }
+  "$work/event_series" --events "$events" "$@" > "$work/sizes"
+  field peak_rise "$work/sizes" | awk -v limit="$limit" -v events="$events" -v runtime="$runtime_kib" '
+    { needed = runtime + $1 / 1024 }
     END {
       printf "needs %d KiB of %d\n", needed, limit
       exit NR != events || needed > limit
-    }' "$work/sizes" || status=1
+    }' || status=1
 }
 
 check 350000 1
@@ -36,8 +29,8 @@ check 350000 10 --rooms 100000 --bytes 2000
 
 # This game only fits in its limit of 450,000 because the runtime is thriftier near a real one. So
 # here `trim` may add nothing to the peak.
-"$work/weekends" --events 1 --watched > "$work/sizes"
-read -r _ _ added < "$work/sizes"
+"$work/event_series" --events 1 --watched > "$work/sizes"
+added=$(field rise_in_trim "$work/sizes")
 echo "needs $added bytes more than the watched game"
 [ "$added" -eq 0 ] || status=1
 exit $status

@@ -1,9 +1,6 @@
 #!/bin/sh
 # Runs README.md's examples, and checks what they print. Inside the package, it has a shorter name.
-set -e
-mkdir -p tmp
-work=$(mktemp -d tmp/readme.XXXXXX)
-trap 'rm -r "$work"' EXIT
+. test/checks.inc
 sed 's|^import game/railyard|import railyard|' README.md | awk -v work="$work" '
   /^```$/ { file = "" }
   file { print > file }

@@ -1,54 +1,49 @@
 #!/bin/sh
-# Checks that no step stalls as a large ring moves, whatever memory the program let go beforehand.
-set -e
-work=$(mktemp -d)
-trap 'rm -r "$work"' EXIT
-stet build test/programs/moving_ring.stet -o "$work/ring"
-limit_us=500
-status=0
+# Checks that no step stalls in a large world.
+. test/checks.inc
+build moving_ring dying_ring second_event ending_event
 
-# Takes the ring's options, and prints each step's time. That's its best of five runs, each in a new
-# process, which leaves out the machine's interruptions.
-step_times() {
-  for run in 1 2 3 4 5; do "$work/ring" "$@" > "$work/times.$run"; done
+# Takes a program and its options, and writes each step's time to $work/best. That's its best of five
+# runs, each in a new process, which leaves out the machine's interruptions.
+time_steps() {
+  program=$1
+  shift
+  for run in 1 2 3 4 5; do "$work/$program" "$@" > "$work/times.$run"; done
   paste "$work"/times.* | awk '{
     best = $1
     for (run = 2; run <= NF; run++) if ($run < best) best = $run
     print best
-  }'
+  }' > "$work/best"
 }
 
-# Takes the number of steps to expect, and the ring's options.
-check() {
-  steps=$1
-  shift
-  step_times "$@" > "$work/best"
-  awk -v steps="$steps" -v limit="$limit_us" -v options="$*" '
+# Takes the number of steps to expect, a limit in microseconds, how many steps may exceed that, and a
+# program with its options.
+check_steps() {
+  steps=$1 limit=$2 allowed=$3
+  shift 3
+  time_steps "$@"
+  awk -v steps="$steps" -v limit="$limit" -v allowed="$allowed" -v name="$*" '
+    $1 > limit { slow++ }
     $1 > longest { longest = $1; at = NR }
     END {
-      printf "%s: the longest of %d steps was step %d, at %d us\n", options, NR, at, longest
-      exit NR != steps || longest > limit
+      printf "%s: %d of %d steps took over %d us, and the longest was step %d, at %d us\n",
+        name, slow, NR, limit, at, longest
+      exit NR != steps || slow > allowed
     }' "$work/best" || status=1
 }
 
-# A scattered ring grows the heap as it moves, so any step may be one of the few that wait for the
-# system to clear a huge page. Its own work has to leave half of the limit for that.
-check_scattered() {
-  steps=$1
-  shift
-  step_times --scattered "$@" > "$work/best"
-  awk -v steps="$steps" -v limit=$((limit_us / 2)) -v options="--scattered $*" '
-    $1 > limit { slow++ }
-    END {
-      printf "%s: %d of %d steps took over %d us\n", options, slow, NR, limit
-      exit NR != steps || slow > NR / 1000
-    }' "$work/best" || status=1
-}
+# A live ring moves, whatever memory the program let go beforehand.
+check_steps 3670 500 0 moving_ring --saved-game 30000000 --objects 300000
+check_steps 1835 500 0 moving_ring --saved-game 30000000 --objects 150000
+check_steps 460 500 0 moving_ring --saved-game 30000000 --objects 37500
+check_steps 36675 500 0 moving_ring --saved-game 30000000 --objects 3000000
+check_steps 1835 500 0 moving_ring --earlier-yards 3 --objects 150000
 
-check 3670 --saved-game 30000000 --objects 300000
-check 1835 --saved-game 30000000 --objects 150000
-check 460 --saved-game 30000000 --objects 37500
-check 36675 --saved-game 30000000 --objects 3000000
-check 1835 --earlier-yards 3 --objects 150000
-check_scattered 14650 --saved-game 30000000 --objects 3000000
+# A scattered ring grows the heap as it moves, so one step in 1,000 may wait for the system to clear a
+# huge page. A step's own work has to leave half of the limit above for that.
+check_steps 14650 250 14 moving_ring --scattered --saved-game 30000000 --objects 3000000
+
+check_steps 40000 1000 0 dying_ring
+check_steps 40000 1000 0 second_event
+check_steps 187892 1000 0 ending_event
 exit $status

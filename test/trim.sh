@@ -1,7 +1,5 @@
 #!/bin/sh
-# Checks what a yard holds once a world of 3,000,000 rooms has shrunk to 30,000 and been trimmed, and
-# that no step stalls as it grows again.
-set -e
+# Checks what a yard holds once a world of 3,000,000 rooms has shrunk to 30,000 and been trimmed.
 . test/checks.inc
 
 check_held unwatched 6
@@ -9,5 +7,4 @@ check_held notices_taken 6
 check_held notices_waiting 6
 check_held event_first 60
 check_held town_abandoned_too 2
-check_steps test/programs/second_event.stet 40000
 exit $status

@@ -51,7 +51,8 @@ fn main() -> u8 {
     if yard.object_count() != town_size { panic("the count is wrong") }
     if yard.has(first) { panic("the event's first room is still there") }
     town.check_is_intact(yard)
-    Console.print("{process.resident_bytes()} {peak - at_start} {peak - before}")
+    resident = process.resident_bytes()
+    Console.print("resident={resident} peak_rise={peak - at_start} rise_in_trim={peak - before}")
   }
 
   0

@@ -1,12 +1,12 @@
 // Draws a game, plays it, and trims its yard once. This prints how far that call raised the
-// process's peak, and the size of the tables that the yard keeps, both in bytes. It only runs on
+// process's peak beyond the size of the tables that the yard keeps, in bytes. It only runs on
 // Linux.
 import cli
 import railyard { Handle, Yard }
 import random
 import ./process
 
-// Prints the room that `trim` needed in one game, and the size of the tables that it kept.
+// Prints the room that `trim` needed in one game, beyond copies of the tables that it kept.
 data Options { seed: Int }
 
 Options is cli.Cli
@@ -103,6 +103,6 @@ fn main() -> u8 {
   game.yard.collect_all()
   before = process.peak_bytes()
   game.yard.trim()
-  Console.print("{process.peak_bytes() - before} {game.table_bytes()}")
+  Console.print("beyond_copies={process.peak_bytes() - before - game.table_bytes()}")
   0
 }

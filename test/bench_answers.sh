@@ -1,9 +1,6 @@
 #!/bin/sh
 # Plays the benchmark's game on the real yard and on the plain one, which have to answer alike.
-set -e
-mkdir -p tmp
-work=$(mktemp -d tmp/load.XXXXXX)
-trap 'rm -r "$work"' EXIT
+. test/checks.inc
 cp tests/plain.stet bench/timing.stet "$work"
 for file in game.stet main.stet; do
   sed 's|^import railyard|import ./plain|' "bench/$file" > "$work/$file"

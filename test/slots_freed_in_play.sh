@@ -1,6 +1,5 @@
 #!/bin/sh
 # Checks that `trim` lets go of an event's slots once its players have been replaced, tick by tick.
-set -e
 . test/checks.inc
 
 check_held replaced_often 6

@@ -1,8 +1,6 @@
 #!/bin/sh
 # Runs the demo at full size. It exits with 1 if the world is damaged or garbage is left.
-set -e
-work=$(mktemp -d)
-trap 'rm -r "$work"' EXIT
+. test/checks.inc
 stet build demo/main.stet -o "$work/demo"
 "$work/demo" > "$work/report"
 cat "$work/report"

@@ -1,12 +1,0 @@
-#!/bin/sh
-# Checks that only players who joined during an event keep its slots from `trim`, and that no step
-# stalls while millions of slots are vacant.
-set -e
-. test/checks.inc
-
-check_held joined_after 6
-check_held joined_after_scattered 6
-check_held stayed 60
-check_held replaced_once 6
-check_steps test/programs/ending_event.stet 187892
-exit $status
