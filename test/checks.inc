@@ -14,9 +14,9 @@ skip_unless_linux() {
   fi
 }
 
-# Takes the names of programs in test/programs, and builds each as $work/NAME.
+# Takes the names of programs in tests/programs, and builds each as $work/NAME.
 build() {
-  for name in "$@"; do stet build "test/programs/$name.stet" -o "$work/$name"; done
+  for name in "$@"; do stet build "tests/programs/$name.stet" -o "$work/$name"; done
 }
 
 # Takes a name, and a file whose lines have fields such as `name=12`. Prints that field's values.
@@ -26,7 +26,7 @@ field() { tr ' ' '\n' < "$2" | sed -n "s/^$1=//p"; }
 # list's spare room too.
 check_held() {
   ballast=600000000
-  stet eval test/programs/trimmed_yards.stet --cost --for 5m "hold_with_ballast($1(), $ballast)" \
+  stet eval tests/programs/trimmed_yards.stet --cost --for 5m "hold_with_ballast($1(), $ballast)" \
     > "$work/cost"
   awk -v name="$1" -v limit="$2" -v ballast="$ballast" '
     /=> ok/ { is_ok = 1 }

@@ -4,9 +4,9 @@
 # and gives the same count in every run.
 . test/checks.inc
 
-# Takes a program in test/programs, and a call.
+# Takes a program in tests/programs, and a call.
 work_of() {
-  stet eval "test/programs/$1.stet" --cost "$2" |
+  stet eval "tests/programs/$1.stet" --cost "$2" |
     awk '/=> ok/ { is_ok = 1 } is_ok && sub(/ units of work.*/, "") { print $NF }' | grep .
 }
 

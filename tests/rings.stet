@@ -1,4 +1,4 @@
-// Builds and checks rings of rooms, for the tests here and for the programs in test/programs.
+// Builds and checks rings of rooms, for the tests here and for the programs in tests/programs.
 import railyard { Handle, Refusal, Yard }
 import random
 

@@ -2,7 +2,7 @@
 // choose what memory was let go beforehand.
 import cli
 import railyard { Handle, Yard }
-import /tests/rings { Layout, Ring, bare_room, spare }
+import ../rings { Layout, Ring, bare_room, spare }
 import ./step_log { StepLog }
 
 const popular_count = 8

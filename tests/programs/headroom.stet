@@ -1,6 +1,5 @@
-// Draws a game, plays it, and trims its yard once. This prints how far that call raised the
-// process's peak beyond the size of the tables that the yard keeps, in bytes. It only runs on
-// Linux.
+// Draws a game, plays it, and trims its yard once. This prints by how many bytes that call raised
+// the process's peak, beyond the size of the tables that the yard keeps. It only runs on Linux.
 import cli
 import railyard { Handle, Yard }
 import random

@@ -1,6 +1,6 @@
 // A town of 30,000 rooms holds an event that needs 2,970,000 more, while players come and go.
 import railyard { Handle, Yard }
-import /tests/rings { Layout, Ring, usual_room }
+import ../rings { Layout, Ring, usual_room }
 import ./step_log { StepLog }
 
 pub const town_size = 30_000

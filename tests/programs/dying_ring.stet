@@ -1,7 +1,7 @@
 // Abandons a huge ring whose rooms are all watched, and which a crowd of players remember by weak
 // links. It checks the outcome, and prints the time of each step.
 import railyard { Handle, Yard }
-import /tests/rings { Layout, Ring }
+import ../rings { Layout, Ring }
 import ./step_log { StepLog }
 
 const room_count = 3_000_000

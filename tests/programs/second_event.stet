@@ -1,5 +1,5 @@
 // A trimmed yard grows back to 3,000,000 rooms. This prints the time of each step after that.
-import /tests/rings { Ring }
+import ../rings { Ring }
 import ./step_log { StepLog }
 import ./world { World, event_size, town_size }
 

@@ -4,7 +4,7 @@
 import cli
 import railyard { Yard }
 import random
-import /tests/rings { Layout, Ring, Room, usual_room }
+import ../rings { Layout, Ring, Room, usual_room }
 import ./process
 import ./world { event_size, town_size }
 

@@ -1,6 +1,6 @@
 // Runs a dead city up to one of the steps that reclaim it, so that test/work.sh can count its work.
 import railyard { Yard }
-import /tests/rings { Layout, Ring, bare_room }
+import ../rings { Layout, Ring, bare_room }
 
 pub type Stage = last_gathering | drop | first_recycling | last_recycling
 
