@@ -1,9 +1,9 @@
 // A car is a fixed-size run of bytes, in which objects are laid end to end:
 //
-//     | id: u32 | link count: u32 | content size: u32 | links: u32 each | contents |
+//     | id: u32 | link count: u32 | cargo size: u32 | links: u32 each | cargo |
 //
-// A link holds its target's id, which stays the same when the target moves. To a car, any weak
-// links are just the end of the contents (weak.stet).
+// A link holds its target's id, which stays the same when the target moves. The cargo is the game's
+// contents, followed by any weak links (weak.stet). A car doesn't tell those apart.
 //
 // Each car has a list of its own, which never grows. One list for them all would be quicker to
 // read, but whichever call outgrew it might have to copy the whole world.
@@ -22,7 +22,7 @@ const cache_line = 64
 const lookahead = 12 * cache_line
 
 const link_count_at = 4
-const content_size_at = 8
+const cargo_size_at = 8
 
 // Steps give back about as many cars as they take, so a few spares are enough for any world.
 const cars_per_spare = 8
@@ -68,8 +68,8 @@ pub type Cars {
       and every earlier in 0..at { @dismantled[earlier] != number }
   }
 
-pub fn object_size(link_count: Size, content_size: Size) -> Int {
-  header_size + link_count * link_size + content_size
+pub fn object_size(link_count: Size, cargo_size: Size) -> Int {
+  header_size + link_count * link_size + cargo_size
 }
 
 pub fn Cars.new(car_size: CarSize) -> Cars {
@@ -177,22 +177,22 @@ pub inline fn Cars.bytes_in(self, car: Car) -> [u8] {
   if car.start < car.end { @bytes_from(car.start)[..car.end - car.start] } else { [] }
 }
 
-// Writes an object whose links are empty and whose contents are zero.
-pub fn Cars.write_blank(edit self, at: Address, id: ObjectId, link_count: u32, content_size: u32) {
+// Writes an object whose links are empty and whose cargo is zero.
+pub fn Cars.write_blank(edit self, at: Address, id: ObjectId, link_count: u32, cargo_size: u32) {
   spec number = (old self).number_of(at)
   spec offset = (old self).offset_of(at)
 
-  claim @differs_only_in(old self, at, object_size(link_count, content_size))
-  claim has_header(@bodies[number], offset, id, link_count, content_size)
-  claim every byte in offset + header_size..offset + object_size(link_count, content_size) {
+  claim @differs_only_in(old self, at, object_size(link_count, cargo_size))
+  claim has_header(@bodies[number], offset, id, link_count, cargo_size)
+  claim every byte in offset + header_size..offset + object_size(link_count, cargo_size) {
     @bodies[number][byte] == 0
   }
 
-  edit object = @bytes_from(at)[..object_size(link_count, content_size)]
+  edit object = @bytes_from(at)[..object_size(link_count, cargo_size)]
   object.fill(0)
   object.store_le32(0, id)
   object.store_le32(link_count_at, link_count)
-  object.store_le32(content_size_at, content_size)
+  object.store_le32(cargo_size_at, cargo_size)
 }
 
 // Copies an object to another car.
@@ -253,7 +253,7 @@ pub inline fn read_header(object: [u8]) -> (ObjectId, u32, Size) {
 
   header = object[..header_size]
   link_count = header.load_le32(link_count_at)
-  (header.load_le32(0), link_count, object_size(link_count, header.load_le32(content_size_at)))
+  (header.load_le32(0), link_count, object_size(link_count, header.load_le32(cargo_size_at)))
 }
 
 pub fn Cars.links(self, at: Address, link_count: u32) -> [u8] {
@@ -281,11 +281,11 @@ pub inline fn walk_to(bytes: [u8], offset: Size) -> (ObjectId, Size) {
   (id, size)
 }
 
-pub fn Cars.size_of(self, at: Address) -> Int { object_size(@link_count(at), @content_size(at)) }
+pub fn Cars.size_of(self, at: Address) -> Int { object_size(@link_count(at), @cargo_size(at)) }
 
 pub fn Cars.link_count(self, at: Address) -> u32 { @bytes_from(at).load_le32(link_count_at) }
 
-pub fn Cars.content_size(self, at: Address) -> u32 { @bytes_from(at).load_le32(content_size_at) }
+pub fn Cars.cargo_size(self, at: Address) -> u32 { @bytes_from(at).load_le32(cargo_size_at) }
 
 pub inline fn Cars.link(self, at: Address, index: Size) -> ObjectId {
   @body(at).load_le32(link_at(@offset(at), index))
@@ -303,9 +303,9 @@ pub inline fn Cars.set_link(edit self, at: Address, index: Size, target: ObjectI
 }
 
 // The caller gives the counts, since it can usually get them without waiting for the header.
-pub inline fn Cars.contents(self, at: Address, link_count: u32, content_size: u32) -> edit [u8] {
+pub inline fn Cars.cargo(self, at: Address, link_count: u32, cargo_size: u32) -> edit [u8] {
   start = link_at(@offset(at), link_count)
-  @body(at)[start..start + content_size]
+  @body(at)[start..start + cargo_size]
 }
 
 fn link_at(offset: Size, index: Size) -> Int { offset + header_size + index * link_size }
@@ -328,10 +328,10 @@ pub spec fn word(bytes: [u8], at: Int) -> u32 {
   u32(bytes[at] + bytes[at + 1] * 0x100 + bytes[at + 2] * 0x1_0000 + bytes[at + 3] * 0x100_0000)
 }
 
-pub spec fn has_header(body: [u8], at: Int, id: Int, link_count: Int, content_size: Int) -> Bool {
+pub spec fn has_header(body: [u8], at: Int, id: Int, link_count: Int, cargo_size: Int) -> Bool {
   word(body, at) == id
     and word(body, at + link_count_at) == link_count
-    and word(body, at + content_size_at) == content_size
+    and word(body, at + cargo_size_at) == cargo_size
 }
 
 // Whether the `size` bytes from `at` on are the same as those of `source` from `source_at` on.

@@ -1,12 +1,10 @@
 // Adds a blank object at the end of a car.
-fn Cars.add(edit self, edit car: Car, id: ObjectId, link_count: u32, content_size: u32) -> Address {
-  @write_blank(car.end, id, link_count, content_size)
-  replace(edit car.end, car.end + object_size(link_count, content_size))
+fn Cars.add(edit self, edit car: Car, id: ObjectId, link_count: u32, cargo_size: u32) -> Address {
+  @write_blank(car.end, id, link_count, cargo_size)
+  replace(edit car.end, car.end + object_size(link_count, cargo_size))
 }
 
-fn Cars.contents_at(self, at: Address) -> edit [u8] {
-  @contents(at, @link_count(at), @content_size(at))
-}
+fn Cars.cargo_at(self, at: Address) -> edit [u8] { @cargo(at, @link_count(at), @cargo_size(at)) }
 
 fn Cars.ids(self, car: Car) -> List<ObjectId> {
   var ids = List<ObjectId>()
@@ -14,24 +12,21 @@ fn Cars.ids(self, car: Car) -> List<ObjectId> {
   ids
 }
 
-test "an object keeps its links and contents in another car" (
-  links: List<u32>,
-  contents: List<u8>,
-) {
-  size = object_size(links.size, contents.size)
+test "an object keeps its links and cargo in another car" (links: List<u32>, cargo: List<u8>) {
+  size = object_size(links.size, cargo.size)
   var cars = Cars.new(size + 13)
   var second = cars.take_empty(), first = cars.take_empty()
   _ = cars.add(edit second, 1, 0, 1)
-  at = cars.add(edit first, 2, u32(links.size), u32(contents.size))
+  at = cars.add(edit first, 2, u32(links.size), u32(cargo.size))
   for index, target in links { cars.set_link(at, index, target) }
-  cars.contents_at(at).copy_from(contents)
+  cars.cargo_at(at).copy_from(cargo)
 
   moved = second.end
   cars.copy_object(at, moved, size)
   cars.vacate(at)
   second.end += size
   expect List.filled_by(cars.link_count(moved), index => cars.link(moved, index)) == links
-  expect cars.contents_at(moved) == contents
+  expect cars.cargo_at(moved) == cargo
   expect cars.ids(second) == [1, 2] and cars.ids(first) == []
 }
 
@@ -53,12 +48,12 @@ test "a new object shows nothing of the one that was there before" {
   var car = cars.take_empty()
   before = cars.add(edit car, 1, 1, 4)
   cars.set_link(before, 0, 9)
-  cars.contents_at(before).fill(0xff)
+  cars.cargo_at(before).fill(0xff)
   cars.give_back(car)
 
   car = cars.take_empty()
   at = cars.add(edit car, 2, 1, 4)
-  expect at == before and cars.link(at, 0) == no_object and cars.contents_at(at) == [0, 0, 0, 0]
+  expect at == before and cars.link(at, 0) == no_object and cars.cargo_at(at) == [0, 0, 0, 0]
 }
 
 test "spare cars are built ahead in a large yard, but not in a small one" {

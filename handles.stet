@@ -14,11 +14,10 @@ const last_generation: u32 = 0xffff_fffe
 // of each group of this many. With just one group, a single worn-out slot would retire them all.
 const group_size = 1024
 
-// A slot has this for a content size that's too large for it, which only the object's header has.
-pub const large_size = 0xffe
-
-// It has this in place of any size if the object has weak links, which the header counts in too.
-const size_with_weak_links = 0xfff
+// A slot's size code is the size of its object's contents, or else one of these two flags. Then
+// that size has to be read from the object itself.
+const large_code = 0xffe       // The contents have this many bytes or more.
+const weak_links_code = 0xfff  // The object has weak links, whatever its size.
 
 const size_shift = 4
 const address_shift = 16
@@ -62,28 +61,33 @@ pub spec fn stored(bytes: [u8], at: Int) -> Handle? {
 // handle from another table. The rest is all that a game's call needs to know about the object, so
 // that it waits for neither its header nor its mark. `place` is:
 //
-//     | address: 48 bits | content size: 12 bits | track: 4 bits |
+//     | address: 48 bits | size code: 12 bits | track: 4 bits |
 pub type Slot { generation: u32 = 0, pub readonly link_count: u32 = 0, place: u64 = 0 }
 
 pub fn Slot.address(self) -> Address { Int(@place >> address_shift) }
 
-pub fn Slot.content_size(self) -> u32 { u32((@place & size_bits) >> size_shift) }
+fn Slot.size_code(self) -> u32 { u32((@place & size_bits) >> size_shift) }
 
-pub fn Slot.has_weak_links(self) -> Bool { @content_size() == size_with_weak_links }
+// This is none if the contents are large, or the object has weak links.
+pub inline fn Slot.content_size(self) -> u32? {
+  if @size_code() < large_code { @size_code() } else { none }
+}
+
+pub fn Slot.has_weak_links(self) -> Bool { @size_code() == weak_links_code }
 
 pub fn Slot.track(self) -> Track { Int(@place & track_bits) }
 
 fn Slot.is_taken(self) -> Bool { @generation % 2 == 1 }
 
-pub spec fn Slot.has_size(self, content_size: Int, has_weak_links: Bool) -> Bool {
-  if has_weak_links { @has_weak_links() } else { @content_size() == min(content_size, large_size) }
+pub spec fn Slot.has_size(self, cargo_size: Int, has_weak_links: Bool) -> Bool {
+  if has_weak_links { @has_weak_links() } else { @size_code() == min(cargo_size, large_code) }
 }
 
 fn Slot.is_spoken_for(self) -> Bool { @is_taken() or @generation >= last_generation }
 
 fn Slot.move(edit self, address: Address, track: Track) {
   claim @address() == address and @track() == track by bits
-  claim @content_size() == (old self).content_size() by bits
+  claim @size_code() == (old self).size_code() by bits
   claim @generation == old @generation and @link_count == old @link_count
 
   @place = (u64(address) << address_shift) | (@place & size_bits) | u64(track)
@@ -145,7 +149,7 @@ pub fn HandleTable.add(
   address: Address,
   track: Track,
   link_count: u32,
-  content_size: u32,
+  cargo_size: u32,
   has_weak_links: Bool = false,
 ) -> Handle {
   claim @find(result) == (old self).next_id() and @find(result) is not none
@@ -164,7 +168,7 @@ pub fn HandleTable.add(
 
   claim @slot(result.id).address() == address and @slot(result.id).track() == track
   claim @slot(result.id).link_count == link_count
-  claim @slot(result.id).has_size(content_size, has_weak_links)
+  claim @slot(result.id).has_size(cargo_size, has_weak_links)
 
   id = @next_id() else panic("the caller checks that an id is left")
   if id < @slots.size { @vacant.remove(id) } else { @vacant.make_room(id + 1) }
@@ -178,8 +182,10 @@ pub fn HandleTable.add(
   edit slot = @slots[id]
   slot.link_count = link_count
   slot.generation += 1
-  size = if has_weak_links { size_with_weak_links } else { min(content_size, large_size) }
-  slot.place = u64(size) << size_shift
+
+  // Without weak links, the cargo is all contents.
+  size_code = if has_weak_links { weak_links_code } else { min(cargo_size, large_code) }
+  slot.place = u64(size_code) << size_shift
   slot.move(address, track)
   if @vacant.lowest() is some(next) { @slots.prefetch(next) }
   @handle(id)
@@ -354,7 +360,7 @@ pub spec fn HandleTable.has_moved(self, before: HandleTable, id: ObjectId) -> Bo
     and @differs_only_at(before, id)
     and @has_only_lost(before)
     and @slot(id).link_count == before.slot(id).link_count
-    and @slot(id).content_size() == before.slot(id).content_size()
+    and @slot(id).size_code() == before.slot(id).size_code()
 }
 
 // Whether only one slot has changed, so that its handle has expired and every other is as it was.

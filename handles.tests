@@ -64,7 +64,8 @@ test "a slot keeps its counts through a move" (
   handles.move(id, first.0, second.0, second.1)
   slot = handles.slot(id)
   expect (slot.address(), slot.track()) == second and slot.link_count == link_count
-  expect slot.content_size() == min(content_size, large_size)
+  expect slot.size_code() == min(content_size, large_code)
+  expect slot.content_size() == if content_size < large_code { content_size } else { none }
 }
 
 test "trim keeps the slots up to the last that's taken, and the lowest are then used first" {

@@ -3,13 +3,13 @@
 import ./cars { CarNumber, ObjectId, differ_only_in, has_header, header_size, link_size, word }
 import ./plan { Seat }
 
-// All of an object's bytes: its header, its links and its contents.
+// All of an object's bytes: its header, its links and its cargo.
 pub spec fn image(bodies: [List<u8>], seat: Seat) -> [u8] {
   if is_inside(bodies, seat) { bodies[seat.car][seat.offset..seat.offset + seat.size] } else { [] }
 }
 
 // The part of an image that follows its links.
-pub spec fn contents(bytes: [u8], link_count: Int) -> [u8] {
+pub spec fn cargo(bytes: [u8], link_count: Int) -> [u8] {
   start = header_size + link_count * link_size
   if 0 <= start <= bytes.size { bytes[start..] } else { [] }
 }
@@ -20,9 +20,9 @@ pub spec fn is_inside(bodies: [List<u8>], seat: Seat) -> Bool {
 
 // Whether the bytes from `at` on have the header and the links of this object.
 pub spec fn spells(bytes: [u8], at: Int, id: Int, seat: Seat) -> Bool {
-  seat.content_size() >= 0
+  seat.cargo_size() >= 0
     and 0 <= at <= bytes.size - seat.size
-    and has_header(bytes, at, id, seat.links.size, seat.content_size())
+    and has_header(bytes, at, id, seat.links.size, seat.cargo_size())
     and every index, target in seat.links {
       word(bytes, at + header_size + index * link_size) == target
     }

@@ -57,7 +57,7 @@ pub spec fn Plan.fits(self, seat: Seat) -> Bool {
   @berths.has(seat.car)
     and @berth(seat.car).track == seat.track
     and seat.offset >= 0
-    and seat.content_size() >= 0
+    and seat.cargo_size() >= 0
     and seat.offset + seat.size <= @berth(seat.car).filled
 }
 
@@ -90,7 +90,7 @@ pub spec fn Plan.describes(self, id: Int, seat: Seat) -> Bool {
   @is_address_of(slot.address(), seat)
     and slot.track() == seat.track
     and slot.link_count == seat.links.size
-    and slot.has_size(seat.content_size(), seat.has_weak_links)
+    and slot.has_size(seat.cargo_size(), seat.has_weak_links)
     and marks.track(@barrier.marks[id]) == seat.track
 }
 
@@ -173,7 +173,7 @@ pub spec fn Plan.is_address_of(self, at: Int, seat: Seat) -> Bool {
   cars.high_part(at, @offset_bits) == seat.car and cars.low_part(at, @offset_bits) == seat.offset
 }
 
-pub spec fn Seat.content_size(self) -> Int { @size - header_size - @links.size * link_size }
+pub spec fn Seat.cargo_size(self) -> Int { @size - header_size - @links.size * link_size }
 
 // Whether the two seats are for the same size of object, with the same links.
 pub spec fn Seat.is_like(self, other: Seat) -> Bool {

@@ -20,14 +20,15 @@ pub spec fn Yard.leads_to(self, source: Handle, index: Int, target: Handle?) -> 
 
 // Whether the object is there, with the contents, the links and the weak links that it had before.
 pub spec fn Yard.keeps(self, before: Yard, handle: Handle) -> Bool {
-  @keeps_contents(before, handle) and every index: Size {
+  @keeps_cargo(before, handle) and every index: Size {
     every target: Handle? {
       @leads_to(handle, index, target) == before.leads_to(handle, index, target)
     }
   }
 }
 
-pub spec fn Yard.keeps_contents(self, before: Yard, handle: Handle) -> Bool {
+// The same, except that its ordinary links may have other targets.
+pub spec fn Yard.keeps_cargo(self, before: Yard, handle: Handle) -> Bool {
   @id_of(handle) is not none
     and @id_of(handle) == before.id_of(handle)
     and @bytes_of(handle) == before.bytes_of(handle)
@@ -48,7 +49,7 @@ pub spec fn Yard.leaves_alone(self, before: Yard, handle: Handle) -> Bool {
 
 // Whether nothing has changed but one link.
 pub spec fn Yard.has_relinked(self, before: Yard, source: Handle, index: Int) -> Bool {
-  @keeps_contents(before, source)
+  @keeps_cargo(before, source)
     and (every other: Handle {
       (other == source or @leaves_alone(before, other)) and @keeps_roots(before, other)
     })
@@ -120,7 +121,7 @@ spec fn Yard.seat_of(self, handle: Handle) -> Seat {
 
 spec fn Yard.cargo_of(self, handle: Handle) -> [u8] {
   seat = @seat_of(handle)
-  images.contents(images.image(@trains.cars.bodies, seat), seat.links.size)
+  images.cargo(images.image(@trains.cars.bodies, seat), seat.links.size)
 }
 
 // `step` and `collect_all` claim that they lead from `before` to such an `after`.

@@ -9,7 +9,7 @@ import ./cars {
   Address, Car, CarNumber, ObjectId, few_links, header_size, no_car, no_object, object_size,
   small_size,
 }
-import ./handles { HandleTable, Slot, large_size }
+import ./handles { HandleTable, Slot }
 import ./images
 import ./marks { Bin, Mark, Track, bin_count, not_leaving }
 import ./plan { Plan, Seat }
@@ -160,7 +160,7 @@ pub fn Yard.create(edit self, links: Size = 0, bytes: Size = 0, weak_links: Size
   cargo_size = u32(bytes + weak.size(weak_links))
   @trains.cars.write_blank(at, id, u32(links), cargo_size)
   if weak_links > 0 {
-    weak.set_count(edit @trains.cars.contents(at, u32(links), cargo_size), u32(weak_links))
+    weak.set_count(edit @trains.cars.cargo(at, u32(links), cargo_size), u32(weak_links))
   }
 
   @barrier.add(id, @trains.newest_track(), @object_count())
@@ -217,10 +217,10 @@ pub fn Yard.has(self, handle: Handle) -> Bool {
 // The object's own bytes and not a copy, so they can be changed in place.
 pub inline fn Yard.contents(self, handle: Handle) -> edit [u8] fails Refusal {
   slot = @objects.slot(@resolve(handle))
-  var size = slot.content_size()
-  if size >= large_size { size = @read_content_size(slot) }
+  size = slot.content_size() else @read_content_size(slot)
 
-  @trains.cars.contents(slot.address(), slot.link_count, size)
+  // The contents are at the start of the cargo.
+  @trains.cars.cargo(slot.address(), slot.link_count, size)
 }
 
 pub fn Yard.link_count(self, handle: Handle) -> Size fails Refusal {
@@ -318,8 +318,8 @@ inline fn Yard.write_link(edit self, source_id: ObjectId, index: Size, id: Objec
       @id_of(other) == (old self).id_of(other) and @keeps_roots(old self, other)
     }
 
-    prove images.contents(images.image(@trains.cars.bodies, seat), seat.links.size)
-      == images.contents(images.image(old @trains.cars.bodies, seat), seat.links.size)
+    prove images.cargo(images.image(@trains.cars.bodies, seat), seat.links.size)
+      == images.cargo(images.image(old @trains.cars.bodies, seat), seat.links.size)
   }
 }
 
@@ -581,7 +581,7 @@ inline fn Yard.resolve_with_weak_link(self, handle: Handle, index: Int) -> Objec
 
 // An object's contents, followed by any weak links.
 inline fn Yard.cargo(self, slot: Slot) -> edit [u8] {
-  @trains.cars.contents(slot.address(), slot.link_count, @trains.cars.content_size(slot.address()))
+  @trains.cars.cargo(slot.address(), slot.link_count, @trains.cars.cargo_size(slot.address()))
 }
 
 inline fn Yard.count_weak_links(self, slot: Slot) -> u32 {

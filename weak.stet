@@ -2,7 +2,7 @@
 //
 //     | contents | weak links: 8 bytes each | their count: u32 |
 //
-// A car takes the whole cargo for contents, so steps copy weak links and never look at them. Each
+// A car treats the whole cargo as bytes, so steps copy weak links and never look at them. Each
 // holds a whole handle, which finds nothing once its object is reclaimed. So none is ever cleared,
 // however many lead to a dead city. An object with no weak links has no count, as its slot says.
 

@@ -11,7 +11,7 @@ pub proof fn adding_is_sound(before: Plan, after: Plan, id: ObjectId, seat: Seat
     after.rank(seat.track) == after.train_count - 1
   require after.seats == with_seat(before.seats, id, seat),
     seat.is_taken,
-    seat.content_size() >= 0,
+    seat.cargo_size() >= 0,
     seat.offset >= 0
   require every target in seat.links { target == no_object }
   require trains.has_boarded(

@@ -40,18 +40,12 @@ proof fn cargo_write_is_sound(before: Yard, after: Yard, handle: Handle) {
   require before.is_sound(), before.id_of(handle) is not none
 
   spec seat = before.seat_of(handle)
-  spec start = seat.offset + seat.size - seat.content_size()
+  spec start = seat.offset + seat.size - seat.cargo_size()
   spec bodies = after.trains.cars.bodies
 
   require identical(after, Yard { ..before, trains: after.trains }),
     after.trains.has_only_rewritten(before.trains)
-  require cars.differ_only_in(
-    bodies,
-    before.trains.cars.bodies,
-    seat.car,
-    start,
-    seat.content_size(),
-  )
+  require cars.differ_only_in(bodies, before.trains.cars.bodies, seat.car, start, seat.cargo_size())
 
   claim after.is_sound() and identical(after.plan(), before.plan())
   claim every other: Handle {
@@ -70,7 +64,7 @@ proof fn cargo_write_is_sound(before: Yard, after: Yard, handle: Handle) {
     before.seats,
     id,
     start,
-    seat.content_size(),
+    seat.cargo_size(),
   )
 }
 
@@ -176,7 +170,7 @@ proof fn small_object_is_read(run: Run, now: Plan, copies: [u8], id: ObjectId, o
     object.size == small_size
 
   claim id < run.before.seats.size and seat == run.before.seats[id]
-  claim cars.has_header(object, 0, id, seat.links.size, seat.content_size())
+  claim cars.has_header(object, 0, id, seat.links.size, seat.cargo_size())
   claim if seat.size <= small_size and seat.links.size <= few_links {
     object[..seat.size] == images.image(run.bodies, seat)
       and cars.targets_in(
@@ -251,7 +245,7 @@ proof fn object_survives(before: Yard, after: Yard, handle: Handle) {
     unfold images.are_intact(
       after.trains.cars.bodies, after.seats, before.trains.cars.bodies, before.seats,
     )
-    prove after.keeps_contents(before, handle) and after.seats[id].links == before.seats[id].links
+    prove after.keeps_cargo(before, handle) and after.seats[id].links == before.seats[id].links
     no_link_dangles(after, id)
   }
 }
