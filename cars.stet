@@ -263,22 +263,17 @@ pub fn Cars.links(self, at: Address, link_count: u32) -> [u8] {
 // A small object's links, and whatever follows them.
 pub inline fn first_links(object: [u8]) -> [u8] { object[link_at(0, 0)..link_at(0, few_links)] }
 
-// Calls `visit` with each object that's still in the car.
-pub fn Cars.each_object(self, car: Car, visit: fn(ObjectId, Address)) {
+// Calls `visit` with the id and the address of each object that's still in the car. The address is
+// a plain Int, since a closure's invariant can name no other kind of parameter.
+pub fn Cars.each_object(self, car: Car, visit: fn(ObjectId, Int)) {
   bytes = @bytes_in(car)
   var offset = 0
   while offset < bytes.size {
-    (id, size) = walk_to(bytes, offset)
+    bytes.prefetch(offset + lookahead)
+    (id, _, size) = read_header(bytes[offset..])
     if id != no_object { visit(id, car.start + offset) }
     offset += size
   }
-}
-
-// The id and the size of the object, or the gap, that a walk through a car has reached.
-pub inline fn walk_to(bytes: [u8], offset: Size) -> (ObjectId, Size) {
-  bytes.prefetch(offset + lookahead)
-  (id, _, size) = read_header(bytes[offset..])
-  (id, size)
 }
 
 pub fn Cars.size_of(self, at: Address) -> Int { object_size(@link_count(at), @cargo_size(at)) }

@@ -9,13 +9,18 @@ part of railyard
 // run well ahead of creation. More steps would trade time for memory.
 const steps_per_new_car = 12
 
+// A step aims to take a quarter of a car out of the oldest train, so that a train of n cars goes in
+// about 4n steps. The share is a trade: more makes steps longer, and less lets a chain hold up the
+// garbage behind it for longer (tests/chains.tests).
+const steps_per_old_car = 4
+
 // How many objects `leave_early` fetches at once.
 const early_batch = 32
 
 // A chain only shows one object at a time, and in a large world each is a wait for memory. So
 // `leave_early` fetches at most once for every 64 bytes of a car. An object with a link takes 16 or
 // more, so that still moves a quarter of a car. A few fetches are quick, however small a car is.
-const bytes_per_fetch = 64
+const bytes_per_fetch = (header_size + cars.link_size) * steps_per_old_car
 const min_fetches = 32
 
 // Where a step sorts its car's objects. It's only kept between steps so that they needn't allocate.
@@ -26,6 +31,11 @@ data Siding {
   // The part of the next car that hasn't been prefetched.
   unfetched: Car = no_car,
 }
+
+// How many of a car's bytes have left the oldest train, gone to the back of it, or been reclaimed.
+data Tally { left: Size, stayed: Size = 0, reclaimed: Size = 0 }
+
+fn Tally.total(self) -> Int { @left + @stayed + @reclaimed }
 
 pub type Action =
   | emptied_car    // The oldest car's survivors moved out, and the rest were reclaimed.
@@ -154,76 +164,103 @@ fn Yard.empty_oldest_car(edit self) -> Int {
   }
 
   car = @uncouple()
-  spec number = @trains.cars.number_of(car.start)
-  proof if is_ready { addresses_are_in_car(self, car) }
   @siding.unfetched = @trains.next_car()
+  left = @sort_and_move_leaving(car)
+  tally = @settle_rest(proof_only(car), left)
+  @give_back(car, tally.total())
+  @trains.cars.prefetch_all(@siding.unfetched)
+  tally.left + tally.stayed + @make_up_for_stall(tally.left + tally.reclaimed)
+}
+
+// Moves nearly all of the objects that will leave the train, and returns their size. The others are
+// left in the `not_leaving` bin, in order.
+inline fn Yard.sort_and_move_leaving(edit self, car: Car) -> Size {
+  spec number = (old @trains).cars.number_of(car.start)
+  spec is_ready = (old self).is_emptying(car, 0) and (old @siding).is_empty() and old @passed == 0
+
+  claim if is_ready {
+    @has_taken(old self, number, result) and @has_rest_of(car, result)
+  }
+
+  proof if is_ready { addresses_are_in_car(self, car) }
   @sort_car(car)
-  var left = @move_leaving(proof_only(number)), stayed = 0, reclaimed = 0
+  left = @move_leaving(proof_only(number))
 
-  // Those objects' links call for more, and that's nearly all that will leave.
+  // Those objects' links call for more.
   @sort_again()
-  left += @move_leaving(proof_only(number))
+  left + @move_leaving(proof_only(number))
+}
 
-  // A link to an object is remembered unless it comes from in front. So taken in order, an object
-  // that's still unwanted when its turn comes has no link to it from any that remains.
-  var done = 0, have_some_left = false
+// Moves or reclaims each object in the `not_leaving` bin, once `left` bytes have left the car.
+//
+// A link to an object is remembered unless it comes from in front. So in the car's order, an object
+// that's still unwanted when its turn comes has no link to it from any that remains.
+inline fn Yard.settle_rest(edit self, car: ProofOnly<Car>, left: Size) -> Tally {
+  spec number = (old @trains).cars.number_of(car.start)
+  spec is_ready = (old self).has_rest_of(car, left)
+    and (old self).plan().berth(number).track == (old @trains).front()
+
+  claim if is_ready {
+    @is_emptying(car, result.total()) and @follows(old self) and @siding.is_empty()
+  }
+
+  proof if is_ready { addresses_are_in_car(self, car) }
+  var tally = Tally { left }, done = 0, have_some_left = false
   spec bins = @siding.bins
   while done < @siding.bins[not_leaving].size {
+    invariant if is_ready { @is_emptying(car, tally.total()) and @follows(old self) }
     invariant if is_ready {
-      @is_emptying(car, left + stayed + reclaimed) and @follows(old self)
-    }
-
-    invariant if is_ready {
-      @awaits_bin(not_leaving, done, number)
-        and @plan().berth(number).track == @trains.front()
-        and reclaimed >= 0
-        and left >= 0
+      @awaits_bin(not_leaving, done, number) and @plan().berth(number).track == @trains.front()
     }
 
     invariant @siding.bins == bins
 
     at = @siding.bins[not_leaving][done]
     id = @trains.cars.id(at)
+
+    // The links of what has just moved are still in the barrier's queue, and one may want this
+    // object. If it came from a later train, the object should leave too, and not go round again.
+    // A link from this train only matters if nothing else wants the object.
     if have_some_left or not marks.is_wanted(@barrier.mark(id)) { @flush() }
     have_some_left = marks.is_leaving(@barrier.mark(id))
     if marks.is_wanted(@barrier.mark(id)) {
       (count, size) = @move_some(not_leaving, done)
-      if have_some_left { left += size } else { stayed += size }
+      if have_some_left { tally.left += size } else { tally.stayed += size }
       done += count
     } else {
-      reclaimed += @remove(id, at)
+      tally.reclaimed += @remove(id, at)
       @trains.count_reclaimed()
       done += 1
     }
   }
 
   @siding.bins[not_leaving].clear()
-  @give_back(car, left + stayed + reclaimed)
-  @trains.cars.prefetch_all(@siding.unfetched)
-  progress = left + reclaimed
-  is_stalling = progress * 4 < @car_size()
-  left + stayed + if is_stalling { @leave_early(@car_size() - progress) } else { 0 }
+  tally
+}
+
+// The oldest train is stalling if a car shortened it by less than a step's share. Then this moves
+// objects out of its other cars. Returns the bytes moved.
+inline fn Yard.make_up_for_stall(edit self, progress: Size) -> Int {
+  claim if (old self).is_at_rest() {
+    @is_at_rest() and @follows(old self) and result < 2 * @car_size()
+  }
+
+  is_stalling = progress * steps_per_old_car < @car_size()
+  if is_stalling { @leave_early(@car_size() - progress) } else { 0 }
 }
 
 // Puts each of the car's objects in the bin for its mark, and asks for the slots that will change.
 fn Yard.sort_car(edit self, car: Car) {
   claim if (old @siding).is_empty() { @siding.sorts(car) }
 
-  bytes = @trains.cars.bytes_in(car)
-  var offset = 0
-  while offset < bytes.size {
+  @trains.cars.each_object(car, (id, at) => {
     invariant if (old @siding).is_empty() {
-      @siding.sorts(car) and every at in @siding.bins[not_leaving] { at < car.start + offset }
+      @siding.sorts(car) and every sorted in @siding.bins[not_leaving] { sorted < at }
     }
 
-    (id, size) = cars.walk_to(bytes, offset)
-    if id != no_object {
-      @objects.prefetch(id)
-      @siding.bins[marks.bin(@barrier.mark(id))].push(car.start + offset)
-    }
-
-    offset += size
-  }
+    @objects.prefetch(id)
+    @siding.bins[marks.bin(@barrier.mark(id))].push(at)
+  })
 }
 
 fn Yard.sort_again(edit self) {
@@ -444,7 +481,8 @@ fn Yard.leave_early(edit self, bytes: Int) -> Int {
     for id in ids[..count] { @trains.cars.prefetch_object(@objects.slot(id).address()) }
 
     // With this many it's no chain, so the lap will make headway too, and the step can be short.
-    if count == early_batch { budget = bytes.ceil_div(4) }
+    // This much and what the oldest car gave up still come to a step's share.
+    if count == early_batch { budget = bytes.ceil_div(steps_per_old_car) }
     for id in ids[..count] {
       invariant if is_ready {
         @is_between_cars()

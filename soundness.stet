@@ -97,6 +97,14 @@ spec fn Yard.is_emptying(self, car: Car, bytes: Int) -> Bool {
     and @plan().counts_all_but(number, bytes)
 }
 
+// The same, and the only objects that are still sorted are this car's in the `not_leaving` bin.
+spec fn Yard.has_rest_of(self, car: Car, bytes: Int) -> Bool {
+  @is_emptying(car, bytes)
+    and @awaits_bin(not_leaving, 0, @trains.cars.number_of(car.start))
+    and @siding.sorts(car)
+    and every bin: Bin { bin == not_leaving or @siding.bins[bin].size == 0 }
+}
+
 // Gives an object that has moved its new seat.
 inline fn reseat(
   edit seats: ProofOnly<List<Seat>>,
