@@ -90,6 +90,8 @@ pub fn Barrier.new() -> Barrier { Barrier {} }
 
 pub fn Barrier.mark(self, id: ObjectId) -> Mark { @marks[id] }
 
+pub fn Barrier.bytes_in_marks(self) -> Size { @marks.size }
+
 // Marks a new object, whose id may be new too, and may even follow some that are retired.
 pub fn Barrier.add(edit self, id: ObjectId, track: Track, object_count: Size) {
   require id >= @marks.size or not marks.is_leaving(@marks[id])

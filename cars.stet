@@ -82,6 +82,8 @@ pub fn Cars.new(car_size: CarSize) -> Cars {
 
 pub fn Cars.in_use(self) -> Size { @bodies.size - @spare.size - @dismantled.size }
 
+pub fn Cars.bytes_in_bodies(self) -> Int { (@in_use() + @spare.size) * @car_size }
+
 pub fn Cars.take_empty(edit self) -> Car {
   claim @keeps_bodies(old self) and result.end == result.start
   claim if (old self).is_stocked() {

@@ -64,6 +64,9 @@ pub spec fn stored(bytes: [u8], at: Int) -> Handle? {
 //     | address: 48 bits | size code: 12 bits | track: 4 bits |
 pub type Slot { generation: u32 = 0, pub readonly link_count: u32 = 0, place: u64 = 0 }
 
+// The bytes in those three fields.
+const slot_size = 4 + 4 + 8
+
 pub fn Slot.address(self) -> Address { Int(@place >> address_shift) }
 
 fn Slot.size_code(self) -> u32 { u32((@place & size_bits) >> size_shift) }
@@ -317,6 +320,8 @@ pub inline fn HandleTable.is_at(self, id: ObjectId, at: Address) -> Bool {
 }
 
 pub fn HandleTable.size(self) -> Size { @slots.size }
+
+pub fn HandleTable.bytes_in_slots(self) -> Int { @slots.size * slot_size }
 
 pub spec fn HandleTable.is_taken(self, id: Int) -> Bool {
   0 <= id < @slots.size and @slots[id].is_taken()

@@ -13,6 +13,7 @@ import ./handles { HandleTable, Slot }
 import ./images
 import ./marks { Bin, Mark, Track, bin_count, not_leaving }
 import ./plan { Plan, Seat }
+import ./runtime_memory
 import ./trains { Trains }
 import ./watches
 import ./weak
@@ -26,16 +27,6 @@ pub type Notice = watches.Notice
 pub type CarSize = cars.CarSize
 
 pub const default_car_size = 16 * 1024
-
-// This counts its mark too.
-const bytes_per_slot = 17
-
-// The size of the blocks that `return_to_system` asks for. It has to leave the runtime some of the
-// 64 MB that `trim` may need. But blocks of 32 MiB or less make the runtime keep more, not less.
-const prompt_size = 34_000_000
-
-// A `trim` that lets go of less than this asks for no block.
-const least_worth_returning = 4_000_000
 
 // Why a call was refused. A call that's refused changes nothing.
 pub type Refusal =
@@ -516,7 +507,7 @@ pub fn Yard.trim(edit self) {
   @trains.trim()
   @siding = Siding {}
   @extra_roots.shrink_to_fit()
-  return_to_system(held - @bytes_in_cars_and_slots())
+  runtime_memory.return_to_system(held - @bytes_in_cars_and_slots())
   proof if (old self).is_sound() {
     prove flushed.is_sound()
     prove every handle: Handle {
@@ -528,18 +519,7 @@ pub fn Yard.trim(edit self) {
 }
 
 fn Yard.bytes_in_cars_and_slots(self) -> Int {
-  (@car_count() + @trains.cars.spare.size) * @car_size() + @objects.size() * bytes_per_slot
-}
-
-// Stet's runtime may keep freed memory, and has no call to give it back. But it does give it back
-// once it has been asked for enough large blocks, so this asks for as much as was freed, and uses
-// none of it. Each block counts against a limit on memory, so it's dropped before the next.
-fn return_to_system(freed: Size) {
-  if freed < least_worth_returning { return }
-  for _ in 0..freed.ceil_div(prompt_size) {
-    var block = List<u8>()
-    block.reserve(prompt_size)
-  }
+  @trains.cars.bytes_in_bodies() + @objects.bytes_in_slots() + @barrier.bytes_in_marks()
 }
 
 // The number of objects that haven't been reclaimed, whether or not they're reachable.
