@@ -4,7 +4,7 @@
 // that record to the back of a queue, so it never has to grow a list, however many notices are
 // waiting.
 
-import ./cars { ObjectId, no_object }
+import ./cars { ObjectId }
 import ./handles { Handle }
 
 // Says that a watched object has been reclaimed.
@@ -89,6 +89,22 @@ pub inline fn Watches.post(edit self, id: ObjectId) {
 
   at = @position(id) else return
   @by_id[id] = none
+  @make_ready(at)
+}
+
+// Adds a notice to the back of the queue, in a new record.
+fn Watches.put_ready(edit self, notice: Notice) {
+  claim @queue() == (old self).queue() + [notice]
+  claim every id: ObjectId { @get(id) == (old self).get(id) }
+
+  @used_count += 1
+  @records.push(Record { notice })
+  @make_ready(@records.size - 1)
+}
+
+inline fn Watches.make_ready(edit self, at: Position) {
+  proved require @is_unchained(at) and every position in @by_id { position != at }
+
   if @last_ready is some(last) { @records[last].next = at } else { @first_ready = at }
   @last_ready = at
   @ready = proof_only(@ready + [at])
@@ -117,17 +133,16 @@ pub fn Watches.trim(edit self) {
   claim every id: ObjectId { @get(id) == (old self).get(id) }
 
   // If these lists grew by doubling, they could need twice the room.
-  last_watched = @by_id.find_last_where(position => position is not none) else no_object
+  last_watched = @by_id.find_last_where(position => position is not none)
   var packed = Watches.new()
   packed.records.reserve(@used_count)
-  packed.by_id.reserve(last_watched + 1)
+  if last_watched is some(id) { packed.by_id.reserve(id + 1) }
 
   while @take_first() is some(notice) {
     invariant packed.queue() + @queue() == (old self).queue()
     invariant every id: ObjectId { packed.get(id) is none and @get(id) == (old self).get(id) }
 
-    packed.put(no_object, notice)
-    packed.post(no_object)
+    packed.put_ready(notice)
   }
 
   for id, position in @by_id {
@@ -185,13 +200,17 @@ spec fn Watches.is_valid(self) -> Bool {
     })
     and every id, position in @by_id {
       if position is some(at) {
-        at < @records.size
-          and @records[at].next is none
-          and (every other in @ready { at != other })
-          and (every other in @vacant { at != other })
-          and every earlier in 0..id { @by_id[earlier] != at }
+        @is_unchained(at) and every earlier in 0..id { @by_id[earlier] != at }
       }
     }
+}
+
+// Whether there's such a record, and it's in neither chain.
+spec fn Watches.is_unchained(self, at: Position) -> Bool {
+  at < @records.size
+    and @records[at].next is none
+    and (every other in @ready { at != other })
+    and every other in @vacant { at != other }
 }
 
 spec fn is_chain(records: [Record], order: [Position]) -> Bool {
