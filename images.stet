@@ -84,53 +84,12 @@ pub proof fn object_is_written(bodies: [List<u8>], seats: [Seat], id: Int) {
   claim is_inside(bodies, seat) and spells(bodies[seat.car], seat.offset, id, seat)
 }
 
-pub proof fn slice_spells(bytes: [u8], at: Int, size: Int, id: Int, seat: Seat) {
-  require 0 <= at <= at + size <= bytes.size, seat.size <= size
-
-  claim spells(bytes[at..at + size], 0, id, seat) == spells(bytes, at, id, seat)
-}
-
 // An object's links can be read from its bytes, whatever is read along with them.
 pub proof fn links_are_written(bytes: [u8], at: Int, end: Int, id: Int, seat: Seat) {
   require spells(bytes, at, id, seat),
     at + header_size + seat.links.size * link_size <= end <= bytes.size
 
   claim cars.targets_in(bytes[at + header_size..end], seat.links.size) == seat.links
-}
-
-pub proof fn write_misses(
-  bodies: [List<u8>],
-  before: [List<u8>],
-  car: CarNumber,
-  offset: Int,
-  size: Int,
-  seat: Seat,
-) {
-  require differ_only_in(bodies, before, car, offset, size),
-    is_inside(before, seat),
-    seat.misses(car, offset, size)
-
-  claim image(bodies, seat) == image(before, seat)
-}
-
-pub proof fn one_more_is_copied(
-  copies: [u8],
-  more: [u8],
-  car: CarNumber,
-  start: Int,
-  seats: [Seat],
-  old_bodies: [List<u8>],
-  old_seats: [Seat],
-  id: Int,
-  seat: Seat,
-) {
-  require are_copied(copies, car, start, seats, old_bodies, old_seats),
-    0 <= id < seats.size,
-    id < old_seats.size
-  require seat.is_like(old_seats[id]), seat.car == car, seat.offset == start + copies.size
-  require more == copies + image(old_bodies, old_seats[id]), more.size == copies.size + seat.size
-
-  claim are_copied(more, car, start, seats.with_item_at(id, seat), old_bodies, old_seats)
 }
 
 // Copies may be followed by any bytes at all, so long as all that's written was free.
@@ -203,6 +162,7 @@ pub proof fn free_write_keeps_objects(
   claim are_intact(bodies, seats, old_bodies, seats) and hold(bodies, seats)
 }
 
+// No proof names this, but a step's proofs need it. Its `about` has the prover apply it for them.
 pub proof fn staying_intact_adds_up(
   bodies: [List<u8>],
   seats: [Seat],

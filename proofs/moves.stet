@@ -183,11 +183,6 @@ pub proof fn following_adds_up(first: Plan, second: Plan, third: Plan) {
   claim third.follows(first)
 }
 
-pub proof fn plan_follows_itself(plan: Plan) {
-  about plan.follows(plan)
-  claim plan.follows(plan)
-}
-
 // The barrier may be told of more links from a train that exists, or be flushed, at any time.
 pub proof fn noting_is_sound(plan: Plan, barrier: Barrier, source: Track, targets: [ObjectId]) {
   require plan.is_sound(),
