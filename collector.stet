@@ -179,7 +179,7 @@ inline fn Yard.sort_and_move_leaving(edit self, car: Car) -> Size {
   spec is_ready = (old self).is_emptying(car, 0) and (old @siding).is_empty() and old @passed == 0
 
   claim if is_ready {
-    @has_taken(old self, number, result) and @has_rest_of(car, result)
+    @has_unloaded(old self, number, result) and @has_rest_of(car, result)
   }
 
   proof if is_ready { addresses_are_in_car(self, car) }
@@ -286,7 +286,7 @@ fn Yard.move_leaving(edit self, car: ProofOnly<CarNumber>) -> Size {
   spec is_ready = (old self).is_consistent()
     and every bin: Bin { (old self).awaits_bin(bin, 0, car) }
 
-  claim if is_ready { @has_taken(old self, car, result) }
+  claim if is_ready { @has_unloaded(old self, car, result) }
   claim every bin: Bin {
     @siding.bins[bin] == if bin > not_leaving { [] } else { (old @siding).bins[bin] }
   }
@@ -295,7 +295,7 @@ fn Yard.move_leaving(edit self, car: ProofOnly<CarNumber>) -> Size {
   for bin in not_leaving + 1..bin_count {
     var done = 0
     while done < @siding.bins[bin].size {
-      invariant if is_ready { @has_taken(old self, car, moved) }
+      invariant if is_ready { @has_unloaded(old self, car, moved) }
 
       proof if is_ready {
         prove (old self).awaits_bin(bin, 0, car) and @car_at(bin, done) == car
@@ -318,7 +318,7 @@ fn Yard.move_some(edit self, bin: Bin, first: Size) -> (Size, Size) {
   spec car = (old self).car_at(bin, first)
   spec is_ready = (old self).is_consistent() and (old self).awaits_bin(bin, first, car)
 
-  claim if is_ready { @has_taken(old self, car, result.1) }
+  claim if is_ready { @has_unloaded(old self, car, result.1) }
 
   (count, size) = @move_small(bin, first)
   if count > 0 { (count, size) } else { (1, @move(@siding.bins[bin][first])) }
@@ -330,7 +330,7 @@ simd fn Yard.move_small(edit self, bin: Bin, first: Size) -> (Size, Size) {
   spec car = (old self).car_at(bin, first)
   spec is_ready = (old self).is_consistent() and (old self).awaits_bin(bin, first, car)
 
-  claim if is_ready { @has_taken(old self, car, result.1) }
+  claim if is_ready { @has_unloaded(old self, car, result.1) }
   claim if result.0 == 0 { result.1 == 0 }
 
   addresses = @siding.bins[bin][first..]
@@ -511,7 +511,7 @@ fn Yard.move(edit self, from: Address) -> Size {
   spec is_ready = (old self).is_consistent()
     and (not (old self).plan().is_loose(car) or (old self).awaits(from, car))
 
-  claim if is_ready { @has_taken(old self, car, result) }
+  claim if is_ready { @has_unloaded(old self, car, result) }
 
   // The object was in the oldest train, and its bytes there are free now.
   claim if is_ready {
@@ -569,7 +569,7 @@ inline fn Yard.mark_after_move(self, mark: Mark) -> Mark {
 
 inline fn Yard.flush(edit self) {
   claim @barrier.is_flushed() and identical(self, Yard { ..old self, barrier: @barrier })
-  claim if (old self).is_consistent() { @has_taken(old self, 0, 0) }
+  claim if (old self).is_consistent() { @has_unloaded_nothing(old self) }
 
   @barrier.flush()
   proof if (old self).is_consistent() {
@@ -589,7 +589,7 @@ inline fn Yard.remove(edit self, id: ObjectId, at: Address) -> Size {
     and (old self).plan().is_emptying(car)
     and (is_unwanted or not (old @trains).is_running(track))
 
-  claim if is_ready { @has_taken(old self, car, result) }
+  claim if is_ready { @has_unloaded(old self, car, result) }
   claim @passed == max(old @passed, @trains.cars.offset_of(at))
 
   @objects.remove(id, at)
@@ -637,7 +637,7 @@ inline fn Yard.give_back(edit self, car: Car, emptied: Size) {
     prove (old self).plan().is_loose(number) and (old self).plan().uncounted(number) == emptied
     trains.trains_are_in_order(old @trains)
     plan.vacating_is_sound((old self).plan(), @plan(), number)
-    nothing_is_taken(old self)
+    yard_follows_itself(old self)
   }
 }
 

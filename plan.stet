@@ -203,7 +203,12 @@ pub spec fn Plan.uncounted(self, car: CarNumber) -> Int {
   @berth(car).filled - @berth(car).vacated - load(@seats, car)
 }
 
-// Whether every car's count is exact, except that `bytes` more have left this one.
+// Whether every car's count is exact.
+pub spec fn Plan.counts_all(self) -> Bool {
+  every car: CarNumber { @uncounted(car) == 0 }
+}
+
+// The same, except that `bytes` more have left this car.
 pub spec fn Plan.counts_all_but(self, car: CarNumber, bytes: Int) -> Bool {
   every other: CarNumber {
     @uncounted(other) == if other == car { bytes } else { 0 }
@@ -234,12 +239,24 @@ pub spec fn Plan.follows(self, before: Plan) -> Bool {
 }
 
 // Whether `bytes` more have left this car uncounted, and the loose cars are as they were.
-pub spec fn Plan.has_taken(self, before: Plan, car: CarNumber, bytes: Int) -> Bool {
+pub spec fn Plan.has_unloaded(self, before: Plan, car: CarNumber, bytes: Int) -> Bool {
   every other: CarNumber {
     @uncounted(other) == before.uncounted(other) + (if other == car { bytes } else { 0 })
-      and @is_loose(other) == before.is_loose(other)
-      and (not @is_loose(other) or @berths.get(other) == before.berths.get(other))
+      and @is_as_loose_as(before, other)
   }
+}
+
+// Whether no more bytes have left any car uncounted, and the loose cars are as they were.
+pub spec fn Plan.has_unloaded_nothing(self, before: Plan) -> Bool {
+  every car: CarNumber {
+    @uncounted(car) == before.uncounted(car) and @is_as_loose_as(before, car)
+  }
+}
+
+// Whether the car is still coupled, or is still loose and has the same berth.
+spec fn Plan.is_as_loose_as(self, before: Plan, car: CarNumber) -> Bool {
+  @is_loose(car) == before.is_loose(car)
+    and (not @is_loose(car) or @berths.get(car) == before.berths.get(car))
 }
 
 pub spec fn reseated(

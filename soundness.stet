@@ -13,7 +13,7 @@ spec fn Yard.has_counted_roots(self) -> Bool {
 }
 
 spec fn Yard.is_between_cars(self) -> Bool {
-  @is_consistent() and @plan().is_emptying(none) and @plan().counts_all_but(0, 0)
+  @is_consistent() and @plan().is_emptying(none) and @plan().counts_all()
 }
 
 // These are the rules that hold even while a step is emptying a car.
@@ -45,12 +45,18 @@ spec fn Yard.follows(self, before: Yard) -> Bool {
     and images.are_intact(@trains.cars.bodies, @seats, before.trains.cars.bodies, before.seats)
 }
 
-// Whether the only change is that `bytes` of objects have been taken out of this car.
-spec fn Yard.has_taken(self, before: Yard, car: CarNumber, bytes: Int) -> Bool {
-  @is_consistent()
-    and @follows(before)
-    and @trains.runs_like(before.trains)
-    and @plan().has_taken(before.plan(), car, bytes)
+// Whether the only change is that `bytes` of objects have moved out of this car, or been reclaimed.
+spec fn Yard.has_unloaded(self, before: Yard, car: CarNumber, bytes: Int) -> Bool {
+  @follows_with_same_trains(before) and @plan().has_unloaded(before.plan(), car, bytes)
+}
+
+spec fn Yard.has_unloaded_nothing(self, before: Yard) -> Bool {
+  @follows_with_same_trains(before) and @plan().has_unloaded_nothing(before.plan())
+}
+
+// Whether a step has kept the rules since `before`, and has dropped no train.
+spec fn Yard.follows_with_same_trains(self, before: Yard) -> Bool {
+  @is_consistent() and @follows(before) and @trains.runs_like(before.trains)
 }
 
 // Whether a step is emptying the car that an address is in, and hasn't passed over that address.
@@ -88,7 +94,7 @@ spec fn is_rising(addresses: [Address]) -> Bool {
   }
 }
 
-// Whether this car alone is uncoupled, and a step has taken `bytes` of objects out of it.
+// Whether this car alone is uncoupled, and a step has unloaded `bytes` of objects from it.
 spec fn Yard.is_emptying(self, car: Car, bytes: Int) -> Bool {
   number = @trains.cars.number_of(car.start)
   @is_consistent()

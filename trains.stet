@@ -165,7 +165,7 @@ pub fn Trains.vacate(edit self, at: Address, size: Size) {
   }
 }
 
-// Makes a spare of an uncoupled car, once the last `emptied` bytes of objects have been taken out.
+// Makes a spare of an uncoupled car, once the last `emptied` bytes of objects have been unloaded.
 pub fn Trains.give_back(edit self, car: Car, emptied: Size) {
   require @couplings.vacated(@cars.number(car.start)) + emptied == car.end - car.start
   spec number = (old @cars).number_of(car.start)

@@ -22,7 +22,7 @@ pub proof fn adding_is_sound(before: Plan, after: Plan, id: ObjectId, seat: Seat
   require after.objects.is_taken(id), after.describes(id, seat)
   require after.barrier.has_new_mark(before.barrier, id, marks.unwanted(seat.track))
 
-  claim after.is_sound() and after.has_taken(before, 0, 0) and not before.is_present(id)
+  claim after.is_sound() and after.has_unloaded_nothing(before) and not before.is_present(id)
   claim every other: ObjectId {
     after.is_present(other) == (other == id or before.is_present(other))
   }
@@ -68,7 +68,7 @@ pub proof fn linking_is_sound(
     before.barrier.remembers(before.seats[id].track, target)
   require identical(after, Plan { ..before, seats: relinked(before.seats, id, index, target) })
 
-  claim after.is_sound() and after.has_taken(before, 0, 0)
+  claim after.is_sound() and after.has_unloaded_nothing(before)
 
   prove after.slots_agree()
 

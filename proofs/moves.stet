@@ -36,7 +36,7 @@ pub proof fn move_is_sound(before: Plan, marked: Barrier, after: Plan, id: Objec
   spec was = before.seats[id]
 
   claim after.is_sound() and after.follows(before)
-  claim after.has_taken(before, was.car, was.size)
+  claim after.has_unloaded(before, was.car, was.size)
 
   move_keeps_layout(before, marked, after, id)
   move_keeps_marks(before, marked, after, id)

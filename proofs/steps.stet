@@ -2,7 +2,7 @@
 
 part of railyard
 
-proof fn nothing_is_taken(yard: Yard) { claim yard.follows(yard) }
+proof fn yard_follows_itself(yard: Yard) { claim yard.follows(yard) }
 
 proof fn following_adds_up(first: Yard, second: Yard, third: Yard) {
   require second.follows(first), third.follows(second)
@@ -126,7 +126,7 @@ proof fn restacking_is_sound(before: Yard, after: Yard) {
 
   if before.is_between_cars() {
     plan.noting_is_sound(before.plan(), after.barrier, before.trains.front(), [])
-    nothing_is_taken(before)
+    yard_follows_itself(before)
   }
 }
 
@@ -155,7 +155,7 @@ spec fn Run.can_start(self) -> Bool {
 spec fn Run.has_reached(self, now: Plan, copies: [u8]) -> Bool {
   now.is_sound()
     and now.follows(@before)
-    and now.has_taken(@before, @source, copies.size)
+    and now.has_unloaded(@before, @source, copies.size)
     and images.are_copied(copies, @car, @start, now.seats, @bodies, @before.seats)
 }
 
