@@ -98,11 +98,7 @@ pub fn Barrier.add(edit self, id: ObjectId, track: Track, object_count: Size) {
 
   claim @has_new_mark(old self, id, marks.unwanted(track)) and @counts_as_well_as(old self)
 
-  while @marks.size <= id {
-    invariant (old @marks).size <= @marks.size <= max((old @marks).size, id + 1)
-
-    @marks.push(0)
-  }
+  while @marks.size <= id { @marks.push(0) }
 
   @marks[id] = marks.unwanted(track)
 

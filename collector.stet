@@ -206,14 +206,11 @@ inline fn Yard.settle_rest(edit self, car: ProofOnly<Car>, left: Size) -> Tally 
 
   proof if is_ready { addresses_are_in_car(self, car) }
   var tally = Tally { left }, done = 0, have_some_left = false
-  spec bins = @siding.bins
   while done < @siding.bins[not_leaving].size {
     invariant if is_ready { @is_emptying(car, tally.total()) and @follows(old self) }
     invariant if is_ready {
       @awaits_bin(not_leaving, done, number) and @plan().berth(number).track == @trains.front()
     }
-
-    invariant @siding.bins == bins
 
     at = @siding.bins[not_leaving][done]
     id = @trains.cars.id(at)
@@ -352,7 +349,6 @@ simd fn Yard.move_small(edit self, bin: Bin, first: Size) -> (Size, Size) {
   proof if is_ready {
     trains.trains_are_in_order(@trains)
     trains.room_is_free(@trains, track)
-    prove @awaits(addresses[0], car) and run.can_start() and run.car != car
     prove run.has_reached(run.before, [])
     prove every from in addresses { @awaits(from, car) }
   }

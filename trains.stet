@@ -365,25 +365,18 @@ fn Trains.uncouple(edit self, track: Track, number: CarNumber) -> Car {
     prove train.limit == 0 or @tracks[track].line.last == train.line.last
     prove every other, berth in @berths { @has_valid_berth(other, berth) } by {
       prove (old self).has_valid_berth(other, (old self).berth(other))
-      prove @couplings.has_same_car(old @couplings, other)
-      cases other == number, berth.track == track
     }
 
     // The other trains share no car with this one.
     prove every other: Track {
       other == track or @tracks[other].line.is_apart_from(train.line)
-    } by {
-      prove (old self).has_valid_line(other)
     }
 
     prove every other: Track { @has_valid_line(other) } by {
       prove (old self).has_valid_line(other)
-      cases other == track
     }
 
-    prove every other: Track { @has_valid_open_car(other) } by {
-      prove (old self).has_valid_open_car(other)
-    }
+    prove every other: Track { @has_valid_open_car(other) }
   }
 
   car

@@ -140,7 +140,6 @@ pub fn Watches.trim(edit self) {
 
   while @take_first() is some(notice) {
     invariant packed.queue() + @queue() == (old self).queue()
-    invariant every id: ObjectId { packed.get(id) is none and @get(id) == (old self).get(id) }
 
     packed.put_ready(notice)
   }

@@ -86,7 +86,6 @@ pub proof fn watching_is_sound(before: Plan, after: Plan) {
   claim after.is_sound()
 
   prove after.slots_agree()
-  prove after.wants_can_be_met()
   prove after.links_are_safe()
 }
 
@@ -142,7 +141,6 @@ pub proof fn rooting_is_sound(
 
   seat_is_sound(before, id)
   middle = Plan { ..before, barrier: marked }
-  prove middle.slots_agree()
 
   prove middle.wants_can_be_met()
 
@@ -151,8 +149,6 @@ pub proof fn rooting_is_sound(
   prove after.seats_fit()
 
   prove after.slots_agree()
-
-  prove after.roots_are_remembered()
 
   prove after.links_are_safe()
 }

@@ -197,7 +197,7 @@ pub proof fn noting_is_sound(plan: Plan, barrier: Barrier, source: Track, target
   noting_forgets_nothing(plan.barrier, barrier, source, targets)
   prove after.seats_fit()
 
-  prove after.links_are_safe() by { unfold plan.links_are_safe() }
+  prove after.links_are_safe()
 }
 
 pub proof fn recounting_is_sound(plan: Plan, barrier: Barrier) {

@@ -11,12 +11,9 @@ pub proof fn uncoupling_is_sound(before: Plan, after: Plan, track: Track, car: C
   claim after.is_sound() and after.follows(before) and after.is_emptying(car)
   claim every other: CarNumber { after.uncounted(other) == before.uncounted(other) }
 
-  prove after.seats_fit() by {
-    unfold before.seats_fit()
-    unfold after.seats_fit()
-  }
+  prove after.seats_fit()
 
-  prove after.slots_agree() by { unfold after.slots_agree() }
+  prove after.slots_agree()
 
   prove after.wants_can_be_met() and after.roots_are_remembered()
   prove after.links_are_safe() by {
@@ -59,6 +56,8 @@ pub proof fn removal_is_sound(before: Plan, after: Plan, id: ObjectId) {
   prove after.slots_agree()
 
   prove after.wants_can_be_met() and after.roots_are_remembered()
+
+  // Any object that still links to this one is in front of it, and so has been passed over.
   prove every source, seat in before.seats {
     source == id
       or not before.is_present(source)
@@ -124,8 +123,5 @@ pub proof fn dropping_is_sound(before: Plan, after: Plan) {
 
   prove after.roots_are_remembered()
 
-  prove after.links_are_safe() by {
-    unfold before.links_are_safe()
-    unfold after.links_are_safe()
-  }
+  prove after.links_are_safe()
 }
